@@ -21,9 +21,12 @@ pub fn band_end(deadline: Tick, now: Tick) -> Tick {
 
   // The band never ends before the deadline, and outlasts it by at most an eighth of the lifetime.
   claim deadline <= result <= deadline + (deadline - now) / 8
+  claim is_pending(result, now)
 
   width = band_width(deadline - now)
-  (deadline + width - 1) & ~(width - 1)
+  end = (deadline + width - 1) & ~(width - 1)
+  proof aligned_end_is_pending(end, width, now)
+  end
 }
 
 // There are eight bands for each doubling of the lifetime.
@@ -33,4 +36,14 @@ fn band_width(lifetime: Tick) -> Int {
   claim result == 1 or 8 * result <= lifetime
 
   1 << (lifetime / 16).bit_width()
+}
+
+// Whether a band could end at this future time. The further away an end is, the rounder it is.
+pub spec fn is_pending(end: Tick, now: Tick) -> Bool {
+  now < end and ((end - now) >> end.trailing_zeros()) < 17
+}
+
+proof fn aligned_end_is_pending(end: Tick, width: Tick, now: Tick) {
+  require width.is_power_of_two(), (end & (width - 1)) == 0, now < end < now + 17 * width
+  claim is_pending(end, now) by bits
 }
