@@ -11,7 +11,7 @@ pub type SegmentId = distinct u32
 // handles.
 const last_generation: u32 = 0xffff_ffff
 
-pub type Handle { pub readonly slot: SlotId, generation: u32 }
+pub type Handle { internal readonly slot: SlotId, generation: u32 }
 
 // Where an item's bytes are. `position` is its index among the segment's members.
 pub data Block { segment: SegmentId, offset: u32, size: u32, position: u32 }

@@ -1,0 +1,81 @@
+// The memory itself: one allocation, divided into equal segments that are filled from the front.
+import ./bands { Tick }
+import ./slots { Block, SegmentId, SlotId }
+
+// Offsets and segment numbers are stored in 32 bits, and their product has to fit in an Int.
+pub type SegmentSize = Int where 1 <= it <= 1 << 31
+pub type SegmentCount = Int where 1 <= it <= 1 << 31
+
+pub data Segment {
+  band_end: Tick = 0,
+  used: Size = 0,              // Where the next item goes.
+  live: Size = 0,              // The total footprint of the members.
+  members: List<SlotId> = [],  // The items that haven't been freed or moved, in no order.
+}
+
+pub type Pool {
+  pub readonly segment_size: SegmentSize,
+  memory: List<u8>,
+  pub readonly segments: List<Segment>,
+  unused: List<SegmentId>,
+}
+
+pub fn Pool.new(segment_count: SegmentCount, segment_size: SegmentSize) -> Pool {
+  Pool {
+    segment_size,
+    memory: List.filled(segment_count * segment_size, u8(0)),
+    segments: List.filled(segment_count, Segment {}),
+    unused: List.filled_by(segment_count, i => SegmentId(u32(segment_count - 1 - i))),
+  }
+}
+
+// An empty item takes one byte, so that a segment's size limits the work of moving its items.
+pub fn footprint(size: Size) -> Size { max(size, 1) }
+
+pub fn Pool.segment(self, id: SegmentId) -> read Segment { @segments[Int(id)] }
+
+pub fn Pool.free_segments(self) -> Int { @unused.size }
+
+pub fn Pool.can_append(self, id: SegmentId, bytes: Size) -> Bool {
+  @segment(id).used + bytes <= @segment_size
+}
+
+fn Pool.address(self, block: Block) -> Int { Int(block.segment) * @segment_size + block.offset }
+
+pub fn Pool.bytes(self, block: Block) -> edit [u8] {
+  start = @address(block)
+  @memory[start..start + block.size]
+}
+
+// Takes an unused segment for a band.
+pub fn Pool.acquire(edit self, band_end: Tick) -> SegmentId {
+  id = @unused.pop() else panic("the caller checked that a segment is free")
+  @segments[Int(id)].band_end = band_end
+  id
+}
+
+// Makes a segment unused, and returns the slots of the items that were still in it.
+pub fn Pool.release(edit self, id: SegmentId, now: Tick) -> List<SlotId> {
+  require @segment(id).members.is_empty() or @segment(id).band_end <= now
+
+  @unused.push(id)
+  replace(edit @segments[Int(id)], Segment {}).members
+}
+
+// Reserves a block at the end of a segment. The caller has to fill it.
+pub fn Pool.append(edit self, id: SegmentId, slot: SlotId, size: Size) -> Block {
+  require @can_append(id, footprint(size))
+
+  edit segment = @segments[Int(id)]
+  block = Block {
+    segment: id,
+    offset: u32(segment.used),
+    size: u32(size),
+    position: u32(segment.members.size),
+  }
+
+  segment.members.push(slot)
+  segment.used += footprint(size)
+  segment.live += footprint(size)
+  block
+}

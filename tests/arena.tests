@@ -1,0 +1,58 @@
+import expiring { Arena, Handle }
+
+// Seen from time 0, the deadlines from 961 to 1024 share a band, and so do 1921 to 2048.
+fn at(micros: Int) -> MonotonicTime { MonotonicTime.distant_past() + micros * 1us }
+
+fn Arena.text(self, handle: Handle, now: Int) -> Text? { (try @get(handle, at(now))).utf8_lossy() }
+
+test "an item is readable until its own deadline, although its segment lasts longer" {
+  var arena = Arena.new(1, 16)
+  early = arena.allocate("early", at(1000), at(0))
+  late = arena.allocate("late", at(1020), at(0))
+  expect arena.text(early, 999) == "early" and arena.deadline(early, at(999)) == at(1000)
+  expect arena.text(early, 1000) is none and arena.deadline(early, at(1000)) is none
+  expect arena.text(late, 1000) == "late"
+}
+
+test "a band's segments are reclaimed together when it ends" {
+  var arena = Arena.new(3, 4)
+  for deadline in [1000, 1010, 2000] { _ = arena.allocate("full", at(deadline), at(0)) }
+  arena.expire(at(1023))
+  expect arena.free_bytes() == 0
+  arena.expire(at(1024))
+  expect arena.free_bytes() == 8
+}
+
+test "an expired handle can't read the item that takes its place, even with an old time" {
+  var arena = Arena.new(1, 4)
+  first = arena.allocate("mine", at(1000), at(0))
+  second = arena.allocate("ours", at(2000), at(1024))
+  expect arena.text(second, 1024) == "ours"
+  expect arena.text(first, each(0, 1024)) is none
+}
+
+test "an allocation says why it's refused" {
+  var arena = Arena.new(1, 4)
+  expect arena.allocate("a", at(5), at(5)) fails :deadline_passed
+  expect arena.allocate("a", at(5), at(0)) fails :deadline_passed
+  expect arena.allocate("large", at(1000), at(5)) fails :too_large
+
+  _ = arena.allocate("abc", at(1000), at(5))
+  expect arena.allocate("de", at(1000), at(5)) fails :full
+  expect arena.allocate("d", at(2000), at(5)) fails :full
+}
+
+test "an empty item can be read, and takes one byte" {
+  var arena = Arena.new(1, 1)
+  empty = arena.allocate("", MonotonicTime.distant_future(), at(0))
+  expect arena.text(empty, 0) == ""
+  expect arena.allocate("", MonotonicTime.distant_future(), at(0)) fails :full
+}
+
+test "an item can be changed in place" {
+  var arena = Arena.new(1, 8)
+  first = arena.allocate("abc", at(1000), at(0))
+  second = arena.allocate("def", at(1000), at(0))
+  if edit arena.get(first, at(0)) is some(bytes) { bytes.fill('x') }
+  expect arena.text(first, 0) == "xxx" and arena.text(second, 0) == "def"
+}
