@@ -12,7 +12,7 @@ pub module
 import ./bands { Tick, band_end, to_tick, to_time }
 import ./pool { Pool, footprint }
 import ./schedule { Schedule }
-import ./slots { SegmentId, Slots }
+import ./slots { Block, SegmentId, Slots }
 
 // Refers to an item wherever it moves, and finds nothing once the item has expired or been freed.
 // It takes eight bytes. Use it only with the arena that it came from.
@@ -79,6 +79,16 @@ pub fn Arena.deadline(self, handle: Handle, now: MonotonicTime) -> MonotonicTime
   if @has(handle, now) { to_time(@slots.deadline(handle.slot)) } else { none }
 }
 
+// Frees an item before its deadline. Returns false if it had already expired or been freed.
+pub fn Arena.free(edit self, handle: Handle, now: MonotonicTime) -> ignorable Bool {
+  @expire(now)
+  if not @has(handle, now) { return false }
+
+  @slots.free(handle.slot)
+  @vacate(@slots.block(handle.slot))
+  true
+}
+
 // Reclaims the segments of every band that has ended, with the same work for each segment however
 // many items it holds.
 pub fn Arena.expire(edit self, now: MonotonicTime) {
@@ -104,4 +114,15 @@ fn Arena.start_segment(edit self, end: Tick) -> SegmentId {
   segment = @pool.acquire(end)
   @schedule.add(end, segment)
   segment
+}
+
+// Gives up the block of an item that has been freed.
+fn Arena.vacate(edit self, block: Block) {
+  @pool.remove(block, edit @slots)
+  if @pool.segment(block.segment).members.is_empty() { @reclaim_empty(block.segment) }
+}
+
+fn Arena.reclaim_empty(edit self, segment: SegmentId) {
+  @schedule.remove(@pool.segment(segment).band_end, segment)
+  _ = @pool.release(segment, @now)
 }

@@ -1,6 +1,6 @@
 // The memory itself: one allocation, divided into equal segments that are filled from the front.
 import ./bands { Tick }
-import ./slots { Block, SegmentId, SlotId }
+import ./slots { Block, SegmentId, SlotId, Slots }
 
 // Offsets and segment numbers are stored in 32 bits, and their product has to fit in an Int.
 pub type SegmentSize = Int where 1 <= it <= 1 << 31
@@ -78,4 +78,14 @@ pub fn Pool.append(edit self, id: SegmentId, slot: SlotId, size: Size) -> Block 
   segment.used += footprint(size)
   segment.live += footprint(size)
   block
+}
+
+// Takes an item out of its segment, which leaves a hole where its bytes were.
+pub fn Pool.remove(edit self, block: Block, edit slots: Slots) {
+  edit segment = @segments[Int(block.segment)]
+  segment.live -= footprint(block.size)
+  segment.members.swap_remove(block.position)
+  if segment.members.get(block.position) is some(moved) {
+    slots.block(moved).position = block.position
+  }
 }

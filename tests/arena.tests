@@ -56,3 +56,25 @@ test "an item can be changed in place" {
   if edit arena.get(first, at(0)) is some(bytes) { bytes.fill('x') }
   expect arena.text(first, 0) == "xxx" and arena.text(second, 0) == "def"
 }
+
+test "a segment comes back as soon as its last item is freed, and no sooner" {
+  var arena = Arena.new(1, 8)
+  first = arena.allocate("abc", at(1000), at(0))
+  second = arena.allocate("def", at(1000), at(0))
+  expect arena.free(first, at(1))
+  expect arena.text(first, 1) is none and arena.text(second, 1) == "def"
+  expect arena.free_bytes() == 0
+
+  expect arena.free(second, at(2))
+  expect arena.free_bytes() == 8
+}
+
+test "freeing an item that's gone doesn't touch its successor" {
+  var arena = Arena.new(1, 8)
+  first = arena.allocate("abc", at(1000), at(0))
+  arena.free(first, at(0))
+  second = arena.allocate("def", at(1000), at(0))
+  expect not arena.free(first, at(0))
+  expect arena.text(second, 0) == "def"
+  expect not arena.free(second, at(1000))
+}

@@ -1,0 +1,126 @@
+// Runs an arena beside a plain list of items, and checks the rules after every step. The tests of
+// single calls are in tests/arena.tests.
+import random
+
+// A lifetime is in microseconds from now, and a pick counts back from the newest item.
+type Step = allocate(size: u8, lifetime: u16) | free(pick: u8) | wait(u16)
+
+// An item's space has to be back by `due`, which is an eighth of its lifetime after its deadline.
+type Item { handle: Handle, bytes: List<u8>, deadline: Int, due: Int, is_freed: Bool = false }
+
+fn Item.is_readable(self, now: Int) -> Bool { not @is_freed and now < @deadline }
+
+type Trial { arena: Arena, segment_count: Int, segment_size: Int, now: Int, items: List<Item> = [] }
+
+fn Trial.new(segment_count: SegmentCount, segment_size: SegmentSize, now: Int) -> Trial {
+  Trial { arena: Arena.new(segment_count, segment_size), segment_count, segment_size, now }
+}
+
+fn at(micros: Int) -> MonotonicTime { MonotonicTime.distant_past() + micros * 1us }
+
+fn Trial.run(edit self, step: Step) {
+  match step {
+    :allocate(size, lifetime) => @allocate(Int(size) % (@segment_size + 2), lifetime)
+    :free(pick) => if @picked(pick) is some(index) { @free(index) }
+    :wait(micros) => {
+      @now += micros
+      @expect_same_items()  // Reads are right even before the arena has caught up.
+      @arena.expire(at(@now))
+    }
+  }
+
+  @expect_same_items()
+  @expect_sound_segments()
+}
+
+fn Trial.picked(self, pick: u8) -> Int? {
+  if @items.is_empty() { none } else { @items.size - 1 - Int(pick) % @items.size }
+}
+
+fn Trial.allocate(edit self, size: Int, lifetime: Int) {
+  bytes = List.filled_by(size, i => u8.wrap(@items.size * 37 + i))
+  deadline = @now + lifetime
+  handle = @arena.allocate(bytes, at(deadline), at(@now)) catch error {
+    expect match error {
+      :deadline_passed => lifetime == 0
+      :too_large => size > @segment_size
+      :full => @arena.free_bytes() == 0
+      :out_of_handles => false
+    }
+
+    return
+  }
+
+  expect lifetime > 0 and not @items.any(item => item.handle == handle)
+  @items.push(Item { handle, bytes, deadline, due: deadline + lifetime / 8 })
+}
+
+fn Trial.free(edit self, index: Int) {
+  edit item = @items[index]
+  expect @arena.free(item.handle, at(@now)) == item.is_readable(@now)
+  item.is_freed = true
+}
+
+fn Trial.expect_same_items(self) {
+  for item in @items {
+    if not item.is_readable(@now) {
+      expect @arena.get(item.handle, at(@now)) is none
+      continue
+    }
+
+    expect @arena.get(item.handle, at(@now)) is some(bytes) and bytes == item.bytes
+    expect @arena.deadline(item.handle, at(@now)) == at(item.deadline)
+
+    // Its segment hasn't been reclaimed, and is due neither too early nor too late.
+    block = @arena.slots.block(item.handle.slot)
+    segment = @arena.pool.segment(block.segment)
+    expect segment.members[block.position] == item.handle.slot
+    expect item.deadline <= segment.band_end <= item.due
+  }
+}
+
+fn Trial.expect_sound_segments(self) {
+  var in_use = 0
+  for index, segment in @arena.pool.segments {
+    if segment.members.is_empty() { continue }
+    in_use += 1
+    id = SegmentId(u32(index))
+    expect @now < segment.band_end and @arena.schedule.segments(segment.band_end).has(id)
+
+    var next_offset = 0, live = 0
+    blocks = segment.members.map(slot => copy @arena.slots.block(slot))
+    for block in blocks.sorted_by(each => each.offset) {
+      expect block.segment == id and next_offset <= block.offset
+      next_offset = block.offset + max(block.size, 1)
+      live += max(block.size, 1)
+    }
+
+    expect next_offset <= segment.used <= @segment_size and segment.live == live
+  }
+
+  expect in_use <= @segment_count
+  expect @arena.free_bytes() == (@segment_count - in_use) * @segment_size
+}
+
+test "an arena agrees with a plain list" (start: u32, steps: List<Step>) {
+  var trial = Trial.new(4, 8, start)
+  for step in steps { trial.run(step) }
+}
+
+// Generated steps seldom put many items in one band, so these have lifetimes that are close.
+fn busy_step(edit rng: random.Rng, spread: Int) -> Step {
+  size = u8(if rng.below(8) == 0 { rng.below(34) } else { rng.below(9) })
+  lifetime = u16(500 - rng.below(spread))
+  match rng.below(20) {
+    0..=9 => :allocate(size, lifetime)
+    10..=18 => :free(u8(rng.below(40)))
+    else => :wait(u16(rng.below(spread)))
+  }
+}
+
+test "an arena agrees with a plain list through long, busy runs" {
+  set_time_limit(120s)
+  var rng = random.new(each(1..=3)), trial = Trial.new(each(1, 6, 40), 32, 0)
+  spread = each(10, 100, 500)
+  for _ in 0..1000 { trial.run(busy_step(edit rng, spread)) }
+}
