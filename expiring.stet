@@ -9,6 +9,8 @@
 
 pub module
 
+part placement
+
 import ./bands { Tick, band_end, to_tick, to_time }
 import ./pool { Pool, footprint }
 import ./schedule { Schedule }
@@ -79,7 +81,8 @@ pub fn Arena.deadline(self, handle: Handle, now: MonotonicTime) -> MonotonicTime
   if @has(handle, now) { to_time(@slots.deadline(handle.slot)) } else { none }
 }
 
-// Frees an item before its deadline. Returns false if it had already expired or been freed.
+// Frees an item before its deadline. Returns false if it had already expired or been freed. If that
+// leaves its segment less than half full, the segment may be merged with another.
 pub fn Arena.free(edit self, handle: Handle, now: MonotonicTime) -> ignorable Bool {
   @expire(now)
   if not @has(handle, now) { return false }
@@ -101,28 +104,3 @@ pub fn Arena.expire(edit self, now: MonotonicTime) {
 // Returns the total size of the segments that were unused after the last call that edited the
 // arena.
 pub fn Arena.free_bytes(self) -> Int { @pool.free_segments() * @pool.segment_size }
-
-// Returns a segment of the band that has room for this many bytes at its end.
-fn Arena.make_room(edit self, end: Tick, bytes: Size) -> SegmentId? {
-  if @schedule.open_segment(end) is some(open) and @pool.can_append(open, bytes) { return open }
-  if @pool.free_segments() == 0 { return none }
-  @start_segment(end)
-}
-
-// Gives a band an empty segment, as its open one.
-fn Arena.start_segment(edit self, end: Tick) -> SegmentId {
-  segment = @pool.acquire(end)
-  @schedule.add(end, segment)
-  segment
-}
-
-// Gives up the block of an item that has been freed.
-fn Arena.vacate(edit self, block: Block) {
-  @pool.remove(block, edit @slots)
-  if @pool.segment(block.segment).members.is_empty() { @reclaim_empty(block.segment) }
-}
-
-fn Arena.reclaim_empty(edit self, segment: SegmentId) {
-  @schedule.remove(@pool.segment(segment).band_end, segment)
-  _ = @pool.release(segment, @now)
-}

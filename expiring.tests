@@ -96,6 +96,7 @@ fn Trial.expect_sound_segments(self) {
     }
 
     expect next_offset <= segment.used <= @segment_size and segment.live == live
+    expect 2 * live >= @segment_size or @arena.schedule.open_segment(segment.band_end) == id
   }
 
   expect in_use <= @segment_count

@@ -6,6 +6,10 @@ import ./slots { Block, SegmentId, SlotId, Slots }
 pub type SegmentSize = Int where 1 <= it <= 1 << 31
 pub type SegmentCount = Int where 1 <= it <= 1 << 31
 
+// One more segment than the caller asked for, so that items can move even when the pool is full.
+// Whoever takes it gives another back before the arena's call returns.
+const spare_segments = 1
+
 pub data Segment {
   band_end: Tick = 0,
   used: Size = 0,              // Where the next item goes.
@@ -21,11 +25,12 @@ pub type Pool {
 }
 
 pub fn Pool.new(segment_count: SegmentCount, segment_size: SegmentSize) -> Pool {
+  total = segment_count + spare_segments
   Pool {
     segment_size,
-    memory: List.filled(segment_count * segment_size, u8(0)),
-    segments: List.filled(segment_count, Segment {}),
-    unused: List.filled_by(segment_count, i => SegmentId(u32(segment_count - 1 - i))),
+    memory: List.filled(total * segment_size, u8(0)),
+    segments: List.filled(total, Segment {}),
+    unused: List.filled_by(total, i => SegmentId(u32(total - 1 - i))),
   }
 }
 
@@ -34,10 +39,23 @@ pub fn footprint(size: Size) -> Size { max(size, 1) }
 
 pub fn Pool.segment(self, id: SegmentId) -> read Segment { @segments[Int(id)] }
 
-pub fn Pool.free_segments(self) -> Int { @unused.size }
+pub fn Pool.free_segments(self) -> Int { @unused.size - spare_segments }
 
 pub fn Pool.can_append(self, id: SegmentId, bytes: Size) -> Bool {
   @segment(id).used + bytes <= @segment_size
+}
+
+// Whether the bytes would fit once the segment's holes were squeezed out.
+pub fn Pool.can_hold(self, id: SegmentId, bytes: Size) -> Bool {
+  @segment(id).live + bytes <= @segment_size
+}
+
+pub fn Pool.is_empty(self, id: SegmentId) -> Bool { @segment(id).members.is_empty() }
+
+pub fn Pool.is_sparse(self, id: SegmentId) -> Bool { 2 * @segment(id).live < @segment_size }
+
+pub fn Pool.can_merge(self, a: SegmentId, b: SegmentId) -> Bool {
+  a != b and @segment(a).band_end == @segment(b).band_end and @can_hold(b, @segment(a).live)
 }
 
 fn Pool.address(self, block: Block) -> Int { Int(block.segment) * @segment_size + block.offset }
@@ -56,7 +74,7 @@ pub fn Pool.acquire(edit self, band_end: Tick) -> SegmentId {
 
 // Makes a segment unused, and returns the slots of the items that were still in it.
 pub fn Pool.release(edit self, id: SegmentId, now: Tick) -> List<SlotId> {
-  require @segment(id).members.is_empty() or @segment(id).band_end <= now
+  require @is_empty(id) or @segment(id).band_end <= now
 
   @unused.push(id)
   replace(edit @segments[Int(id)], Segment {}).members
@@ -88,4 +106,32 @@ pub fn Pool.remove(edit self, block: Block, edit slots: Slots) {
   if segment.members.get(block.position) is some(moved) {
     slots.block(moved).position = block.position
   }
+}
+
+// Empties one segment into another. Items that have expired are dropped instead of being copied.
+pub fn Pool.move_survivors(
+  edit self,
+  source: SegmentId,
+  target: SegmentId,
+  edit slots: Slots,
+  now: Tick,
+) {
+  require @can_merge(source, target), @can_append(target, @segment(source).live)
+
+  members = @segments[Int(source)].members.take()
+  @segments[Int(source)].live = 0
+  for slot in members {
+    if slots.deadline(slot) <= now {
+      slots.free(slot)
+    } else {
+      slots.block(slot) = @append_copy(target, slot, slots.block(slot))
+    }
+  }
+}
+
+// Copies a block to the end of a segment, and returns the new block.
+pub fn Pool.append_copy(edit self, id: SegmentId, slot: SlotId, original: Block) -> Block {
+  block = @append(id, slot, original.size)
+  @memory.copy_items(@address(original), @address(block), block.size)
+  block
 }

@@ -78,3 +78,70 @@ test "freeing an item that's gone doesn't touch its successor" {
   expect arena.text(second, 0) == "def"
   expect not arena.free(second, at(1000))
 }
+
+// Stores each letter as an item of its own.
+fn Arena.letters(edit self, letters: Str, deadline: Int, now: Int = 0) -> List<Handle> {
+  letters.bytes.map(letter => @allocate([letter], at(deadline), at(now)))
+}
+
+fn Arena.free_all(edit self, handles: [Handle], now: Int = 0) {
+  for handle in handles { expect @free(handle, at(now)) }
+}
+
+fn Arena.survivors(self, handles: [Handle], now: Int = 0) -> Text {
+  handles.filter_map(handle => @text(handle, now)).join("")
+}
+
+test "two sparse segments merge, even in a full arena, and handles follow" {
+  var arena = Arena.new(2, 8)
+  handles = arena.letters("abcdefghijklmnop", 1000)
+  arena.free_all(handles[..5])
+  arena.free_all(handles[8..12])
+  expect arena.free_bytes() == 0
+
+  arena.free(handles[12], at(0))
+  expect arena.free_bytes() == 8 and arena.survivors(handles) == "fghnop"
+}
+
+test "segments merge only if their survivors fit" {
+  (letters, free_bytes) = each(("abcdefghijklm", 8), ("abcdefghijklmn", 0))
+  var arena = Arena.new(2, 8)
+  handles = arena.letters(letters, 1000)
+  arena.free_all(handles[..5])
+  expect arena.free_bytes() == free_bytes and arena.survivors(handles) == letters[5..]
+}
+
+test "a wide band merges with a narrow one only if they end together" {
+  (deadline, free_bytes) = each((1020, 8), (1010, 0), (1030, 0))
+  var arena = Arena.new(3, 8)
+  wide = arena.letters("abcdefgh", 1000)
+  narrow = arena.letters("ijklmnopqr", deadline, now: 900)
+  arena.free_all(wide[..7], now: 900)
+  expect arena.free_bytes() == free_bytes
+  expect arena.survivors(wide + narrow, now: 900) == "hijklmnopqr"
+}
+
+test "a merge drops the items that have expired" {
+  var arena = Arena.new(2, 8)
+  _ = arena.letters("abc", 970)
+  later = arena.letters("defgh", 1020)
+
+  // The holes in the second segment mean that the merge has to move the items of both.
+  arena.free_all(arena.letters("ijklmnop", 970)[1..])
+  arena.free_all(later, now: 1000)
+  expect arena.free_bytes() == 16
+}
+
+test "the holes in a sparse segment are reused, although it has no partner" {
+  var arena = Arena.new(1, 8)
+  handles = arena.letters("abcdefgh", 1000)
+  arena.free_all(handles[1..6])
+  added = arena.allocate("12345", at(1000), at(0))
+  expect arena.survivors(handles + [added]) == "agh12345"
+}
+
+test "a large item doesn't strand the room in a sparse segment" {
+  var arena = Arena.new(2, 8)
+  handles = ["ab", "cdefghij", "klmnop"].map(text => arena.allocate(text, at(1000), at(0)))
+  expect arena.survivors(handles) == "abcdefghijklmnop"
+}

@@ -1,0 +1,75 @@
+// Decides which segment an item goes in, and when segments merge.
+//
+// A segment is sparse if it's less than half full. Between calls, no segment of a band is sparse
+// except its open one, so a segment that becomes sparse has only one partner to consider.
+part of expiring
+
+// Returns a segment of the band that has room for this many bytes at its end.
+fn Arena.make_room(edit self, end: Tick, bytes: Size) -> SegmentId? {
+  if @schedule.open_segment(end) is some(open) {
+    if @pool.can_append(open, bytes) { return open }
+
+    // Compacting a fuller segment could copy nearly all of it for each item that's added.
+    if @pool.is_sparse(open) and @pool.can_hold(open, bytes) { return @compact(open) }
+  }
+
+  if @pool.free_segments() > 0 { @grow_band(end) } else { none }
+}
+
+// Gives a band a new segment, for an item that doesn't fit in its open one. If that one is sparse,
+// it stays open, since the item will fill most of the new segment.
+fn Arena.grow_band(edit self, end: Tick) -> SegmentId {
+  previous = @schedule.open_segment(end)
+  segment = @start_segment(end)
+  if previous is some(open) and @pool.is_sparse(open) { @schedule.reopen(end, open) }
+  segment
+}
+
+// Gives a band an empty segment, as its open one.
+fn Arena.start_segment(edit self, end: Tick) -> SegmentId {
+  segment = @pool.acquire(end)
+  @schedule.add(end, segment)
+  segment
+}
+
+// Gives up the block of an item that has been freed.
+fn Arena.vacate(edit self, block: Block) {
+  @pool.remove(block, edit @slots)
+  if @pool.is_empty(block.segment) {
+    @reclaim_empty(block.segment)
+  } else if @pool.is_sparse(block.segment) {
+    @merge_or_reopen(block.segment)
+  }
+}
+
+// Merges a sparse segment with its band's open one. If they don't fit, the open one is more than
+// half full, so the sparse one can take its place.
+fn Arena.merge_or_reopen(edit self, sparse: SegmentId) {
+  end = @pool.segment(sparse).band_end
+  open = @schedule.open_segment(end) else panic("the band has at least the sparse segment")
+  if open == sparse { return }
+  if @pool.can_merge(sparse, open) { @merge(sparse, open) } else { @schedule.reopen(end, sparse) }
+}
+
+fn Arena.merge(edit self, sparse: SegmentId, open: SegmentId) {
+  target = if @pool.can_append(open, @pool.segment(sparse).live) { open } else { @compact(open) }
+  @evacuate(sparse, target)
+  if @pool.is_empty(target) { @reclaim_empty(target) }  // Every item turned out to have expired.
+}
+
+// Replaces an open segment with one that has the same items and no holes, and returns that.
+fn Arena.compact(edit self, open: SegmentId) -> SegmentId {
+  target = @start_segment(@pool.segment(open).band_end)
+  @evacuate(open, target)
+  target
+}
+
+fn Arena.evacuate(edit self, source: SegmentId, target: SegmentId) {
+  @pool.move_survivors(source, target, edit @slots, @now)
+  @reclaim_empty(source)
+}
+
+fn Arena.reclaim_empty(edit self, segment: SegmentId) {
+  @schedule.remove(@pool.segment(segment).band_end, segment)
+  _ = @pool.release(segment, @now)
+}
