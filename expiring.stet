@@ -14,7 +14,7 @@ part placement
 import ./bands { Tick, band_end, to_tick, to_time }
 import ./pool { Pool, footprint }
 import ./schedule { Schedule }
-import ./slots { Block, SegmentId, Slots }
+import ./slots { Block, SegmentId, SlotId, Slots }
 
 // Refers to an item wherever it moves, and finds nothing once the item has expired or been freed.
 // It takes eight bytes. Use it only with the arena that it came from.
@@ -32,6 +32,18 @@ pub AllocateError is Shown {
       :too_large => "the item is larger than the arena's segment_size"
       :full => "all segments that the arena's segment_count allows are in use"
       :out_of_handles => "all of the arena's 2^32 handle slots are in use"
+    }
+  }
+}
+
+pub type ExtendError = gone | earlier_deadline | full
+
+pub ExtendError is Shown {
+  fn text(self) -> Text {
+    match self {
+      :gone => "the item has expired or been freed"
+      :earlier_deadline => "the new deadline is earlier than the item's current one"
+      :full => AllocateError.full.text()
     }
   }
 }
@@ -90,6 +102,22 @@ pub fn Arena.free(edit self, handle: Handle, now: MonotonicTime) -> ignorable Bo
   @slots.free(handle.slot)
   @vacate(@slots.block(handle.slot))
   true
+}
+
+// Postpones an item's deadline. The item moves if it would outlive its band, and keeps its handle.
+// After a failure, the item is as it was.
+pub fn Arena.extend(edit self, handle: Handle, deadline: MonotonicTime, now: MonotonicTime)
+    fails ExtendError {
+  @expire(now)
+  until = to_tick(deadline)
+  if not @has(handle, now) { fail :gone }
+  if until < @slots.deadline(handle.slot) { fail :earlier_deadline }
+
+  if until > @pool.segment(@slots.block(handle.slot).segment).band_end {
+    @move_to_band(handle.slot, band_end(until, @now))
+  }
+
+  @slots.set_deadline(handle.slot, until)
 }
 
 // Reclaims the segments of every band that has ended, with the same work for each segment however

@@ -3,7 +3,11 @@
 import random
 
 // A lifetime is in microseconds from now, and a pick counts back from the newest item.
-type Step = allocate(size: u8, lifetime: u16) | free(pick: u8) | wait(u16)
+type Step =
+  | allocate(size: u8, lifetime: u16)
+  | free(pick: u8)
+  | extend(pick: u8, lifetime: u16)
+  | wait(u16)
 
 // An item's space has to be back by `due`, which is an eighth of its lifetime after its deadline.
 type Item { handle: Handle, bytes: List<u8>, deadline: Int, due: Int, is_freed: Bool = false }
@@ -22,6 +26,7 @@ fn Trial.run(edit self, step: Step) {
   match step {
     :allocate(size, lifetime) => @allocate(Int(size) % (@segment_size + 2), lifetime)
     :free(pick) => if @picked(pick) is some(index) { @free(index) }
+    :extend(pick, lifetime) => if @picked(pick) is some(index) { @extend(index, lifetime) }
     :wait(micros) => {
       @now += micros
       @expect_same_items()  // Reads are right even before the arena has caught up.
@@ -59,6 +64,24 @@ fn Trial.free(edit self, index: Int) {
   edit item = @items[index]
   expect @arena.free(item.handle, at(@now)) == item.is_readable(@now)
   item.is_freed = true
+}
+
+fn Trial.extend(edit self, index: Int, lifetime: Int) {
+  edit item = @items[index]
+  deadline = @now + lifetime
+  @arena.extend(item.handle, at(deadline), at(@now)) catch error {
+    expect match error {
+      :gone => not item.is_readable(@now)
+      :earlier_deadline => item.is_readable(@now) and deadline < item.deadline
+      :full => item.is_readable(@now) and deadline > item.deadline and @arena.free_bytes() == 0
+    }
+
+    return
+  }
+
+  expect item.is_readable(@now) and deadline >= item.deadline
+  item.deadline = deadline
+  item.due = max(item.due, deadline + lifetime / 8)
 }
 
 fn Trial.expect_same_items(self) {
@@ -114,7 +137,8 @@ fn busy_step(edit rng: random.Rng, spread: Int) -> Step {
   lifetime = u16(500 - rng.below(spread))
   match rng.below(20) {
     0..=9 => :allocate(size, lifetime)
-    10..=18 => :free(u8(rng.below(40)))
+    10..=15 => :free(u8(rng.below(40)))
+    16..=18 => :extend(u8(rng.below(40)), lifetime + u16(rng.below(60)))
     else => :wait(u16(rng.below(spread)))
   }
 }

@@ -32,7 +32,19 @@ fn Arena.start_segment(edit self, end: Tick) -> SegmentId {
   segment
 }
 
-// Gives up the block of an item that has been freed.
+fn Arena.move_to_band(edit self, slot: SlotId, end: Tick) fails ExtendError {
+  block = @slots.block(slot)
+  target = @make_room(end, footprint(block.size)) else {
+    // An item that's alone can take the spare segment, since it leaves its own empty.
+    if @pool.segment(block.segment).members.size > 1 { fail :full }
+    @grow_band(end)
+  }
+
+  @slots.block(slot) = @pool.append_copy(target, slot, block)
+  @vacate(block)
+}
+
+// Gives up the block of an item that has been freed or moved.
 fn Arena.vacate(edit self, block: Block) {
   @pool.remove(block, edit @slots)
   if @pool.is_empty(block.segment) {

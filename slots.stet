@@ -37,6 +37,10 @@ pub fn Slots.is_live(self, handle: Handle, now: Tick) -> Bool {
 
 pub fn Slots.deadline(self, id: SlotId) -> Tick { @entries[Int(id)].deadline }
 
+pub fn Slots.set_deadline(edit self, id: SlotId, deadline: Tick) {
+  @entries[Int(id)].deadline = deadline
+}
+
 pub fn Slots.block(self, id: SlotId) -> edit Block { @entries[Int(id)].block }
 
 // Returns a handle for a new item, whose block the caller has to set. Returns none if all 2^32

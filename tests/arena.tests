@@ -145,3 +145,33 @@ test "a large item doesn't strand the room in a sparse segment" {
   handles = ["ab", "cdefghij", "klmnop"].map(text => arena.allocate(text, at(1000), at(0)))
   expect arena.survivors(handles) == "abcdefghijklmnop"
 }
+
+test "an extended item outlives the segment that it started in" {
+  var arena = Arena.new(2, 8)
+  handles = arena.letters("ab", 1000)
+  arena.extend(handles[1], at(2000), at(0))
+  _ = arena.allocate("overlaid", at(5000), at(1024))
+  expect arena.survivors(handles, now: 1999) == "b" and arena.survivors(handles, now: 2000) == ""
+}
+
+test "a full arena can extend an item within its band, or one that's alone" {
+  var arena = Arena.new(1, 8)
+  handles = arena.letters("ab", 1000)
+  arena.extend(handles[0], at(1024), at(0))
+  expect arena.extend(handles[0], at(1025), at(0)) fails :full
+  expect arena.deadline(handles[0], at(0)) == at(1024) and arena.survivors(handles) == "ab"
+
+  arena.free(handles[1], at(0))
+  arena.extend(handles[0], at(5000), at(0))
+  arena.expire(at(4999))
+  expect arena.survivors(handles) == "a" and arena.free_bytes() == 0
+}
+
+test "extending neither shortens a life nor revives an item" {
+  var arena = Arena.new(2, 8)
+  handle = arena.allocate("a", at(1000), at(0))
+  expect arena.extend(handle, at(999), at(0)) fails :earlier_deadline
+  arena.extend(handle, at(1000), at(999))
+  expect arena.extend(handle, at(2000), at(1000)) fails :gone
+  expect arena.extend(handle, at(2000), at(0)) fails :gone
+}
