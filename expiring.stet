@@ -48,6 +48,10 @@ pub ExtendError is Shown {
   }
 }
 
+// A line of the forecast: this many `bytes` come back `at` that time, which makes `free_bytes` in
+// all.
+pub data Release { at: MonotonicTime, bytes: Int, free_bytes: Int }
+
 pub type Arena {
   pool: Pool,
   slots: Slots,
@@ -132,3 +136,25 @@ pub fn Arena.expire(edit self, now: MonotonicTime) {
 // Returns the total size of the segments that were unused after the last call that edited the
 // arena.
 pub fn Arena.free_bytes(self) -> Int { @pool.free_segments() * @pool.segment_size }
+
+// Says when the segments in use will come back if no item is allocated, freed or extended, earliest
+// first. It starts from the last call that edited the arena, so a release may already be due.
+pub fn Arena.forecast(self) -> List<Release> {
+  var releases = List<Release>(), free_bytes = @free_bytes()
+  for end in @schedule.upcoming_ends() {
+    bytes = @schedule.segments(end).size * @pool.segment_size
+    free_bytes += bytes
+    releases.push(Release { at: to_time(end), bytes, free_bytes })
+  }
+
+  releases
+}
+
+// Returns the first time, from now on, at which the forecast has this many bytes free. Returns none
+// if that's more than the whole arena.
+pub fn Arena.available_at(self, bytes: Int, now: MonotonicTime) -> MonotonicTime? {
+  if bytes <= @free_bytes() { return now }
+  releases = @forecast()
+  release = try releases.first_where(each => bytes <= each.free_bytes)
+  max(release.at, now)
+}

@@ -36,6 +36,7 @@ fn Trial.run(edit self, step: Step) {
 
   @expect_same_items()
   @expect_sound_segments()
+  @expect_true_forecast()
 }
 
 fn Trial.picked(self, pick: u8) -> Int? {
@@ -124,6 +125,23 @@ fn Trial.expect_sound_segments(self) {
 
   expect in_use <= @segment_count
   expect @arena.free_bytes() == (@segment_count - in_use) * @segment_size
+}
+
+// Lets a copy of the arena run down, and compares what happens with what was forecast.
+fn Trial.expect_true_forecast(self) {
+  var future = copy @arena, free_bytes = @arena.free_bytes()
+  for release in @arena.forecast() {
+    future.expire(release.at - 1us)
+    expect future.free_bytes() == free_bytes
+
+    free_bytes += release.bytes
+    future.expire(release.at)
+    expect release.bytes > 0
+      and future.free_bytes() == free_bytes
+      and release.free_bytes == free_bytes
+  }
+
+  expect free_bytes == @segment_count * @segment_size
 }
 
 test "an arena agrees with a plain list" (start: u32, steps: List<Step>) {

@@ -86,3 +86,8 @@ pub fn Schedule.pop_ended(edit self, now: Tick) -> List<SegmentId>? {
   band.end = 0
   band.segments.take()
 }
+
+// Returns the ends of the bands that have segments, earliest first.
+pub fn Schedule.upcoming_ends(self) -> List<Tick> {
+  @ends.unordered().filter(end => not @segments(end).is_empty()).sorted()
+}

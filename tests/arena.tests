@@ -1,4 +1,4 @@
-import expiring { Arena, Handle }
+import expiring { Arena, Handle, Release }
 
 // Seen from time 0, the deadlines from 961 to 1024 share a band, and so do 1921 to 2048.
 fn at(micros: Int) -> MonotonicTime { MonotonicTime.distant_past() + micros * 1us }
@@ -174,4 +174,31 @@ test "extending neither shortens a life nor revives an item" {
   arena.extend(handle, at(1000), at(999))
   expect arena.extend(handle, at(2000), at(1000)) fails :gone
   expect arena.extend(handle, at(2000), at(0)) fails :gone
+}
+
+test "the forecast follows allocations, extensions and frees" {
+  var arena = Arena.new(4, 1)
+  expect arena.forecast() == []
+
+  handles = arena.letters("abc", 1000)
+  arena.extend(handles[0], at(2000), at(0))
+  expect arena.forecast() == [
+    Release { at: at(1024), bytes: 2, free_bytes: 3 },
+    Release { at: at(2048), bytes: 1, free_bytes: 4 },
+  ]
+
+  arena.free_all(handles[1..])
+  expect arena.forecast() == [Release { at: at(2048), bytes: 1, free_bytes: 4 }]
+}
+
+test "a refused allocation succeeds at the time that space was promised" {
+  var arena = Arena.new(2, 4)
+  for deadline in [2000, 1000] { _ = arena.allocate("full", at(deadline), at(0)) }
+  expect arena.available_at(0, at(7)) == at(7)
+  expect arena.available_at(4, at(7)) == at(1024) and arena.available_at(4, at(1500)) == at(1500)
+  expect arena.available_at(5, at(7)) == at(2048)
+  expect arena.available_at(9, at(7)) is none
+
+  expect arena.allocate("next", at(9000), at(1023)) fails :full
+  _ = arena.allocate("next", at(9000), at(1024))
 }
