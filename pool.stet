@@ -120,7 +120,11 @@ pub fn Pool.move_survivors(
 
   members = @segments[Int(source)].members.take()
   @segments[Int(source)].live = 0
-  for slot in members {
+  for i, slot in members {
+    // Fetch each item's slot early, and then its bytes, so that the cache misses overlap.
+    if members.get(i + 16) is some(later) { slots.prefetch(later) }
+    if members.get(i + 8) is some(sooner) { @memory.prefetch(@address(slots.block(sooner))) }
+
     if slots.deadline(slot) <= now {
       slots.free(slot)
     } else {

@@ -11,6 +11,10 @@ pub type SegmentId = distinct u32
 // handles.
 const last_generation: u32 = 0xffff_ffff
 
+// A segment's slots are scattered over the table, so each is fetched this many turns before its
+// reuse.
+const prefetch_distance = 8
+
 pub type Handle { internal readonly slot: SlotId, generation: u32 }
 
 // Where an item's bytes are. `position` is its index among the segment's members.
@@ -34,6 +38,8 @@ pub fn Slots.is_live(self, handle: Handle, now: Tick) -> Bool {
   slot = @entries.get(Int(handle.slot)) else return false
   slot.generation == handle.generation and now < slot.deadline
 }
+
+pub fn Slots.prefetch(self, id: SlotId) { @entries.prefetch(Int(id)) }
 
 pub fn Slots.deadline(self, id: SlotId) -> Tick { @entries[Int(id)].deadline }
 
@@ -68,6 +74,10 @@ pub fn Slots.add(edit self, deadline: Tick) -> Handle? {
 // Expired slots are reused first, so that half-used lists of them don't pile up.
 fn Slots.pop_vacant(edit self) -> SlotId? {
   while edit @expired.last() is some(batch) {
+    if batch.get(batch.size - prefetch_distance) is some(upcoming) {
+      @entries.prefetch(Int(upcoming))
+    }
+
     if batch.pop() is some(id) { return id }
     @expired.pop()
   }
