@@ -58,6 +58,17 @@ pub type Arena {
   schedule: Schedule,
   now: Tick = 0,  // Every band that ends at or before this time has been reclaimed.
 }
+  // Only `extend` makes a deadline later.
+  claim every pub method except [get, extend] {
+    every any_handle: Handle { @slots.is_no_later(any_handle, old @slots) }
+  }
+
+  // No call brings back an item that has expired or been freed.
+  claim every pub method except [get] {
+    every any_handle: Handle {
+      if (old self).is_gone(any_handle) { @is_gone(any_handle) }
+    }
+  }
 
 // Makes an arena that holds at most segment_count * segment_size bytes of items.
 pub fn Arena.new(segment_count: SegmentCount, segment_size: SegmentSize = 65_536) -> Arena {
@@ -68,6 +79,15 @@ pub fn Arena.new(segment_count: SegmentCount, segment_size: SegmentSize = 65_536
 // Stores a copy of the bytes, which can be read until just before the deadline.
 pub fn Arena.allocate(edit self, bytes: [u8], deadline: MonotonicTime, now: MonotonicTime) -> Handle
     fails AllocateError {
+  claim if succeeds { @get(result, now) is some(stored) and stored == bytes }
+  claim if succeeds {
+    @expires_at(result, deadline) and not (old @slots).has_issued(result)
+  }
+
+  claim (fails :deadline_passed) == (deadline <= now or to_tick(deadline) <= old @now)
+  claim if fails :too_large { bytes.size > @pool.segment_size }
+  claim if fails :full { @pool.free_segments() <= 0 }
+
   @expire(now)
   until = to_tick(deadline)
   if until <= @now { fail :deadline_passed }
@@ -89,6 +109,11 @@ pub fn Arena.get(self, handle: Handle, now: MonotonicTime) -> edit [u8]? {
 
 // Says whether an item can still be read.
 pub fn Arena.has(self, handle: Handle, now: MonotonicTime) -> Bool {
+  claim if @is_gone(handle) { not result }
+  claim every deadline: MonotonicTime {
+    if @expires_at(handle, deadline) { result == (now < deadline) }
+  }
+
   @slots.is_live(handle, max(@now, to_tick(now)))
 }
 
@@ -100,6 +125,9 @@ pub fn Arena.deadline(self, handle: Handle, now: MonotonicTime) -> MonotonicTime
 // Frees an item before its deadline. Returns false if it had already expired or been freed. If that
 // leaves its segment less than half full, the segment may be merged with another.
 pub fn Arena.free(edit self, handle: Handle, now: MonotonicTime) -> ignorable Bool {
+  claim result == (old self).has(handle, now)
+  claim if result { @is_gone(handle) }
+
   @expire(now)
   if not @has(handle, now) { return false }
 
@@ -112,6 +140,12 @@ pub fn Arena.free(edit self, handle: Handle, now: MonotonicTime) -> ignorable Bo
 // After a failure, the item is as it was.
 pub fn Arena.extend(edit self, handle: Handle, deadline: MonotonicTime, now: MonotonicTime)
     fails ExtendError {
+  claim (fails :gone) == not (old self).has(handle, now)
+  claim if succeeds { @expires_at(handle, deadline) }
+  claim every other: Handle {
+    (succeeds and other == handle) or @slots.is_no_later(other, old @slots)
+  }
+
   @expire(now)
   until = to_tick(deadline)
   if not @has(handle, now) { fail :gone }
@@ -127,6 +161,13 @@ pub fn Arena.extend(edit self, handle: Handle, deadline: MonotonicTime, now: Mon
 // Reclaims the segments of every band that has ended, with the same work for each segment however
 // many items it holds.
 pub fn Arena.expire(edit self, now: MonotonicTime) {
+  claim @now == max(old @now, to_tick(now))
+  claim every handle: Handle {
+    @slots.deadline_of(handle) == (old @slots).deadline_of(handle)
+  }
+
+  claim @slots.prolongs_nothing(old @slots)
+
   @now = max(@now, to_tick(now))
   while @schedule.pop_ended(@now) is some(segments) {
     for segment in segments { @slots.recycle_expired(@pool.release(segment, @now)) }
@@ -157,4 +198,14 @@ pub fn Arena.available_at(self, bytes: Int, now: MonotonicTime) -> MonotonicTime
   releases = @forecast()
   release = try releases.first_where(each => bytes <= each.free_bytes)
   max(release.at, now)
+}
+
+// The item has this deadline, which the arena hasn't reached yet.
+pub spec fn Arena.expires_at(self, handle: Handle, deadline: MonotonicTime) -> Bool {
+  @slots.deadline_of(handle) == to_tick(deadline) and @now < to_tick(deadline)
+}
+
+// The item has been freed, or the arena has reached its deadline.
+pub spec fn Arena.is_gone(self, handle: Handle) -> Bool {
+  @slots.has_issued(handle) and (@slots.deadline_of(handle) else 0) <= @now
 }

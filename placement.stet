@@ -6,6 +6,8 @@ part of expiring
 
 // Returns a segment of the band that has room for this many bytes at its end.
 fn Arena.make_room(edit self, end: Tick, bytes: Size) -> SegmentId? {
+  claim @slots.prolongs_nothing(old @slots)
+
   if @schedule.open_segment(end) is some(open) {
     if @pool.can_append(open, bytes) { return open }
 
@@ -33,6 +35,8 @@ fn Arena.start_segment(edit self, end: Tick) -> SegmentId {
 }
 
 fn Arena.move_to_band(edit self, slot: SlotId, end: Tick) fails ExtendError {
+  claim @slots.prolongs_nothing(old @slots)
+
   block = @slots.block(slot)
   target = @make_room(end, footprint(block.size)) else {
     // An item that's alone can take the spare segment, since it leaves its own empty.
@@ -46,6 +50,8 @@ fn Arena.move_to_band(edit self, slot: SlotId, end: Tick) fails ExtendError {
 
 // Gives up the block of an item that has been freed or moved.
 fn Arena.vacate(edit self, block: Block) {
+  claim @slots.prolongs_nothing(old @slots)
+
   @pool.remove(block, edit @slots)
   if @pool.is_empty(block.segment) {
     @reclaim_empty(block.segment)
@@ -64,6 +70,9 @@ fn Arena.merge_or_reopen(edit self, sparse: SegmentId) {
 }
 
 fn Arena.merge(edit self, sparse: SegmentId, open: SegmentId) {
+  proved require @pool.segment(sparse).band_end == @pool.segment(open).band_end
+  proved require @pool.segment(sparse).live + @pool.segment(open).live <= @pool.segment_size
+
   target = if @pool.can_append(open, @pool.segment(sparse).live) { open } else { @compact(open) }
   @evacuate(sparse, target)
   if @pool.is_empty(target) { @reclaim_empty(target) }  // Every item turned out to have expired.

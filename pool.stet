@@ -117,6 +117,7 @@ pub fn Pool.move_survivors(
   now: Tick,
 ) {
   require @can_merge(source, target), @can_append(target, @segment(source).live)
+  claim slots.prolongs_nothing(old slots)
 
   members = @segments[Int(source)].members.take()
   @segments[Int(source)].live = 0

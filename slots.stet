@@ -58,6 +58,8 @@ pub fn Slots.add(edit self, deadline: Tick) -> Handle? {
     old @entries.size >= 1 << 32
   }
 
+  claim every other: Handle { @is_no_later(other, old self) }
+
   while @pop_vacant() is some(id) {
     edit slot = @entries[Int(id)]
     if slot.generation == last_generation { continue }
@@ -104,4 +106,19 @@ pub spec fn Slots.deadline_of(self, handle: Handle) -> Int? {
 
 pub spec fn Slots.has_issued(self, handle: Handle) -> Bool {
   Int(handle.slot) < @entries.size and handle.generation <= @entries[Int(handle.slot)].generation
+}
+
+// If a handle was issued before, it can't be issued again, and its deadline is no later than it
+// was.
+pub spec fn Slots.is_no_later(self, handle: Handle, before: Slots) -> Bool {
+  not before.has_issued(handle)
+    or (@has_issued(handle)
+      and (@deadline_of(handle) else 0) <= (before.deadline_of(handle) else 0))
+}
+
+// Since `before`, no slot has been reused, and no deadline has become later.
+pub spec fn Slots.prolongs_nothing(self, before: Slots) -> Bool {
+  @entries.size == before.entries.size and every i, slot in @entries {
+    slot.generation == before.entries[i].generation and slot.deadline <= before.entries[i].deadline
+  }
 }
