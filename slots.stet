@@ -17,6 +17,8 @@ const prefetch_distance = 8
 
 pub type Handle { internal readonly slot: SlotId, generation: u32 }
 
+pub Handle is Equal
+
 // Where an item's bytes are. `position` is its index among the segment's members.
 pub data Block { segment: SegmentId, offset: u32, size: u32, position: u32 }
 
