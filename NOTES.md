@@ -14,3 +14,12 @@
 5. Expiry costs the same for a segment of ten thousand items as for a segment of one.
 6. My item's space is back soon after its deadline: the nearer the deadline was, the sooner.
 7. If I change nothing, space becomes available exactly when the forecast said.
+
+## Other rules
+- A `now` that's earlier than one that `allocate`, `free`, `extend` or `expire` was given counts as that later time. Reads don't move the arena's time.
+- `free_bytes` and `forecast` describe the arena as the last of those four calls left it, so a forecast may list releases that are already due. They count whole segments, and not the room inside one.
+- An empty item is allowed, and takes one byte.
+- An item that has expired counts toward its segment's fullness until its band ends, or until a merge or a compaction comes across it and drops it.
+- The holes that frees leave are reused only once their segment is less than half full, so an allocation can fail with `:full` while there are holes.
+- Extending to the current deadline succeeds and changes nothing. Extending within the item's band, or extending an item that's alone in its segment, succeeds even in a full arena.
+- An arena that's larger than the machine can allocate ends the program, as any other allocation would.
