@@ -31,7 +31,7 @@ demo/main.stet also shows a merge and the forecast. Build it with `stet build de
 | `forecast()` | Lists when segments will come back if you change nothing, and how much will be free then. |
 | `available_at(bytes, now)` | Returns when that much will be free, which is a time to retry after `:full`. |
 
-Times are `MonotonicTime`s, so a change to the wall clock expires nothing. Use a handle only with the arena that it came from. An arena is a plain value with one owner, and has no lock.
+Times are `MonotonicTime`s, so a change to the wall clock expires nothing. The arena has no clock of its own, and doesn't remember the time of a read, so pass each call the current time. Use a handle only with the arena that it came from. An arena is a plain value with one owner, and has no lock.
 
 ## How it works
 - **Bands.** A deadline is rounded up to the end of a time band, by at most an eighth of the item's lifetime. The item becomes unreadable at its own deadline, and its segment is reclaimed when the band ends.
