@@ -1,0 +1,166 @@
+// A slow and plain arena, which says what every answer has to be, down to the forecast and the
+// calls that fail with :full. It shares no code with the package. Times are in microseconds, and an
+// item is known by its number.
+import expiring { AllocateError, ExtendError }
+
+// The deadline of a freed item is 0.
+data Item { bytes: List<u8>, deadline: Int }
+
+data Segment { items: List<Int> = [], used: Int = 0 }
+
+// The last segment is the open one.
+data Band { segments: List<Segment> = [] }
+
+pub type PlainArena {
+  segment_count: Int,
+  segment_size: Int,
+  now: Int = 0,
+  items: List<Item> = [],
+  bands: Map<Int, Band> = Map(),
+}
+
+pub fn PlainArena.new(segment_count: Int, segment_size: Int) -> PlainArena {
+  PlainArena { segment_count, segment_size }
+}
+
+pub fn PlainArena.expire(edit self, now: Int) {
+  @now = max(@now, now)
+  reached = @now
+  @bands.retain((end, _) => reached < end)
+}
+
+pub fn PlainArena.get(self, item: Int, now: Int) -> List<u8>? {
+  if max(@now, now) < @items[item].deadline { @items[item].bytes } else { none }
+}
+
+pub fn PlainArena.allocate(edit self, bytes: [u8], deadline: Int, now: Int) -> Int
+    fails AllocateError {
+  @expire(now)
+  if deadline <= @now { fail :deadline_passed }
+  if bytes.size > @segment_size { fail :too_large }
+
+  end = @band_end(deadline)
+  index = @make_room(end, max(bytes.size, 1), may_overdraw: false) else fail :full
+  @items.push(Item { bytes, deadline })
+  @append(end, index, @items.size - 1)
+  @items.size - 1
+}
+
+pub fn PlainArena.free(edit self, item: Int, now: Int) -> Bool {
+  @expire(now)
+  if @items[item].deadline <= @now { return false }
+
+  @items[item].deadline = 0
+  (end, index) = @find(item)
+  @vacate(end, index, item)
+  true
+}
+
+pub fn PlainArena.extend(edit self, item: Int, deadline: Int, now: Int) fails ExtendError {
+  @expire(now)
+  if @items[item].deadline <= @now { fail :gone }
+  if deadline < @items[item].deadline { fail :earlier_deadline }
+
+  (end, index) = @find(item)
+  if deadline > end {
+    new_end = @band_end(deadline)
+    is_alone = @band(end).segments[index].items.size == 1
+    target = @make_room(new_end, @footprint(item), may_overdraw: is_alone) else fail :full
+    @append(new_end, target, item)
+    @vacate(end, index, item)
+  }
+
+  @items[item].deadline = deadline
+}
+
+pub fn PlainArena.free_bytes(self) -> Int {
+  (@segment_count - @bands.values().sum(band => band.segments.size)) * @segment_size
+}
+
+// Returns each release's time and bytes.
+pub fn PlainArena.forecast(self) -> List<(Int, Int)> {
+  releases = @bands.map((end, band) => (end, band.segments.size * @segment_size))
+  releases.filter(release => release.1 > 0).sorted()
+}
+
+fn PlainArena.band_end(self, deadline: Int) -> Int {
+  var width = 1
+  while 16 * width <= deadline - @now { width *= 2 }
+  deadline.round_up(width)
+}
+
+fn PlainArena.band(self, end: Int) -> edit Band { @bands.get(end) else panic("the band exists") }
+
+fn PlainArena.footprint(self, item: Int) -> Int { max(@items[item].bytes.size, 1) }
+
+fn PlainArena.live(self, segment: Segment) -> Int { segment.items.sum(item => @footprint(item)) }
+
+fn PlainArena.is_sparse(self, segment: Segment) -> Bool { 2 * @live(segment) < @segment_size }
+
+// Returns the end of an item's band, and its segment's index there.
+fn PlainArena.find(self, item: Int) -> (Int, Int) {
+  for end, band in @bands {
+    if band.segments.find_where(each => each.items.has(item)) is some(index) { return (end, index) }
+  }
+
+  panic("a readable item is in a segment")
+}
+
+fn PlainArena.append(edit self, end: Int, index: Int, item: Int) {
+  bytes = @footprint(item)
+  edit segment = @band(end).segments[index]
+  segment.items.push(item)
+  segment.used += bytes
+}
+
+fn PlainArena.survivors(self, segment: Segment) -> Segment {
+  items = segment.items.filter(item => @now < @items[item].deadline)
+  Segment { items, used: items.sum(item => @footprint(item)) }
+}
+
+fn PlainArena.make_room(edit self, end: Int, bytes: Int, may_overdraw: Bool) -> Int? {
+  last = @bands.get_or_insert(end, Band {}).segments.size - 1
+  var is_open_sparse = false
+  if last >= 0 {
+    open = copy @band(end).segments[last]
+    if open.used + bytes <= @segment_size { return last }
+
+    is_open_sparse = @is_sparse(open)
+    if is_open_sparse and @live(open) + bytes <= @segment_size {
+      @band(end).segments[last] = @survivors(open)
+      return last
+    }
+  }
+
+  if @free_bytes() == 0 and not may_overdraw { return none }
+  index = if is_open_sparse { last } else { last + 1 }
+  @band(end).segments.insert(index, Segment {})
+  index
+}
+
+fn PlainArena.vacate(edit self, end: Int, index: Int, item: Int) {
+  @band(end).segments[index].items.retain(other => other != item)
+  last = @band(end).segments.size - 1
+  segment = copy @band(end).segments[index]
+  if segment.items.is_empty() { return @remove(end, index) }
+  if index == last or not @is_sparse(segment) { return }
+
+  var open = copy @band(end).segments[last]
+  if @live(segment) + @live(open) > @segment_size { return @band(end).segments.swap(index, last) }
+
+  if open.used + @live(segment) > @segment_size { open = @survivors(open) }
+  moved = @survivors(segment)
+  merged = Segment { items: open.items + moved.items, used: open.used + moved.used }
+  @band(end).segments[last] = merged
+  @remove(end, index)
+  if merged.items.is_empty() { @remove(end, last - 1) }
+}
+
+// The last segment that isn't open fills the gap.
+fn PlainArena.remove(edit self, end: Int, index: Int) {
+  edit segments = @band(end).segments
+  open = segments.pop() else panic("the segment is in this band")
+  if index == segments.size { return }
+  segments.swap_remove(index)
+  segments.push(open)
+}

@@ -1,0 +1,113 @@
+// Gives the arena and the plain one the same calls, and compares every answer.
+import expiring { Arena, Handle }
+import random
+import ./plain { PlainArena }
+
+fn at(micros: Int) -> MonotonicTime { MonotonicTime.distant_past() + micros * 1us }
+
+type Pair { arena: Arena, plain: PlainArena, now: Int, handles: List<Handle> = [] }
+
+fn Pair.new(segment_count: Int, segment_size: Int, now: Int) -> Pair {
+  Pair {
+    arena: Arena.new(segment_count, segment_size),
+    plain: PlainArena.new(segment_count, segment_size),
+    now,
+  }
+}
+
+fn Pair.allocate(edit self, size: Int, lifetime: Int) {
+  bytes = List.filled_by(size, i => u8.wrap(@handles.size * 37 + i + i / 256))
+  _ = @plain.allocate(bytes, @now + lifetime, @now) catch error {
+    expect @arena.allocate(bytes, at(@now + lifetime), at(@now)) fails actual and actual == error
+    return
+  }
+
+  @handles.push(@arena.allocate(bytes, at(@now + lifetime), at(@now)))
+}
+
+fn Pair.free(edit self, item: Int) {
+  expect @arena.free(@handles[item], at(@now)) == @plain.free(item, @now)
+}
+
+fn Pair.extend(edit self, item: Int, lifetime: Int) {
+  @plain.extend(item, @now + lifetime, @now) catch error {
+    expect @arena.extend(@handles[item], at(@now + lifetime), at(@now)) fails actual
+      and actual == error
+
+    return
+  }
+
+  @arena.extend(@handles[item], at(@now + lifetime), at(@now))
+}
+
+fn Pair.expect_same_item(self, item: Int) {
+  expect @arena.get(@handles[item], at(@now))?.list() == @plain.get(item, @now)
+}
+
+fn Pair.expect_same_items(self) {
+  for item in 0..@handles.size { @expect_same_item(item) }
+}
+
+fn Pair.expect_same_forecast(self) {
+  expect @arena.free_bytes() == @plain.free_bytes()
+  expect @arena.forecast().map(release => (release.at, release.bytes))
+    == @plain.forecast().map(release => (at(release.0), release.1))
+}
+
+fn Pair.pick(self, edit rng: random.Rng, recent: Int) -> Int {
+  @handles.size - 1 - rng.below(min(recent, @handles.size))
+}
+
+// Each run has its own sizes, lifetimes and pace.
+test "generated runs get the plain arena's answers" (seed: u32) {
+  var rng = random.new(seed)
+  segment_size = [1, 7, 32, 100, 1000][rng.below(5)]
+  largest = 1 + segment_size / [1, 3, 10][rng.below(3)]
+  unit = 1 << [0, 0, 20, 45][rng.below(4)]
+  spread = [10, 100, 500][rng.below(3)]
+  var pair = Pair.new([1, 4, 50][rng.below(3)], segment_size, rng.below(1 << rng.below(60)))
+  pair.allocate(1, unit)
+  for _ in 0..400 {
+    lifetime = (500 - rng.below(spread)) * unit
+    match rng.below(20) {
+      0..=9 => pair.allocate(rng.below(largest + 1), lifetime)
+      10..=15 => pair.free(pair.pick(edit rng, 60))
+      16..=18 => pair.extend(pair.pick(edit rng, 60), lifetime + rng.below(60) * unit)
+      else => pair.now += rng.below(spread) * unit
+    }
+
+    pair.expect_same_item(pair.pick(edit rng, 60))
+    pair.expect_same_forecast()
+  }
+
+  pair.expect_same_items()
+}
+
+// This is bench/service.stet's load, with a thousandth of the items in smaller segments.
+test "a busy service gets the plain arena's answers" {
+  set_time_limit(120s)
+  second = 1_000_000
+  var rng = random.new(1), pair = Pair.new(each(70, 400), 4096, 0)
+  for number in 0..6000 {
+    pair.now += second / 2
+    size = match rng.below(100) {
+      0..=59 => rng.between(16, 127)
+      60..=97 => rng.between(128, 1023)
+      else => rng.between(1024, 4096)
+    }
+
+    seconds = match rng.below(10) {
+      0..=2 => 30
+      3..=7 => 900
+      else => rng.between(60, 3600)
+    }
+
+    pair.allocate(size, seconds * second)
+    pair.expect_same_item(pair.pick(edit rng, 2000))
+    pair.free(pair.pick(edit rng, 2000))
+    if number % 2 == 1 { pair.extend(pair.pick(edit rng, 2000), 900 * second) }
+    if number % 20 == 0 { pair.expect_same_forecast() }
+  }
+
+  pair.expect_same_items()
+}
