@@ -79,14 +79,14 @@ pub fn Arena.new(segment_count: SegmentCount, segment_size: SegmentSize = 65_536
 // Stores a copy of the bytes, which can be read until just before the deadline.
 pub fn Arena.allocate(edit self, bytes: [u8], deadline: MonotonicTime, now: MonotonicTime) -> Handle
     fails AllocateError {
-  claim if succeeds { @get(result, now) is some(stored) and stored == bytes }
-  claim if succeeds {
+  tested claim if succeeds { @get(result, now) is some(stored) and stored == bytes }
+  tested claim if succeeds {
     @expires_at(result, deadline) and not (old @slots).has_issued(result)
   }
 
-  claim (fails :deadline_passed) == (deadline <= now or to_tick(deadline) <= old @now)
-  claim if fails :too_large { bytes.size > @pool.segment_size }
-  claim if fails :full { @pool.free_segments() <= 0 }
+  tested claim (fails :deadline_passed) == (deadline <= now or to_tick(deadline) <= old @now)
+  tested claim if fails :too_large { bytes.size > @pool.segment_size }
+  tested claim if fails :full { @pool.free_segments() <= 0 }
 
   @expire(now)
   until = to_tick(deadline)
@@ -94,7 +94,7 @@ pub fn Arena.allocate(edit self, bytes: [u8], deadline: MonotonicTime, now: Mono
   if bytes.size > @pool.segment_size { fail :too_large }
 
   segment = @make_room(band_end(until, @now), footprint(bytes.size)) else fail :full
-  handle = @slots.add(until) else fail :out_of_handles
+  handle = @slots.add(until, @now) else fail :out_of_handles
   block = @pool.append(segment, handle.slot, bytes.size)
   @slots.block(handle.slot) = block
   @pool.bytes(block).copy_from(bytes)
@@ -125,8 +125,8 @@ pub fn Arena.deadline(self, handle: Handle, now: MonotonicTime) -> MonotonicTime
 // Frees an item before its deadline. Returns false if it had already expired or been freed. If that
 // leaves its segment less than half full, the segment may be merged with another.
 pub fn Arena.free(edit self, handle: Handle, now: MonotonicTime) -> ignorable Bool {
-  claim result == (old self).has(handle, now)
-  claim if result { @is_gone(handle) }
+  tested claim result == (old self).has(handle, now)
+  tested claim if result { @is_gone(handle) }
 
   @expire(now)
   if not @has(handle, now) { return false }
@@ -140,9 +140,9 @@ pub fn Arena.free(edit self, handle: Handle, now: MonotonicTime) -> ignorable Bo
 // After a failure, the item is as it was.
 pub fn Arena.extend(edit self, handle: Handle, deadline: MonotonicTime, now: MonotonicTime)
     fails ExtendError {
-  claim (fails :gone) == not (old self).has(handle, now)
-  claim if succeeds { @expires_at(handle, deadline) }
-  claim every other: Handle {
+  tested claim (fails :gone) == not (old self).has(handle, now)
+  tested claim if succeeds { @expires_at(handle, deadline) }
+  tested claim every other: Handle {
     (succeeds and other == handle) or @slots.is_no_later(other, old @slots)
   }
 
@@ -166,11 +166,11 @@ pub fn Arena.expire(edit self, now: MonotonicTime) {
     @slots.deadline_of(handle) == (old @slots).deadline_of(handle)
   }
 
-  claim @slots.prolongs_nothing(old @slots)
+  tested claim @slots.prolongs_nothing(old @slots)
 
   @now = max(@now, to_tick(now))
   while @schedule.pop_ended(@now) is some(segments) {
-    for segment in segments { @slots.recycle_expired(@pool.release(segment, @now)) }
+    for segment in segments { @pool.release(segment, @now) }
   }
 }
 

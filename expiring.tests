@@ -98,29 +98,34 @@ fn Trial.expect_same_items(self) {
     // Its segment hasn't been reclaimed, and is due neither too early nor too late.
     block = @arena.slots.block(item.handle.slot)
     segment = @arena.pool.segment(block.segment)
-    expect segment.members[block.position] == item.handle.slot
+    expect segment.arrivals.has(item.handle.slot)
     expect item.deadline <= segment.band_end <= item.due
   }
 }
 
 fn Trial.expect_sound_segments(self) {
+  readable_items = @items.filter(item => item.is_readable(@now))
+  blocks = readable_items.map(item => copy @arena.slots.block(item.handle.slot))
+  expired_items = @items.filter(item => item.deadline <= @now < item.due)
   var in_use = 0
   for index, segment in @arena.pool.segments {
-    if segment.members.is_empty() { continue }
+    if segment.live == 0 { continue }
     in_use += 1
     id = SegmentId(u32(index))
     expect @now < segment.band_end and @arena.schedule.segments(segment.band_end).has(id)
 
-    var next_offset = 0, live = 0
-    blocks = segment.members.map(slot => copy @arena.slots.block(slot))
-    for block in blocks.sorted_by(each => each.offset) {
-      expect block.segment == id and next_offset <= block.offset
+    var next_offset = 0, readable = 0
+    for block in blocks.filter(each => each.segment == id).sorted_by(each => each.offset) {
+      expect next_offset <= block.offset
       next_offset = block.offset + max(block.size, 1)
-      live += max(block.size, 1)
+      readable += max(block.size, 1)
     }
 
-    expect next_offset <= segment.used <= @segment_size and segment.live == live
-    expect 2 * live >= @segment_size or @arena.schedule.open_segment(segment.band_end) == id
+    // An item that has expired may count as live until its band ends.
+    lingering = expired_items.filter(item => segment.band_end <= item.due)
+    expect readable <= segment.live <= readable + lingering.sum(item => max(item.bytes.size, 1))
+    expect next_offset <= segment.used <= @segment_size
+    expect 2 * segment.live >= @segment_size or @arena.schedule.open_segment(segment.band_end) == id
   }
 
   expect in_use <= @segment_count

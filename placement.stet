@@ -6,7 +6,7 @@ part of expiring
 
 // Returns a segment of the band that has room for this many bytes at its end.
 fn Arena.make_room(edit self, end: Tick, bytes: Size) -> SegmentId? {
-  claim @slots.prolongs_nothing(old @slots)
+  tested claim @slots.prolongs_nothing(old @slots)
 
   if @schedule.open_segment(end) is some(open) {
     if @pool.can_append(open, bytes) { return open }
@@ -35,12 +35,12 @@ fn Arena.start_segment(edit self, end: Tick) -> SegmentId {
 }
 
 fn Arena.move_to_band(edit self, slot: SlotId, end: Tick) fails ExtendError {
-  claim @slots.prolongs_nothing(old @slots)
+  tested claim @slots.prolongs_nothing(old @slots)
 
   block = @slots.block(slot)
   target = @make_room(end, footprint(block.size)) else {
     // An item that's alone can take the spare segment, since it leaves its own empty.
-    if @pool.segment(block.segment).members.size > 1 { fail :full }
+    if @pool.segment(block.segment).live > footprint(block.size) { fail :full }
     @grow_band(end)
   }
 
@@ -50,9 +50,9 @@ fn Arena.move_to_band(edit self, slot: SlotId, end: Tick) fails ExtendError {
 
 // Gives up the block of an item that has been freed or moved.
 fn Arena.vacate(edit self, block: Block) {
-  claim @slots.prolongs_nothing(old @slots)
+  tested claim @slots.prolongs_nothing(old @slots)
 
-  @pool.remove(block, edit @slots)
+  @pool.remove(block)
   if @pool.is_empty(block.segment) {
     @reclaim_empty(block.segment)
   } else if @pool.is_sparse(block.segment) {
@@ -92,5 +92,5 @@ fn Arena.evacuate(edit self, source: SegmentId, target: SegmentId) {
 
 fn Arena.reclaim_empty(edit self, segment: SegmentId) {
   @schedule.remove(@pool.segment(segment).band_end, segment)
-  _ = @pool.release(segment, @now)
+  @pool.release(segment, @now)
 }

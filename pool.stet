@@ -12,9 +12,12 @@ const spare_segments = 1
 
 pub data Segment {
   band_end: Tick = 0,
-  used: Size = 0,              // Where the next item goes.
-  live: Size = 0,              // The total footprint of the members.
-  members: List<SlotId> = [],  // The items that haven't been freed or moved, in no order.
+  used: Size = 0,  // Where the next item goes.
+  live: Size = 0,  // The total footprint of the items that haven't been freed or moved.
+
+  // The slot of each item that was appended, in order. Taking one out would cost several cache
+  // misses, so it stays even after the item has gone and the slot has been reused.
+  arrivals: List<SlotId> = [],
 }
 
 pub type Pool {
@@ -50,7 +53,7 @@ pub fn Pool.can_hold(self, id: SegmentId, bytes: Size) -> Bool {
   @segment(id).live + bytes <= @segment_size
 }
 
-pub fn Pool.is_empty(self, id: SegmentId) -> Bool { @segment(id).members.is_empty() }
+pub fn Pool.is_empty(self, id: SegmentId) -> Bool { @segment(id).live == 0 }
 
 pub fn Pool.is_sparse(self, id: SegmentId) -> Bool { 2 * @segment(id).live < @segment_size }
 
@@ -72,12 +75,11 @@ pub fn Pool.acquire(edit self, band_end: Tick) -> SegmentId {
   id
 }
 
-// Makes a segment unused, and returns the slots of the items that were still in it.
-pub fn Pool.release(edit self, id: SegmentId, now: Tick) -> List<SlotId> {
+pub fn Pool.release(edit self, id: SegmentId, now: Tick) {
   require @is_empty(id) or @segment(id).band_end <= now
 
   @unused.push(id)
-  replace(edit @segments[Int(id)], Segment {}).members
+  @segments[Int(id)] = Segment {}
 }
 
 // Reserves a block at the end of a segment. The caller has to fill it.
@@ -85,27 +87,16 @@ pub fn Pool.append(edit self, id: SegmentId, slot: SlotId, size: Size) -> Block 
   require @can_append(id, footprint(size))
 
   edit segment = @segments[Int(id)]
-  block = Block {
-    segment: id,
-    offset: u32(segment.used),
-    size: u32(size),
-    position: u32(segment.members.size),
-  }
-
-  segment.members.push(slot)
+  block = Block { segment: id, offset: u32(segment.used), size: u32(size) }
+  segment.arrivals.push(slot)
   segment.used += footprint(size)
   segment.live += footprint(size)
   block
 }
 
 // Takes an item out of its segment, which leaves a hole where its bytes were.
-pub fn Pool.remove(edit self, block: Block, edit slots: Slots) {
-  edit segment = @segments[Int(block.segment)]
-  segment.live -= footprint(block.size)
-  segment.members.swap_remove(block.position)
-  if segment.members.get(block.position) is some(moved) {
-    slots.block(moved).position = block.position
-  }
+pub fn Pool.remove(edit self, block: Block) {
+  @segments[Int(block.segment)].live -= footprint(block.size)
 }
 
 // Empties one segment into another. Items that have expired are dropped instead of being copied.
@@ -117,18 +108,16 @@ pub fn Pool.move_survivors(
   now: Tick,
 ) {
   require @can_merge(source, target), @can_append(target, @segment(source).live)
-  claim slots.prolongs_nothing(old slots)
+  tested claim slots.prolongs_nothing(old slots)
 
-  members = @segments[Int(source)].members.take()
+  arrivals = @segments[Int(source)].arrivals.take()
   @segments[Int(source)].live = 0
-  for i, slot in members {
+  for i, slot in arrivals {
     // Fetch each item's slot early, and then its bytes, so that the cache misses overlap.
-    if members.get(i + 16) is some(later) { slots.prefetch(later) }
-    if members.get(i + 8) is some(sooner) { @memory.prefetch(@address(slots.block(sooner))) }
+    if arrivals.get(i + 16) is some(later) { slots.prefetch(later) }
+    if arrivals.get(i + 8) is some(sooner) { @memory.prefetch(@address(slots.block(sooner))) }
 
-    if slots.deadline(slot) <= now {
-      slots.free(slot)
-    } else {
+    if now < slots.deadline(slot) and slots.block(slot).segment == source {
       slots.block(slot) = @append_copy(target, slot, slots.block(slot))
     }
   }

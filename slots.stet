@@ -1,7 +1,8 @@
 // The table behind the handles. A handle names a slot, and the slot says where the item is now.
 //
 // A slot's own deadline decides whether its item can be read. So nothing has to visit a slot when
-// it expires, and a whole segment's slots can be handed back as one list.
+// it expires. Each new item pays for sweeping a few slots, which finds the expired ones for reuse.
+import hint
 import ./bands { Tick }
 
 pub type SlotId = distinct u32
@@ -11,25 +12,28 @@ pub type SegmentId = distinct u32
 // handles.
 const last_generation: u32 = 0xffff_ffff
 
-// A segment's slots are scattered over the table, so each is fetched this many turns before its
-// reuse.
-const prefetch_distance = 8
+// After every `sweep_period` new items, the next `sweep_length` slots are swept. That's four slots
+// for each item, so the table is never much more than 4/3 the size of the most items alive at once.
+const sweep_period = 64
+const sweep_length = 256
 
 pub type Handle { internal readonly slot: SlotId, generation: u32 }
 
 pub Handle is Equal
 
-// Where an item's bytes are. `position` is its index among the segment's members.
-pub data Block { segment: SegmentId, offset: u32, size: u32, position: u32 }
+// Where an item's bytes are.
+pub data Block { segment: SegmentId, offset: u32, size: u32 }
 
-const unplaced = Block { segment: SegmentId(0), offset: 0, size: 0, position: 0 }
+const unplaced = Block { segment: SegmentId(0), offset: 0, size: 0 }
 
+// The deadline is 0 once the slot has been listed as vacant.
 type Slot { deadline: Tick, generation: u32, block: Block = unplaced }
 
 pub type Slots {
   entries: List<Slot> = [],
-  freed: List<SlotId> = [],
-  expired: List<List<SlotId>> = [],
+  vacant: List<SlotId> = [],
+  next_to_sweep: Size = 0,
+  adds_until_sweep: Int = sweep_period,
 }
 
 pub fn Slots.new() -> Slots { Slots {} }
@@ -53,16 +57,19 @@ pub fn Slots.block(self, id: SlotId) -> edit Block { @entries[Int(id)].block }
 
 // Returns a handle for a new item, whose block the caller has to set. Returns none if all 2^32
 // slots are taken.
-pub fn Slots.add(edit self, deadline: Tick) -> Handle? {
-  claim if result is some(handle) {
+pub fn Slots.add(edit self, deadline: Tick, now: Tick) -> Handle? {
+  tested claim if result is some(handle) {
     @deadline_of(handle) == deadline and not (old self).has_issued(handle)
   } else {
     old @entries.size >= 1 << 32
   }
 
-  claim every other: Handle { @is_no_later(other, old self) }
+  tested claim every other: Handle { @is_no_later(other, old self) }
 
-  while @pop_vacant() is some(id) {
+  @adds_until_sweep -= 1
+  if @adds_until_sweep == 0 { @sweep(now) }
+
+  while @vacant.pop() is some(id) {
     edit slot = @entries[Int(id)]
     if slot.generation == last_generation { continue }
     slot.generation += 1
@@ -75,29 +82,30 @@ pub fn Slots.add(edit self, deadline: Tick) -> Handle? {
   Handle { slot: SlotId(index), generation: 0 }
 }
 
-// Expired slots are reused first, so that half-used lists of them don't pile up.
-fn Slots.pop_vacant(edit self) -> SlotId? {
-  while edit @expired.last() is some(batch) {
-    if batch.get(batch.size - prefetch_distance) is some(upcoming) {
-      @entries.prefetch(Int(upcoming))
-    }
+// Frees the expired slots in the next stretch of the table.
+fn Slots.sweep(edit self, now: Tick) {
+  tested claim @prolongs_nothing(old self)
 
-    if batch.pop() is some(id) { return id }
-    @expired.pop()
+  hint.no_inline()
+  start = @next_to_sweep
+  end = min(start + sweep_length, @entries.size)
+
+  // Which slots have expired can't be predicted, so they're gathered without a branch.
+  var expired = [u32(0); sweep_length], count = 0
+  for index in start..end {
+    expired[count] = u32(index)
+    count += Int((0 < @entries[index].deadline) & (@entries[index].deadline <= now))
   }
 
-  @freed.pop()
+  for index in expired[..count] { @free(SlotId(index)) }
+  @next_to_sweep = if end == @entries.size { 0 } else { end }
+  @adds_until_sweep = sweep_period
 }
 
 // Makes an item unreadable, and lets its slot be reused.
 pub fn Slots.free(edit self, id: SlotId) {
   @entries[Int(id)].deadline = 0
-  @freed.push(id)
-}
-
-// Lets slots whose deadlines have passed be reused, without looking at any of them.
-pub fn Slots.recycle_expired(edit self, take batch: List<SlotId>) {
-  if not batch.is_empty() { @expired.push(batch) }
+  @vacant.push(id)
 }
 
 // The deadline that's recorded for a handle: 0 once it's freed, and none once its slot is reused.

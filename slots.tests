@@ -1,5 +1,5 @@
-fn Slots.issue(edit self, deadline: Tick) -> Handle {
-  @add(deadline) else panic("no test uses every slot")
+fn Slots.issue(edit self, deadline: Tick, now: Tick = 0) -> Handle {
+  @add(deadline, now) else panic("no test uses every slot")
 }
 
 test "a handle is live until just before its deadline" {
@@ -19,21 +19,25 @@ test "a freed handle isn't mistaken for the one that takes its slot" {
   expect slots.is_live(second, 0) and not slots.is_live(first, 0)
 }
 
-test "every slot of an expired batch is reused before the table grows" {
+test "expired slots are reused, so the table stays close to the number of items alive" {
+  alive = each(1, 100, 1000)
   var slots = Slots.new()
-  expired = List.filled_by(6, _ => slots.issue(10))
-  for batch in expired.chunks(3) { slots.recycle_expired(batch.map(handle => handle.slot)) }
+  handles = List.filled_by(10_000, now => slots.issue(now + alive, now))
+  expect slots.entries.size <= alive * 4 / 3 + 2 * sweep_period
+  for born, handle in handles { expect slots.is_live(handle, 9999) == (9999 < born + alive) }
+}
 
-  fresh = List.filled_by(6, _ => slots.issue(20))
-  expect slots.entries.size == 6
-  expect fresh.all(handle => slots.is_live(handle, 10))
-  expect not expired.any(handle => slots.is_live(handle, 10))
+test "the sweep doesn't list a freed slot twice" {
+  var slots = Slots.new()
+  for handle in List.filled_by(sweep_period - 1, _ => slots.issue(10)) { slots.free(handle.slot) }
+  fresh = List.filled_by(3 * sweep_period, _ => slots.issue(30, now: 20))
+  expect fresh.all(handle => slots.is_live(handle, 20))
 }
 
 test "a slot is retired before its generation can wrap around" {
   var slots = Slots {
     entries: [Slot { deadline: 0, generation: last_generation - 1 }],
-    freed: [SlotId(0)],
+    vacant: [SlotId(0)],
   }
 
   last = slots.issue(10)
