@@ -72,8 +72,11 @@ pub type Arena {
 
 // Makes an arena that holds at most segment_count * segment_size bytes of items.
 pub fn Arena.new(segment_count: SegmentCount, segment_size: SegmentSize = 65_536) -> Arena {
-  storage = Pool.new(segment_count, segment_size)
-  Arena { schedule: Schedule.new(storage.segments.size), pool: storage, slots: Slots.new() }
+  Arena {
+    pool: Pool.new(segment_count, segment_size),
+    slots: Slots.new(),
+    schedule: Schedule.new(),
+  }
 }
 
 // Stores a copy of the bytes, which can be read until just before the deadline.

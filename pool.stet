@@ -10,6 +10,13 @@ pub type SegmentCount = Int where 1 <= it <= 1 << 31
 // Whoever takes it gives another back before the arena's call returns.
 const spare_segments = 1
 
+// A list that starts as zeros gets small pages, which cost nothing until they're touched. One that
+// grows gets huge pages, which make random reads far quicker. So the memory starts as the first
+// kind, and is copied to the second once this much of it is in use. It isn't if a segment is larger
+// than a huge page, since growing would then touch much that may never be used.
+const huge_pages_from = 8 << 20
+const huge_page = 2 << 20
+
 pub data Segment {
   band_end: Tick = 0,
   used: Size = 0,  // Where the next item goes.
@@ -22,19 +29,15 @@ pub data Segment {
 
 pub type Pool {
   pub readonly segment_size: SegmentSize,
+  segment_count: SegmentCount,
   memory: List<u8>,
-  pub readonly segments: List<Segment>,
-  unused: List<SegmentId>,
+  pub readonly segments: List<Segment> = [],  // Those that have ever been used.
+  unused: List<SegmentId> = [],
 }
 
 pub fn Pool.new(segment_count: SegmentCount, segment_size: SegmentSize) -> Pool {
-  total = segment_count + spare_segments
-  Pool {
-    segment_size,
-    memory: List.filled(total * segment_size, u8(0)),
-    segments: List.filled(total, Segment {}),
-    unused: List.filled_by(total, i => SegmentId(u32(total - 1 - i))),
-  }
+  memory = List.filled((segment_count + spare_segments) * segment_size, u8(0))
+  Pool { segment_size, segment_count, memory }
 }
 
 // An empty item takes one byte, so that a segment's size limits the work of moving its items.
@@ -42,7 +45,7 @@ pub fn footprint(size: Size) -> Size { max(size, 1) }
 
 pub fn Pool.segment(self, id: SegmentId) -> read Segment { @segments[Int(id)] }
 
-pub fn Pool.free_segments(self) -> Int { @unused.size - spare_segments }
+pub fn Pool.free_segments(self) -> Int { @segment_count - @segments.size + @unused.size }
 
 pub fn Pool.can_append(self, id: SegmentId, bytes: Size) -> Bool {
   @segment(id).used + bytes <= @segment_size
@@ -70,9 +73,26 @@ pub fn Pool.bytes(self, block: Block) -> edit [u8] {
 
 // Takes an unused segment for a band.
 pub fn Pool.acquire(edit self, band_end: Tick) -> SegmentId {
-  id = @unused.pop() else panic("the caller checked that a segment is free")
+  id = @unused.pop() else @add_segment()
   @segments[Int(id)].band_end = band_end
   id
+}
+
+fn Pool.add_segment(edit self) -> SegmentId {
+  total = @segment_count + spare_segments
+  if @segments.size == total { panic("the caller checked that a segment is free") }
+
+  start = @segments.size * @segment_size
+  if @segment_size <= huge_page and start < huge_pages_from <= start + @segment_size {
+    var growing = List<u8>()
+    growing.reserve_exact(total * @segment_size)
+    growing.extend(@memory[..start])
+    @memory = growing
+  }
+
+  @memory.grow_to(start + @segment_size, 0)
+  @segments.push(Segment {})
+  SegmentId(u32(@segments.size - 1))
 }
 
 pub fn Pool.release(edit self, id: SegmentId, now: Tick) {

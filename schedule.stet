@@ -15,12 +15,8 @@ pub type Schedule {
   positions: List<u32>,  // Each segment's index in its band's list.
 }
 
-pub fn Schedule.new(segment_count: Size) -> Schedule {
-  Schedule {
-    wheel: List.filled(rows * row_size, Band {}),
-    ends: Heap(),
-    positions: List.filled(segment_count, u32(0)),
-  }
+pub fn Schedule.new() -> Schedule {
+  Schedule { wheel: List.filled(rows * row_size, Band {}), ends: Heap(), positions: [] }
 }
 
 // A row's ends are odd multiples of one power of two, and are less than 17 times that power away.
@@ -55,6 +51,7 @@ pub fn Schedule.add(edit self, end: Tick, segment: SegmentId) {
     @ends.push(end, is_earlier)
   }
 
+  @positions.grow_to(Int(segment) + 1, 0)
   @positions[Int(segment)] = u32(band.segments.size)
   band.segments.push(segment)
 }

@@ -3,7 +3,7 @@ import ./bands { band_end }
 fn ids(numbers: [u32]) -> List<SegmentId> { numbers.map(number => SegmentId(number)) }
 
 test "bands come out in order, and only once they have ended" {
-  var schedule = Schedule.new(3)
+  var schedule = Schedule.new()
   schedule.add(16, SegmentId(0))
   schedule.add(12, SegmentId(1))
   schedule.add(16, SegmentId(2))
@@ -14,7 +14,7 @@ test "bands come out in order, and only once they have ended" {
 }
 
 test "removing another segment leaves the open one open" {
-  var schedule = Schedule.new(4)
+  var schedule = Schedule.new()
   for id in ids([0, 1, 2, 3]) { schedule.add(8, id) }
   schedule.reopen(8, SegmentId(1))
 
