@@ -11,6 +11,7 @@ pub module
 
 part placement
 
+import hint
 import ./bands { Tick, band_end, to_tick, to_time }
 import ./pool { Pool, footprint }
 import ./schedule { Schedule }
@@ -163,7 +164,7 @@ pub fn Arena.extend(edit self, handle: Handle, deadline: MonotonicTime, now: Mon
 
 // Reclaims the segments of every band that has ended, with the same work for each segment however
 // many items it holds.
-pub fn Arena.expire(edit self, now: MonotonicTime) {
+pub inline fn Arena.expire(edit self, now: MonotonicTime) {
   claim @now == max(old @now, to_tick(now))
   claim every handle: Handle {
     @slots.deadline_of(handle) == (old @slots).deadline_of(handle)
@@ -172,9 +173,7 @@ pub fn Arena.expire(edit self, now: MonotonicTime) {
   tested claim @slots.prolongs_nothing(old @slots)
 
   @now = max(@now, to_tick(now))
-  while @schedule.pop_ended(@now) is some(segments) {
-    for segment in segments { @pool.release(segment, @now) }
-  }
+  if @schedule.has_ended_band(@now) { @reclaim_ended() }
 }
 
 // Returns the total size of the segments that were unused after the last call that edited the

@@ -5,14 +5,23 @@
 part of expiring
 
 // Returns a segment of the band that has room for this many bytes at its end.
-fn Arena.make_room(edit self, end: Tick, bytes: Size) -> SegmentId? {
+inline fn Arena.make_room(edit self, end: Tick, bytes: Size) -> SegmentId? {
   tested claim @slots.prolongs_nothing(old @slots)
 
-  if @schedule.open_segment(end) is some(open) {
-    if @pool.can_append(open, bytes) { return open }
+  if @schedule.open_segment(end) is some(open) and @pool.can_append(open, bytes) { return open }
+  @compact_or_grow(end, bytes)
+}
 
-    // Compacting a fuller segment could copy nearly all of it for each item that's added.
-    if @pool.is_sparse(open) and @pool.can_hold(open, bytes) { return @compact(open) }
+fn Arena.compact_or_grow(edit self, end: Tick, bytes: Size) -> SegmentId? {
+  tested claim @slots.prolongs_nothing(old @slots)
+
+  hint.no_inline()
+
+  // Compacting a fuller segment could copy nearly all of it for each item that's added.
+  if @schedule.open_segment(end) is some(open)
+      and @pool.is_sparse(open)
+      and @pool.can_hold(open, bytes) {
+    return @compact(open)
   }
 
   if @pool.free_segments() > 0 { @grow_band(end) } else { none }
@@ -49,15 +58,18 @@ fn Arena.move_to_band(edit self, slot: SlotId, end: Tick) fails ExtendError {
 }
 
 // Gives up the block of an item that has been freed or moved.
-fn Arena.vacate(edit self, block: Block) {
+inline fn Arena.vacate(edit self, block: Block) {
   tested claim @slots.prolongs_nothing(old @slots)
 
   @pool.remove(block)
-  if @pool.is_empty(block.segment) {
-    @reclaim_empty(block.segment)
-  } else if @pool.is_sparse(block.segment) {
-    @merge_or_reopen(block.segment)
-  }
+  if @pool.is_sparse(block.segment) { @tidy(block.segment) }
+}
+
+fn Arena.tidy(edit self, sparse: SegmentId) {
+  tested claim @slots.prolongs_nothing(old @slots)
+
+  hint.no_inline()
+  if @pool.is_empty(sparse) { @reclaim_empty(sparse) } else { @merge_or_reopen(sparse) }
 }
 
 // Merges a sparse segment with its band's open one. If they don't fit, the open one is more than
@@ -71,7 +83,7 @@ fn Arena.merge_or_reopen(edit self, sparse: SegmentId) {
 
 fn Arena.merge(edit self, sparse: SegmentId, open: SegmentId) {
   proved require @pool.segment(sparse).band_end == @pool.segment(open).band_end
-  proved require @pool.segment(sparse).live + @pool.segment(open).live <= @pool.segment_size
+  proved require Int(@pool.segment(sparse).live) + @pool.segment(open).live <= @pool.segment_size
 
   target = if @pool.can_append(open, @pool.segment(sparse).live) { open } else { @compact(open) }
   @evacuate(sparse, target)
@@ -93,4 +105,11 @@ fn Arena.evacuate(edit self, source: SegmentId, target: SegmentId) {
 fn Arena.reclaim_empty(edit self, segment: SegmentId) {
   @schedule.remove(@pool.segment(segment).band_end, segment)
   @pool.release(segment, @now)
+}
+
+fn Arena.reclaim_ended(edit self) {
+  hint.no_inline()
+  while @schedule.pop_ended(@now) is some(segments) {
+    for segment in segments { @pool.release(segment, @now) }
+  }
 }

@@ -19,8 +19,8 @@ const huge_page = 2 << 20
 
 pub data Segment {
   band_end: Tick = 0,
-  used: Size = 0,  // Where the next item goes.
-  live: Size = 0,  // The total footprint of the items that haven't been freed or moved.
+  used: u32 = 0,  // Where the next item goes.
+  live: u32 = 0,  // The total footprint of the items that haven't been freed or moved.
 
   // The slot of each item that was appended, in order. Taking one out would cost several cache
   // misses, so it stays even after the item has gone and the slot has been reused.
@@ -58,7 +58,7 @@ pub fn Pool.can_hold(self, id: SegmentId, bytes: Size) -> Bool {
 
 pub fn Pool.is_empty(self, id: SegmentId) -> Bool { @segment(id).live == 0 }
 
-pub fn Pool.is_sparse(self, id: SegmentId) -> Bool { 2 * @segment(id).live < @segment_size }
+pub fn Pool.is_sparse(self, id: SegmentId) -> Bool { 2 * Int(@segment(id).live) < @segment_size }
 
 pub fn Pool.can_merge(self, a: SegmentId, b: SegmentId) -> Bool {
   a != b and @segment(a).band_end == @segment(b).band_end and @can_hold(b, @segment(a).live)
@@ -107,16 +107,16 @@ pub fn Pool.append(edit self, id: SegmentId, slot: SlotId, size: Size) -> Block 
   require @can_append(id, footprint(size))
 
   edit segment = @segments[Int(id)]
-  block = Block { segment: id, offset: u32(segment.used), size: u32(size) }
+  block = Block { segment: id, offset: segment.used, size: u32(size) }
   segment.arrivals.push(slot)
-  segment.used += footprint(size)
-  segment.live += footprint(size)
+  segment.used += u32(footprint(size))
+  segment.live += u32(footprint(size))
   block
 }
 
 // Takes an item out of its segment, which leaves a hole where its bytes were.
 pub fn Pool.remove(edit self, block: Block) {
-  @segments[Int(block.segment)].live -= footprint(block.size)
+  @segments[Int(block.segment)].live -= u32(footprint(block.size))
 }
 
 // Empties one segment into another. Items that have expired are dropped instead of being copied.

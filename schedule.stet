@@ -9,10 +9,13 @@ const row_size = 16
 // The last segment is the open one, which takes new items. A cell that's unused has an end of 0.
 type Band { end: Tick = 0, segments: List<SegmentId> = [] }
 
+const no_end = (1 << 60) + 1
+
 pub type Schedule {
   wheel: List<Band>,
-  ends: Heap<Tick>,      // The end of each band that's in the wheel.
-  positions: List<u32>,  // Each segment's index in its band's list.
+  ends: Heap<Tick>,         // The end of each band that's in the wheel.
+  first_end: Int = no_end,  // The least of those, since every call that edits asks for it.
+  positions: List<u32>,     // Each segment's index in its band's list.
 }
 
 pub fn Schedule.new() -> Schedule {
@@ -49,6 +52,7 @@ pub fn Schedule.add(edit self, end: Tick, segment: SegmentId) {
   if band.end == 0 {
     band.end = end
     @ends.push(end, is_earlier)
+    @first_end = min(@first_end, end)
   }
 
   @positions.grow_to(Int(segment) + 1, 0)
@@ -73,12 +77,14 @@ pub fn Schedule.remove(edit self, end: Tick, segment: SegmentId) {
   if open != segment { @reopen(end, open) }
 }
 
+pub fn Schedule.has_ended_band(self, now: Tick) -> Bool { @first_end <= now }
+
 // Removes the earliest band if it has ended, and returns its segments.
 pub fn Schedule.pop_ended(edit self, now: Tick) -> List<SegmentId>? {
-  end: Tick = try @ends.peek()
-  if now < end { return none }
+  if not @has_ended_band(now) { return none }
 
-  @ends.pop(is_earlier)
+  end: Tick = try @ends.pop(is_earlier)
+  @first_end = @ends.peek() else no_end
   edit band = @wheel[cell(end)]
   band.end = 0
   band.segments.take()
