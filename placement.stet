@@ -21,7 +21,8 @@ fn Arena.compact_or_grow(edit self, end: Tick, bytes: Size) -> SegmentId? {
   if @schedule.open_segment(end) is some(open)
       and @pool.is_sparse(open)
       and @pool.can_hold(open, bytes) {
-    return @compact(open)
+    @pool.compact(open, edit @slots, @now)
+    return open
   }
 
   if @pool.free_segments() > 0 { @grow_band(end) } else { none }
@@ -31,15 +32,9 @@ fn Arena.compact_or_grow(edit self, end: Tick, bytes: Size) -> SegmentId? {
 // it stays open, since the item will fill most of the new segment.
 fn Arena.grow_band(edit self, end: Tick) -> SegmentId {
   previous = @schedule.open_segment(end)
-  segment = @start_segment(end)
-  if previous is some(open) and @pool.is_sparse(open) { @schedule.reopen(end, open) }
-  segment
-}
-
-// Gives a band an empty segment, as its open one.
-fn Arena.start_segment(edit self, end: Tick) -> SegmentId {
   segment = @pool.acquire(end)
   @schedule.add(end, segment)
+  if previous is some(open) and @pool.is_sparse(open) { @schedule.reopen(end, open) }
   segment
 }
 
@@ -85,21 +80,13 @@ fn Arena.merge(edit self, sparse: SegmentId, open: SegmentId) {
   proved require @pool.segment(sparse).band_end == @pool.segment(open).band_end
   proved require Int(@pool.segment(sparse).live) + @pool.segment(open).live <= @pool.segment_size
 
-  target = if @pool.can_append(open, @pool.segment(sparse).live) { open } else { @compact(open) }
-  @evacuate(sparse, target)
-  if @pool.is_empty(target) { @reclaim_empty(target) }  // Every item turned out to have expired.
-}
+  if not @pool.can_append(open, @pool.segment(sparse).live) {
+    @pool.compact(open, edit @slots, @now)
+  }
 
-// Replaces an open segment with one that has the same items and no holes, and returns that.
-fn Arena.compact(edit self, open: SegmentId) -> SegmentId {
-  target = @start_segment(@pool.segment(open).band_end)
-  @evacuate(open, target)
-  target
-}
-
-fn Arena.evacuate(edit self, source: SegmentId, target: SegmentId) {
-  @pool.move_survivors(source, target, edit @slots, @now)
-  @reclaim_empty(source)
+  @pool.merge(sparse, open, edit @slots, @now)
+  @reclaim_empty(sparse)
+  if @pool.is_empty(open) { @reclaim_empty(open) }  // Every item turned out to have expired.
 }
 
 fn Arena.reclaim_empty(edit self, segment: SegmentId) {

@@ -17,6 +17,9 @@ const spare_segments = 1
 const huge_pages_from = 8 << 20
 const huge_page = 2 << 20
 
+const cache_line = 64
+const prefetch_distance = 8  // A merge fetches each item this many turns before it copies it.
+
 pub data Segment {
   band_end: Tick = 0,
   used: u32 = 0,  // Where the next item goes.
@@ -119,28 +122,67 @@ pub fn Pool.remove(edit self, block: Block) {
   @segments[Int(block.segment)].live -= u32(footprint(block.size))
 }
 
-// Empties one segment into another. Items that have expired are dropped instead of being copied.
-pub fn Pool.move_survivors(
+// Moves one segment's items to the end of another, which leaves it empty. Items that have expired
+// are dropped instead of being copied.
+pub fn Pool.merge(edit self, source: SegmentId, target: SegmentId, edit slots: Slots, now: Tick) {
+  require @can_merge(source, target), @can_append(target, @segment(source).live)
+
+  @move_survivors(source, target, edit slots, now)
+}
+
+// Squeezes the holes and the expired items out of a segment. Doing that in place writes over bytes
+// that have just been read, and so are in the cache.
+pub fn Pool.compact(edit self, id: SegmentId, edit slots: Slots, now: Tick) {
+  @move_survivors(id, id, edit slots, now)
+}
+
+fn Pool.move_survivors(
   edit self,
   source: SegmentId,
   target: SegmentId,
   edit slots: Slots,
   now: Tick,
 ) {
-  require @can_merge(source, target), @can_append(target, @segment(source).live)
   tested claim slots.prolongs_nothing(old slots)
 
-  arrivals = @segments[Int(source)].arrivals.take()
-  @segments[Int(source)].live = 0
-  for i, slot in arrivals {
-    // Fetch each item's slot early, and then its bytes, so that the cache misses overlap.
-    if arrivals.get(i + 16) is some(later) { slots.prefetch(later) }
-    if arrivals.get(i + 8) is some(sooner) { @memory.prefetch(@address(slots.block(sooner))) }
+  edit emptied = @segments[Int(source)]
+  var arrivals = emptied.arrivals.take()
+  emptied.used = 0
+  emptied.live = 0
 
-    if now < slots.deadline(slot) and slots.block(slot).segment == source {
-      slots.block(slot) = @append_copy(target, slot, slots.block(slot))
-    }
+  first = gather_survivors(edit arrivals, source, slots, now)
+  survivors = arrivals[first..]
+  for slot in survivors.first_items(prefetch_distance) { @prefetch(slots.block(slot)) }
+  for i, slot in survivors {
+    if survivors.get(i + prefetch_distance) is some(later) { @prefetch(slots.block(later)) }
+    slots.block(slot) = @append_copy(target, slot, slots.block(slot))
   }
+}
+
+// Starts to fetch a block's first lines. The processor fetches the rest once it sees the copy.
+inline fn Pool.prefetch(self, block: Block) {
+  start = @address(block)
+  for line in 0..8 { @memory.prefetch(start + line * cache_line) }
+}
+
+// Moves the arrivals that are still in the segment to the end of the list, in order, and returns
+// where they start. A slot that was reused may be listed twice, and only its last entry is in
+// order.
+fn gather_survivors(edit arrivals: [SlotId], id: SegmentId, slots: Slots, now: Tick) -> Int {
+  for slot in reverse arrivals { slots.prefetch(slot) }
+
+  // Which ones survive can't be predicted, so they're gathered without a branch.
+  var start = arrivals.size, next_offset = 1 << 32
+  for i in reverse 0..arrivals.size {
+    slot = arrivals[i]
+    block = slots.block(slot)
+    survives = (now < slots.deadline(slot)) & (block.segment == id) & (block.offset < next_offset)
+    arrivals[start - 1] = slot
+    start -= Int(survives)
+    next_offset = if survives { block.offset } else { next_offset }
+  }
+
+  start
 }
 
 // Copies a block to the end of a segment, and returns the new block.

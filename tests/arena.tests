@@ -140,6 +140,26 @@ test "the holes in a sparse segment are reused, although it has no partner" {
   expect arena.survivors(handles + [added]) == "agh12345"
 }
 
+test "compaction doesn't write over an item that arrived between two users of one slot" {
+  var arena = Arena.new(1, 16)
+  first = arena.allocate("abc", at(1000), at(0))
+  kept = arena.allocate("de", at(1000), at(0))
+  padding = arena.allocate("fghijklm", at(1000), at(0))
+  arena.free(first, at(0))
+  second = arena.allocate("123", at(1000), at(0))
+  arena.free(padding, at(0))
+  third = arena.allocate("45678901234", at(1000), at(0))
+  expect arena.survivors([first, kept, padding, second, third]) == "de12345678901234"
+}
+
+test "items keep their bytes as a large arena fills up" {
+  (segment_count, segment_size) = each((12, 1_000_000), (10, 1 << 20), (4, 3 << 20))
+  var arena = Arena.new(segment_count, segment_size)
+  handles = List.filled_by(segment_count, i => arena.allocate("{i}", at(1000 << i), at(0)))
+  for i, handle in handles { expect arena.text(handle, 0) == "{i}" }
+  expect arena.allocate("x", at(1), at(0)) fails :full
+}
+
 test "a large item doesn't strand the room in a sparse segment" {
   var arena = Arena.new(2, 8)
   handles = ["ab", "cdefghij", "klmnop"].map(text => arena.allocate(text, at(1000), at(0)))
