@@ -59,6 +59,9 @@ pub type Arena {
   schedule: Schedule,
   now: Tick = 0,  // Every band that ends at or before this time has been reclaimed.
 }
+  // A vacant slot's deadline reads as the epoch, so that has to be in the past.
+  claim @slots.epoch <= @now
+
   // Only `extend` makes a deadline later.
   claim every pub method except [get, extend] {
     every any_handle: Handle { @slots.is_no_later(any_handle, old @slots) }
@@ -98,9 +101,9 @@ pub fn Arena.allocate(edit self, bytes: [u8], deadline: MonotonicTime, now: Mono
   if bytes.size > @pool.segment_size { fail :too_large }
 
   segment = @make_room(band_end(until, @now), footprint(bytes.size)) else fail :full
-  handle = @slots.add(until, @now) else fail :out_of_handles
+  handle = @slots.add(@now) else fail :out_of_handles
   block = @pool.append(segment, handle.slot, bytes.size)
-  @slots.block(handle.slot) = block
+  @slots.set(handle.slot, until, block)
   @pool.bytes(block).copy_from(bytes)
   handle
 }
@@ -112,7 +115,7 @@ pub fn Arena.get(self, handle: Handle, now: MonotonicTime) -> edit [u8]? {
 }
 
 // Says whether an item can still be read.
-pub fn Arena.has(self, handle: Handle, now: MonotonicTime) -> Bool {
+pub inline fn Arena.has(self, handle: Handle, now: MonotonicTime) -> Bool {
   claim if @is_gone(handle) { not result }
   claim every deadline: MonotonicTime {
     if @expires_at(handle, deadline) { result == (now < deadline) }
@@ -135,8 +138,9 @@ pub fn Arena.free(edit self, handle: Handle, now: MonotonicTime) -> ignorable Bo
   @expire(now)
   if not @has(handle, now) { return false }
 
+  block = @slots.block(handle.slot)
   @slots.free(handle.slot)
-  @vacate(@slots.block(handle.slot))
+  @vacate(@pool.segment_of(block), block.size)
   true
 }
 
@@ -155,11 +159,13 @@ pub fn Arena.extend(edit self, handle: Handle, deadline: MonotonicTime, now: Mon
   if not @has(handle, now) { fail :gone }
   if until < @slots.deadline(handle.slot) { fail :earlier_deadline }
 
-  if until > @pool.segment(@slots.block(handle.slot).segment).band_end {
-    @move_to_band(handle.slot, band_end(until, @now))
+  block = @slots.block(handle.slot)
+  segment = @pool.segment_of(block)
+  if until <= @pool.segment(segment).band_end {
+    @slots.set(handle.slot, until, block)
+  } else {
+    @move_to_band(handle.slot, segment, until)
   }
-
-  @slots.set_deadline(handle.slot, until)
 }
 
 // Reclaims the segments of every band that has ended, with the same work for each segment however

@@ -97,7 +97,7 @@ fn Trial.expect_same_items(self) {
 
     // Its segment hasn't been reclaimed, and is due neither too early nor too late.
     block = @arena.slots.block(item.handle.slot)
-    segment = @arena.pool.segment(block.segment)
+    segment = @arena.pool.segment(@arena.pool.segment_of(block))
     expect segment.arrivals.has(item.handle.slot)
     expect item.deadline <= segment.band_end <= item.due
   }
@@ -105,7 +105,7 @@ fn Trial.expect_same_items(self) {
 
 fn Trial.expect_sound_segments(self) {
   readable_items = @items.filter(item => item.is_readable(@now))
-  blocks = readable_items.map(item => copy @arena.slots.block(item.handle.slot))
+  blocks = readable_items.map(item => @arena.slots.block(item.handle.slot))
   expired_items = @items.filter(item => item.deadline <= @now < item.due)
   var in_use = 0
   for index, segment in @arena.pool.segments {
@@ -115,9 +115,11 @@ fn Trial.expect_sound_segments(self) {
     expect @now < segment.band_end and @arena.schedule.segments(segment.band_end).has(id)
 
     var next_offset = 0, readable = 0
-    for block in blocks.filter(each => each.segment == id).sorted_by(each => each.offset) {
-      expect next_offset <= block.offset
-      next_offset = block.offset + max(block.size, 1)
+    own_blocks = blocks.filter(each => each.address / @segment_size == index)
+    for block in own_blocks.sorted_by(each => each.address) {
+      offset = block.address % @segment_size
+      expect next_offset <= offset
+      next_offset = offset + max(block.size, 1)
       readable += max(block.size, 1)
     }
 

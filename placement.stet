@@ -38,26 +38,28 @@ fn Arena.grow_band(edit self, end: Tick) -> SegmentId {
   segment
 }
 
-fn Arena.move_to_band(edit self, slot: SlotId, end: Tick) fails ExtendError {
-  tested claim @slots.prolongs_nothing(old @slots)
-
+// Moves an item to the band of its new deadline, and gives it that deadline.
+fn Arena.move_to_band(edit self, slot: SlotId, source: SegmentId, deadline: Tick)
+    fails ExtendError {
+  end = band_end(deadline, @now)
   block = @slots.block(slot)
+  @pool.prefetch(block)
   target = @make_room(end, footprint(block.size)) else {
     // An item that's alone can take the spare segment, since it leaves its own empty.
-    if @pool.segment(block.segment).live > footprint(block.size) { fail :full }
+    if @pool.segment(source).live > footprint(block.size) { fail :full }
     @grow_band(end)
   }
 
-  @slots.block(slot) = @pool.append_copy(target, slot, block)
-  @vacate(block)
+  @slots.set(slot, deadline, @pool.append_copy(target, slot, block))
+  @vacate(source, block.size)
 }
 
-// Gives up the block of an item that has been freed or moved.
-inline fn Arena.vacate(edit self, block: Block) {
+// Gives up the room of an item that has been freed or moved.
+inline fn Arena.vacate(edit self, segment: SegmentId, size: Size) {
   tested claim @slots.prolongs_nothing(old @slots)
 
-  @pool.remove(block)
-  if @pool.is_sparse(block.segment) { @tidy(block.segment) }
+  @pool.remove(segment, size)
+  if @pool.is_sparse(segment) { @tidy(segment) }
 }
 
 fn Arena.tidy(edit self, sparse: SegmentId) {

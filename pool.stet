@@ -67,11 +67,14 @@ pub fn Pool.can_merge(self, a: SegmentId, b: SegmentId) -> Bool {
   a != b and @segment(a).band_end == @segment(b).band_end and @can_hold(b, @segment(a).live)
 }
 
-fn Pool.address(self, block: Block) -> Int { Int(block.segment) * @segment_size + block.offset }
+fn Pool.start(self, id: SegmentId) -> Size { Int(id) * @segment_size }
+
+pub fn Pool.segment_of(self, block: Block) -> SegmentId {
+  SegmentId(u32(block.address / @segment_size))
+}
 
 pub fn Pool.bytes(self, block: Block) -> edit [u8] {
-  start = @address(block)
-  @memory[start..start + block.size]
+  @memory[block.address..block.address + block.size]
 }
 
 // Takes an unused segment for a band.
@@ -109,8 +112,9 @@ pub fn Pool.release(edit self, id: SegmentId, now: Tick) {
 pub fn Pool.append(edit self, id: SegmentId, slot: SlotId, size: Size) -> Block {
   require @can_append(id, footprint(size))
 
+  start = @start(id)
   edit segment = @segments[Int(id)]
-  block = Block { segment: id, offset: segment.used, size: u32(size) }
+  block = Block { address: start + segment.used, size: u32(size) }
   segment.arrivals.push(slot)
   segment.used += u32(footprint(size))
   segment.live += u32(footprint(size))
@@ -118,8 +122,8 @@ pub fn Pool.append(edit self, id: SegmentId, slot: SlotId, size: Size) -> Block 
 }
 
 // Takes an item out of its segment, which leaves a hole where its bytes were.
-pub fn Pool.remove(edit self, block: Block) {
-  @segments[Int(block.segment)].live -= u32(footprint(block.size))
+pub fn Pool.remove(edit self, id: SegmentId, size: Size) {
+  @segments[Int(id)].live -= u32(footprint(size))
 }
 
 // Moves one segment's items to the end of another, which leaves it empty. Items that have expired
@@ -150,44 +154,50 @@ fn Pool.move_survivors(
   emptied.used = 0
   emptied.live = 0
 
-  first = gather_survivors(edit arrivals, source, slots, now)
+  first = @gather_survivors(edit arrivals, source, slots, now)
   survivors = arrivals[first..]
   for slot in survivors.first_items(prefetch_distance) { @prefetch(slots.block(slot)) }
   for i, slot in survivors {
     if survivors.get(i + prefetch_distance) is some(later) { @prefetch(slots.block(later)) }
-    slots.block(slot) = @append_copy(target, slot, slots.block(slot))
+    slots.set(slot, slots.deadline(slot), @append_copy(target, slot, slots.block(slot)))
   }
 }
 
 // Starts to fetch a block's first lines. The processor fetches the rest once it sees the copy.
-inline fn Pool.prefetch(self, block: Block) {
-  start = @address(block)
-  for line in 0..8 { @memory.prefetch(start + line * cache_line) }
+pub inline fn Pool.prefetch(self, block: Block) {
+  for line in 0..8 { @memory.prefetch(block.address + line * cache_line) }
 }
 
 // Moves the arrivals that are still in the segment to the end of the list, in order, and returns
 // where they start. A slot that was reused may be listed twice, and only its last entry is in
 // order.
-fn gather_survivors(edit arrivals: [SlotId], id: SegmentId, slots: Slots, now: Tick) -> Int {
+fn Pool.gather_survivors(
+  self,
+  edit arrivals: [SlotId],
+  id: SegmentId,
+  slots: Slots,
+  now: Tick,
+) -> Int {
   for slot in reverse arrivals { slots.prefetch(slot) }
 
   // Which ones survive can't be predicted, so they're gathered without a branch.
-  var start = arrivals.size, next_offset = 1 << 32
+  start = @start(id)
+  var first = arrivals.size, limit = start + @segment_size
   for i in reverse 0..arrivals.size {
     slot = arrivals[i]
-    block = slots.block(slot)
-    survives = (now < slots.deadline(slot)) & (block.segment == id) & (block.offset < next_offset)
-    arrivals[start - 1] = slot
-    start -= Int(survives)
-    next_offset = if survives { block.offset } else { next_offset }
+    address = slots.block(slot).address
+    survives = (now < slots.deadline(slot)) & (start <= address) & (address < limit)
+    arrivals[first - 1] = slot
+    first -= Int(survives)
+    limit = if survives { address } else { limit }
   }
 
-  start
+  first
 }
 
 // Copies a block to the end of a segment, and returns the new block.
 pub fn Pool.append_copy(edit self, id: SegmentId, slot: SlotId, original: Block) -> Block {
   block = @append(id, slot, original.size)
-  @memory.copy_items(@address(original), @address(block), block.size)
+  @memory.copy_items(original.address, block.address, block.size)
   block
 }

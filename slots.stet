@@ -21,16 +21,29 @@ pub type Handle { internal readonly slot: SlotId, generation: u32 }
 
 pub Handle is Equal
 
-// Where an item's bytes are.
-pub data Block { segment: SegmentId, offset: u32, size: u32 }
+// An item's bytes are `size` bytes from `address` in the pool's memory.
+pub data Block { address: Size, size: u32 }
 
-const unplaced = Block { segment: SegmentId(0), offset: 0, size: 0 }
+// Nearly every call waits for a slot to come from memory, so it's packed into 16 bytes. `packed` is
+// the time from the table's epoch to the deadline, times 2^16, plus the size. That time is 0 once
+// the slot has been listed as vacant.
+//
+// An item that doesn't fit has a `packed` of -1, and a WideSlot too. That's one of 64 KiB or more,
+// one that's beyond the first 4 GiB of memory, or one that's due over four years after the epoch.
+type Slot { packed: Int where -1 <= it, generation: u32, address: u32 }
 
-// The deadline is 0 once the slot has been listed as vacant.
-type Slot { deadline: Tick, generation: u32, block: Block = unplaced }
+type WideSlot { deadline: Tick, address_high: u32 where it <= 1 << 24, size: u32 }
+
+const wide_mark = -1
+const size_bits = 16
+const size_limit = 1 << size_bits
+const span_limit = 1 << 47
+const address_limit = 1 << 32
 
 pub type Slots {
   entries: List<Slot> = [],
+  wide: List<WideSlot> = [],     // It has the same indexes, and only grows as far as it's needed.
+  pub readonly epoch: Tick = 0,  // When the first item was added.
   vacant: List<SlotId> = [],
   next_to_sweep: Size = 0,
   adds_until_sweep: Int = sweep_period,
@@ -38,28 +51,62 @@ pub type Slots {
 
 pub fn Slots.new() -> Slots { Slots {} }
 
-pub fn Slots.is_live(self, handle: Handle, now: Tick) -> Bool {
-  claim result == (@deadline_of(handle) is some(deadline) and now < deadline)
+pub inline fn Slots.is_live(self, handle: Handle, now: Tick) -> Bool {
+  tested claim result == (@deadline_of(handle) is some(deadline) and now < deadline)
 
   slot = @entries.get(Int(handle.slot)) else return false
-  slot.generation == handle.generation and now < slot.deadline
+  slot.generation == handle.generation and now < @deadline(handle.slot)
 }
 
 pub fn Slots.prefetch(self, id: SlotId) { @entries.prefetch(Int(id)) }
 
-pub fn Slots.deadline(self, id: SlotId) -> Tick { @entries[Int(id)].deadline }
+pub inline fn Slots.deadline(self, id: SlotId) -> Int {
+  slot = @entries[Int(id)]
+  if slot.packed == wide_mark {
+    hint.cold_path()
+    return @wide[Int(id)].deadline
+  }
 
-pub fn Slots.set_deadline(edit self, id: SlotId, deadline: Tick) {
-  @entries[Int(id)].deadline = deadline
+  @epoch + (slot.packed >> size_bits)
 }
 
-pub fn Slots.block(self, id: SlotId) -> edit Block { @entries[Int(id)].block }
+pub inline fn Slots.block(self, id: SlotId) -> Block {
+  slot = @entries[Int(id)]
+  if slot.packed == wide_mark {
+    hint.cold_path()
+    wide = @wide[Int(id)]
+    return Block { address: Int(wide.address_high) * address_limit + slot.address, size: wide.size }
+  }
 
-// Returns a handle for a new item, whose block the caller has to set. Returns none if all 2^32
-// slots are taken.
-pub fn Slots.add(edit self, deadline: Tick, now: Tick) -> Handle? {
+  Block { address: slot.address, size: u32(slot.packed & (size_limit - 1)) }
+}
+
+// Records an item's deadline, and where it is.
+pub inline fn Slots.set(edit self, id: SlotId, deadline: Tick, block: Block) {
+  span = deadline - @epoch
+  if 0 < span < span_limit and block.size < size_limit and block.address < address_limit {
+    edit slot = @entries[Int(id)]
+    slot.packed = span * size_limit + block.size
+    slot.address = u32(block.address)
+  } else {
+    @set_wide(id, deadline, block)
+  }
+}
+
+fn Slots.set_wide(edit self, id: SlotId, deadline: Tick, block: Block) {
+  hint.no_inline()
+  wide = WideSlot { deadline, address_high: u32(block.address / address_limit), size: block.size }
+  @wide.grow_to(Int(id) + 1, wide)
+  @wide[Int(id)] = wide
+  @entries[Int(id)].packed = wide_mark
+  @entries[Int(id)].address = u32(block.address % address_limit)
+}
+
+// Returns a handle for a new item, which finds nothing until the caller has called `set`. Returns
+// none if all 2^32 slots are taken.
+pub inline fn Slots.add(edit self, now: Tick) -> Handle? {
   tested claim if result is some(handle) {
-    @deadline_of(handle) == deadline and not (old self).has_issued(handle)
+    @deadline_of(handle) is not none and not (old self).has_issued(handle)
   } else {
     old @entries.size >= 1 << 32
   }
@@ -73,12 +120,12 @@ pub fn Slots.add(edit self, deadline: Tick, now: Tick) -> Handle? {
     edit slot = @entries[Int(id)]
     if slot.generation == last_generation { continue }
     slot.generation += 1
-    slot.deadline = deadline
     return Handle { slot: id, generation: slot.generation }
   }
 
   index = try u32.of(@entries.size)
-  @entries.push(Slot { deadline, generation: 0 })
+  if index == 0 { @epoch = now }
+  @entries.push(Slot { packed: 0, generation: 0, address: 0 })
   Handle { slot: SlotId(index), generation: 0 }
 }
 
@@ -93,8 +140,9 @@ fn Slots.sweep(edit self, now: Tick) {
   // Which slots have expired can't be predicted, so they're gathered without a branch.
   var expired = [u32(0); sweep_length], count = 0
   for index in start..end {
+    deadline = @deadline(SlotId(u32(index)))
     expired[count] = u32(index)
-    count += Int((0 < @entries[index].deadline) & (@entries[index].deadline <= now))
+    count += Int((@epoch < deadline) & (deadline <= now))
   }
 
   for index in expired[..count] { @free(SlotId(index)) }
@@ -104,14 +152,15 @@ fn Slots.sweep(edit self, now: Tick) {
 
 // Makes an item unreadable, and lets its slot be reused.
 pub fn Slots.free(edit self, id: SlotId) {
-  @entries[Int(id)].deadline = 0
+  @entries[Int(id)].packed = 0
   @vacant.push(id)
 }
 
-// The deadline that's recorded for a handle: 0 once it's freed, and none once its slot is reused.
+// The deadline that's recorded for a handle: the epoch once it's freed, and none once its slot is
+// reused.
 pub spec fn Slots.deadline_of(self, handle: Handle) -> Int? {
   slot = try @entries.get(Int(handle.slot))
-  if slot.generation == handle.generation { slot.deadline } else { none }
+  if slot.generation == handle.generation { @deadline(handle.slot) } else { none }
 }
 
 pub spec fn Slots.has_issued(self, handle: Handle) -> Bool {
@@ -129,6 +178,7 @@ pub spec fn Slots.is_no_later(self, handle: Handle, before: Slots) -> Bool {
 // Since `before`, no slot has been reused, and no deadline has become later.
 pub spec fn Slots.prolongs_nothing(self, before: Slots) -> Bool {
   @entries.size == before.entries.size and every i, slot in @entries {
-    slot.generation == before.entries[i].generation and slot.deadline <= before.entries[i].deadline
+    slot.generation == before.entries[i].generation
+      and @deadline(SlotId(u32(i))) <= before.deadline(SlotId(u32(i)))
   }
 }

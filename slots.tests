@@ -1,5 +1,7 @@
 fn Slots.issue(edit self, deadline: Tick, now: Tick = 0) -> Handle {
-  @add(deadline, now) else panic("no test uses every slot")
+  handle = @add(now) else panic("no test uses every slot")
+  @set(handle.slot, deadline, Block { address: 0, size: 0 })
+  handle
 }
 
 test "a handle is live until just before its deadline" {
@@ -36,7 +38,7 @@ test "the sweep doesn't list a freed slot twice" {
 
 test "a slot is retired before its generation can wrap around" {
   var slots = Slots {
-    entries: [Slot { deadline: 0, generation: last_generation - 1 }],
+    entries: [Slot { packed: 0, generation: last_generation - 1, address: 0 }],
     vacant: [SlotId(0)],
   }
 
@@ -44,4 +46,27 @@ test "a slot is retired before its generation can wrap around" {
   expect last.slot == SlotId(0)
   slots.free(last.slot)
   expect slots.issue(10).slot == SlotId(1)
+}
+
+test "a slot keeps what it was given, on both sides of each limit of the packed form" {
+  epoch = each(0, 1 << 59)
+  deadline = epoch + each(1, span_limit - 1, span_limit, 1 << 59)
+  block = Block {
+    address: each(0, address_limit - 1, address_limit, (1 << 56) - 1),
+    size: u32(each(0, size_limit - 1, size_limit, 1 << 31)),
+  }
+
+  var slots = Slots.new()
+  neighbor = slots.issue(epoch + 7, epoch)
+  handle = slots.issue(epoch + each(1, span_limit), epoch)
+  slots.set(handle.slot, deadline, block)
+  expect slots.deadline(handle.slot) == deadline and slots.block(handle.slot) == block
+  expect slots.is_live(handle, deadline - 1) and not slots.is_live(handle, deadline)
+  expect slots.deadline(neighbor.slot) == epoch + 7
+}
+
+test "the sweep finds wide slots too" {
+  var slots = Slots.new()
+  for turn in 0..1000 { _ = slots.issue((turn + 1) * span_limit, turn * span_limit) }
+  expect slots.entries.size <= 2 * sweep_period
 }

@@ -160,6 +160,20 @@ test "items keep their bytes as a large arena fills up" {
   expect arena.allocate("x", at(1), at(0)) fails :full
 }
 
+test "an item of 64 KiB survives a merge, and an extension to the end of time" {
+  size = each(65_535, 65_536)
+  var arena = Arena.new(2, 200_000)
+  contents = List.filled_by(size, i => u8.wrap(i / 3))
+  padding = arena.allocate(List.filled(130_000, u8(1)), at(1000), at(0))
+  large = arena.allocate(contents, at(1000), at(0))
+  _ = arena.allocate(List.filled(10_000, u8(2)), at(1000), at(0))
+  arena.free(padding, at(0))
+  expect arena.free_bytes() == 200_000
+
+  arena.extend(large, MonotonicTime.distant_future(), at(0))
+  expect arena.get(large, at(1 << 59)) is some(bytes) and bytes == contents
+}
+
 test "a large item doesn't strand the room in a sparse segment" {
   var arena = Arena.new(2, 8)
   handles = ["ab", "cdefghij", "klmnop"].map(text => arena.allocate(text, at(1000), at(0)))
