@@ -110,7 +110,7 @@ pub fn Arena.allocate(edit self, bytes: [u8], deadline: MonotonicTime, now: Mono
 
 // Returns an item's bytes without copying them, or none if it has expired or been freed. Write
 // "if edit arena.get(handle, now) is some(bytes)" to change them in place.
-pub fn Arena.get(self, handle: Handle, now: MonotonicTime) -> edit [u8]? {
+pub inline fn Arena.get(self, handle: Handle, now: MonotonicTime) -> edit [u8]? {
   if @has(handle, now) { @pool.bytes(@slots.block(handle.slot)) } else { none }
 }
 

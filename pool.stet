@@ -80,7 +80,7 @@ pub fn Pool.bytes(self, block: Block) -> edit [u8] {
 // Takes an unused segment for a band.
 pub fn Pool.acquire(edit self, band_end: Tick) -> SegmentId {
   id = @unused.pop() else @add_segment()
-  @segments[Int(id)].band_end = band_end
+  @segments[Int(id)] = Segment { band_end }
   id
 }
 
@@ -101,11 +101,13 @@ fn Pool.add_segment(edit self) -> SegmentId {
   SegmentId(u32(@segments.size - 1))
 }
 
+// Makes a segment unused. It keeps its arrivals until it's acquired again, since giving back the
+// memory of a long list takes longer than that of a short one.
 pub fn Pool.release(edit self, id: SegmentId, now: Tick) {
   require @is_empty(id) or @segment(id).band_end <= now
 
   @unused.push(id)
-  @segments[Int(id)] = Segment {}
+  @segments[Int(id)].live = 0
 }
 
 // Reserves a block at the end of a segment. The caller has to fill it.
