@@ -86,14 +86,14 @@ pub fn Arena.new(segment_count: SegmentCount, segment_size: SegmentSize = 65_536
 // Stores a copy of the bytes, which can be read until just before the deadline.
 pub fn Arena.allocate(edit self, bytes: [u8], deadline: MonotonicTime, now: MonotonicTime) -> Handle
     fails AllocateError {
-  tested claim if succeeds { @get(result, now) is some(stored) and stored == bytes }
-  tested claim if succeeds {
+  claim if succeeds { @get(result, now) is some(stored) and stored == bytes }
+  claim if succeeds {
     @expires_at(result, deadline) and not (old @slots).has_issued(result)
   }
 
-  tested claim (fails :deadline_passed) == (deadline <= now or to_tick(deadline) <= old @now)
-  tested claim if fails :too_large { bytes.size > @pool.segment_size }
-  tested claim if fails :full { @pool.free_segments() <= 0 }
+  claim (fails :deadline_passed) == (deadline <= now or to_tick(deadline) <= old @now)
+  claim if fails :too_large { bytes.size > @pool.segment_size }
+  claim if fails :full { @pool.free_segments() <= 0 }
 
   @expire(now)
   until = to_tick(deadline)
@@ -132,8 +132,8 @@ pub fn Arena.deadline(self, handle: Handle, now: MonotonicTime) -> MonotonicTime
 // Frees an item before its deadline. Returns false if it had already expired or been freed. If that
 // leaves its segment less than half full, the segment may be merged with another.
 pub fn Arena.free(edit self, handle: Handle, now: MonotonicTime) -> ignorable Bool {
-  tested claim result == (old self).has(handle, now)
-  tested claim if result { @is_gone(handle) }
+  claim result == (old self).has(handle, now)
+  claim if result { @is_gone(handle) }
 
   @expire(now)
   if not @has(handle, now) { return false }
@@ -148,9 +148,9 @@ pub fn Arena.free(edit self, handle: Handle, now: MonotonicTime) -> ignorable Bo
 // After a failure, the item is as it was.
 pub fn Arena.extend(edit self, handle: Handle, deadline: MonotonicTime, now: MonotonicTime)
     fails ExtendError {
-  tested claim (fails :gone) == not (old self).has(handle, now)
-  tested claim if succeeds { @expires_at(handle, deadline) }
-  tested claim every other: Handle {
+  claim (fails :gone) == not (old self).has(handle, now)
+  claim if succeeds { @expires_at(handle, deadline) }
+  claim every other: Handle {
     (succeeds and other == handle) or @slots.is_no_later(other, old @slots)
   }
 
@@ -176,7 +176,7 @@ pub inline fn Arena.expire(edit self, now: MonotonicTime) {
     @slots.deadline_of(handle) == (old @slots).deadline_of(handle)
   }
 
-  tested claim @slots.prolongs_nothing(old @slots)
+  claim @slots.keeps_deadlines(old @slots)
 
   @now = max(@now, to_tick(now))
   if @schedule.has_ended_band(@now) { @reclaim_ended() }

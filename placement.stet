@@ -6,14 +6,14 @@ part of expiring
 
 // Returns a segment of the band that has room for this many bytes at its end.
 inline fn Arena.make_room(edit self, end: Tick, bytes: Size) -> SegmentId? {
-  tested claim @slots.prolongs_nothing(old @slots)
+  claim @slots.keeps_deadlines(old @slots)
 
   if @schedule.open_segment(end) is some(open) and @pool.can_append(open, bytes) { return open }
   @compact_or_grow(end, bytes)
 }
 
 fn Arena.compact_or_grow(edit self, end: Tick, bytes: Size) -> SegmentId? {
-  tested claim @slots.prolongs_nothing(old @slots)
+  claim @slots.keeps_deadlines(old @slots)
 
   hint.no_inline()
 
@@ -41,6 +41,12 @@ fn Arena.grow_band(edit self, end: Tick) -> SegmentId {
 // Moves an item to the band of its new deadline, and gives it that deadline.
 fn Arena.move_to_band(edit self, slot: SlotId, source: SegmentId, deadline: Tick)
     fails ExtendError {
+  claim if succeeds {
+    @slots.changes_one_deadline(old @slots, slot, deadline)
+  } else {
+    @slots.keeps_deadlines(old @slots)
+  }
+
   end = band_end(deadline, @now)
   block = @slots.block(slot)
   @pool.prefetch(block)
@@ -56,14 +62,14 @@ fn Arena.move_to_band(edit self, slot: SlotId, source: SegmentId, deadline: Tick
 
 // Gives up the room of an item that has been freed or moved.
 inline fn Arena.vacate(edit self, segment: SegmentId, size: Size) {
-  tested claim @slots.prolongs_nothing(old @slots)
+  claim @slots.keeps_deadlines(old @slots)
 
   @pool.remove(segment, size)
   if @pool.is_sparse(segment) { @tidy(segment) }
 }
 
 fn Arena.tidy(edit self, sparse: SegmentId) {
-  tested claim @slots.prolongs_nothing(old @slots)
+  claim @slots.keeps_deadlines(old @slots)
 
   hint.no_inline()
   if @pool.is_empty(sparse) { @reclaim_empty(sparse) } else { @merge_or_reopen(sparse) }

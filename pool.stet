@@ -149,7 +149,7 @@ fn Pool.move_survivors(
   edit slots: Slots,
   now: Tick,
 ) {
-  tested claim slots.prolongs_nothing(old slots)
+  claim slots.keeps_deadlines(old slots)
 
   edit emptied = @segments[Int(source)]
   var arrivals = emptied.arrivals.take()

@@ -52,7 +52,7 @@ pub type Slots {
 pub fn Slots.new() -> Slots { Slots {} }
 
 pub inline fn Slots.is_live(self, handle: Handle, now: Tick) -> Bool {
-  tested claim result == (@deadline_of(handle) is some(deadline) and now < deadline)
+  claim result == (@deadline_of(handle) is some(deadline) and now < deadline)
 
   slot = @entries.get(Int(handle.slot)) else return false
   slot.generation == handle.generation and now < @deadline(handle.slot)
@@ -61,6 +61,8 @@ pub inline fn Slots.is_live(self, handle: Handle, now: Tick) -> Bool {
 pub fn Slots.prefetch(self, id: SlotId) { @entries.prefetch(Int(id)) }
 
 pub inline fn Slots.deadline(self, id: SlotId) -> Int {
+  claim result == @deadline_at(Int(id))
+
   slot = @entries[Int(id)]
   if slot.packed == wide_mark {
     hint.cold_path()
@@ -83,6 +85,9 @@ pub inline fn Slots.block(self, id: SlotId) -> Block {
 
 // Records an item's deadline, and where it is.
 pub inline fn Slots.set(edit self, id: SlotId, deadline: Tick, block: Block) {
+  claim @changes_one_deadline(old self, id, deadline)
+  claim @block(id) == block
+
   span = deadline - @epoch
   if 0 < span < span_limit and block.size < size_limit and block.address < address_limit {
     edit slot = @entries[Int(id)]
@@ -95,9 +100,13 @@ pub inline fn Slots.set(edit self, id: SlotId, deadline: Tick, block: Block) {
 
 fn Slots.set_wide(edit self, id: SlotId, deadline: Tick, block: Block) {
   hint.no_inline()
-  wide = WideSlot { deadline, address_high: u32(block.address / address_limit), size: block.size }
-  @wide.grow_to(Int(id) + 1, wide)
-  @wide[Int(id)] = wide
+  @wide.grow_to(Int(id) + 1, WideSlot { deadline: 0, address_high: 0, size: 0 })
+  @wide[Int(id)] = WideSlot {
+    deadline,
+    address_high: u32(block.address / address_limit),
+    size: block.size,
+  }
+
   @entries[Int(id)].packed = wide_mark
   @entries[Int(id)].address = u32(block.address % address_limit)
 }
@@ -105,13 +114,14 @@ fn Slots.set_wide(edit self, id: SlotId, deadline: Tick, block: Block) {
 // Returns a handle for a new item, which finds nothing until the caller has called `set`. Returns
 // none if all 2^32 slots are taken.
 pub inline fn Slots.add(edit self, now: Tick) -> Handle? {
-  tested claim if result is some(handle) {
+  claim if result is some(handle) {
     @deadline_of(handle) is not none and not (old self).has_issued(handle)
   } else {
     old @entries.size >= 1 << 32
   }
 
-  tested claim every other: Handle { @is_no_later(other, old self) }
+  claim every other: Handle { @is_no_later(other, old self) }
+  claim @epoch == old @epoch or @epoch == now
 
   @adds_until_sweep -= 1
   if @adds_until_sweep == 0 { @sweep(now) }
@@ -131,7 +141,7 @@ pub inline fn Slots.add(edit self, now: Tick) -> Handle? {
 
 // Frees the expired slots in the next stretch of the table.
 fn Slots.sweep(edit self, now: Tick) {
-  tested claim @prolongs_nothing(old self)
+  claim @frees_only_expired(old self, now)
 
   hint.no_inline()
   start = @next_to_sweep
@@ -140,27 +150,45 @@ fn Slots.sweep(edit self, now: Tick) {
   // Which slots have expired can't be predicted, so they're gathered without a branch.
   var expired = [u32(0); sweep_length], count = 0
   for index in start..end {
+    invariant every i in 0..count { @epoch < @deadline_at(expired[i]) <= now }
+
     deadline = @deadline(SlotId(u32(index)))
     expired[count] = u32(index)
     count += Int((@epoch < deadline) & (deadline <= now))
   }
 
-  for index in expired[..count] { @free(SlotId(index)) }
+  for index in expired[..count] {
+    invariant @frees_only_expired(old self, now)
+
+    @free(SlotId(index))
+  }
+
   @next_to_sweep = if end == @entries.size { 0 } else { end }
   @adds_until_sweep = sweep_period
 }
 
 // Makes an item unreadable, and lets its slot be reused.
 pub fn Slots.free(edit self, id: SlotId) {
+  claim @changes_one_deadline(old self, id, @epoch)
+
   @entries[Int(id)].packed = 0
   @vacant.push(id)
+}
+
+spec fn Slots.deadline_at(self, index: Int) -> Int {
+  slot = @entries.get(index) else return 0
+  if slot.packed == wide_mark {
+    @wide.get(index)?.deadline else 0
+  } else {
+    @epoch + slot.packed / size_limit
+  }
 }
 
 // The deadline that's recorded for a handle: the epoch once it's freed, and none once its slot is
 // reused.
 pub spec fn Slots.deadline_of(self, handle: Handle) -> Int? {
   slot = try @entries.get(Int(handle.slot))
-  if slot.generation == handle.generation { @deadline(handle.slot) } else { none }
+  if slot.generation == handle.generation { @deadline_at(Int(handle.slot)) } else { none }
 }
 
 pub spec fn Slots.has_issued(self, handle: Handle) -> Bool {
@@ -175,10 +203,28 @@ pub spec fn Slots.is_no_later(self, handle: Handle, before: Slots) -> Bool {
       and (@deadline_of(handle) else 0) <= (before.deadline_of(handle) else 0))
 }
 
-// Since `before`, no slot has been reused, and no deadline has become later.
-pub spec fn Slots.prolongs_nothing(self, before: Slots) -> Bool {
-  @entries.size == before.entries.size and every i, slot in @entries {
-    slot.generation == before.entries[i].generation
-      and @deadline(SlotId(u32(i))) <= before.deadline(SlotId(u32(i)))
+// Since `before`, no slot has been added or reused.
+spec fn Slots.has_same_handles(self, before: Slots) -> Bool {
+  @epoch == before.epoch
+    and @entries.size == before.entries.size
+    and every i, slot in @entries { slot.generation == before.entries[i].generation }
+}
+
+spec fn Slots.frees_only_expired(self, before: Slots, now: Tick) -> Bool {
+  @has_same_handles(before) and every i in 0..@entries.size {
+    @deadline_at(i) == before.deadline_at(i) or @deadline_at(i) <= before.deadline_at(i) <= now
+  }
+}
+
+// Since `before`, items may have moved, but nothing else has happened to them.
+pub spec fn Slots.keeps_deadlines(self, before: Slots) -> Bool {
+  @has_same_handles(before)
+    and every i in 0..@entries.size { @deadline_at(i) == before.deadline_at(i) }
+}
+
+// The same, except that one slot now has this deadline.
+pub spec fn Slots.changes_one_deadline(self, before: Slots, id: SlotId, deadline: Int) -> Bool {
+  @has_same_handles(before) and Int(id) < @entries.size and every i in 0..@entries.size {
+    @deadline_at(i) == if i == Int(id) { deadline } else { before.deadline_at(i) }
   }
 }
