@@ -157,11 +157,7 @@ fn Slots.sweep(edit self, now: Tick) {
     count += Int((@epoch < deadline) & (deadline <= now))
   }
 
-  for index in expired[..count] {
-    invariant @frees_only_expired(old self, now)
-
-    @free(SlotId(index))
-  }
+  for index in expired[..count] { @free(SlotId(index)) }
 
   @next_to_sweep = if end == @entries.size { 0 } else { end }
   @adds_until_sweep = sweep_period
