@@ -90,10 +90,9 @@ fn Pool.add_segment(edit self) -> SegmentId {
 
   start = @segments.size * @segment_size
   if @segment_size <= huge_page and start < huge_pages_from <= start + @segment_size {
-    var growing = List<u8>()
-    growing.reserve_exact(total * @segment_size)
-    growing.extend(@memory[..start])
-    @memory = growing
+    // The old list is dropped first, so that the arena's size is never asked for twice over.
+    @memory = copy @memory[..start]
+    @memory.reserve_exact(total * @segment_size - start)
   }
 
   @memory.grow_to(start + @segment_size, 0)

@@ -9,7 +9,7 @@ const row_size = 16
 // The last segment is the open one, which takes new items. A cell that's unused has an end of 0.
 type Band { end: Tick = 0, segments: List<SegmentId> = [] }
 
-const no_end = (1 << 60) + 1
+const no_end = (1 << 60) + 1  // Later than any Tick.
 
 pub type Schedule {
   wheel: List<Band>,

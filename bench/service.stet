@@ -1,5 +1,6 @@
-// Times a busy service's temporary items, as TICKET.md describes them. An argument sets the number
-// of allocations. The checksums cover every answer, so two builds have to print the same line.
+// Times a busy service's temporary items: 2,000 allocations in each second of the caller's time,
+// each with four reads, a free and half an extension of recent handles, most of which have gone. An
+// argument sets the number of allocations. Two builds have to print the same checksums.
 import expiring { Arena, Handle }
 import random
 
