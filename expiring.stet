@@ -11,7 +11,6 @@ pub module
 
 part placement
 
-import hint
 import ./bands { Tick, band_end, to_tick, to_time }
 import ./pool { Pool, footprint }
 import ./schedule { Schedule }

@@ -15,8 +15,6 @@ inline fn Arena.make_room(edit self, end: Tick, bytes: Size) -> SegmentId? {
 fn Arena.compact_or_grow(edit self, end: Tick, bytes: Size) -> SegmentId? {
   claim @slots.keeps_deadlines(old @slots)
 
-  hint.no_inline()
-
   // Compacting a fuller segment could copy nearly all of it for each item that's added.
   if @schedule.open_segment(end) is some(open)
       and @pool.is_sparse(open)
@@ -71,7 +69,6 @@ inline fn Arena.vacate(edit self, segment: SegmentId, size: Size) {
 fn Arena.tidy(edit self, sparse: SegmentId) {
   claim @slots.keeps_deadlines(old @slots)
 
-  hint.no_inline()
   if @pool.is_empty(sparse) { @reclaim_empty(sparse) } else { @merge_or_reopen(sparse) }
 }
 
@@ -103,7 +100,6 @@ fn Arena.reclaim_empty(edit self, segment: SegmentId) {
 }
 
 fn Arena.reclaim_ended(edit self) {
-  hint.no_inline()
   while @schedule.pop_ended(@now) is some(segments) {
     for segment in segments { @pool.release(segment, @now) }
   }

@@ -2,7 +2,6 @@
 //
 // A slot's own deadline decides whether its item can be read. So nothing has to visit a slot when
 // it expires. Each new item pays for sweeping a few slots, which finds the expired ones for reuse.
-import hint
 import ./bands { Tick }
 
 pub type SlotId = distinct u32
@@ -64,10 +63,7 @@ pub inline fn Slots.deadline(self, id: SlotId) -> Int {
   claim result == @deadline_at(Int(id))
 
   slot = @entries[Int(id)]
-  if slot.packed == wide_mark {
-    hint.cold_path()
-    return @wide[Int(id)].deadline
-  }
+  if slot.packed == wide_mark { return @wide[Int(id)].deadline }
 
   @epoch + (slot.packed >> size_bits)
 }
@@ -75,7 +71,6 @@ pub inline fn Slots.deadline(self, id: SlotId) -> Int {
 pub inline fn Slots.block(self, id: SlotId) -> Block {
   slot = @entries[Int(id)]
   if slot.packed == wide_mark {
-    hint.cold_path()
     wide = @wide[Int(id)]
     return Block { address: Int(wide.address_high) * address_limit + slot.address, size: wide.size }
   }
@@ -99,7 +94,6 @@ pub inline fn Slots.set(edit self, id: SlotId, deadline: Tick, block: Block) {
 }
 
 fn Slots.set_wide(edit self, id: SlotId, deadline: Tick, block: Block) {
-  hint.no_inline()
   @wide.grow_to(Int(id) + 1, WideSlot { deadline: 0, address_high: 0, size: 0 })
   @wide[Int(id)] = WideSlot {
     deadline,
@@ -143,7 +137,6 @@ pub inline fn Slots.add(edit self, now: Tick) -> Handle? {
 fn Slots.sweep(edit self, now: Tick) {
   claim @frees_only_expired(old self, now)
 
-  hint.no_inline()
   start = @next_to_sweep
   end = min(start + sweep_length, @entries.size)
 
