@@ -1,6 +1,7 @@
 // Runs an arena beside a plain list of items, and checks the rules after every step. The tests of
 // single calls are in tests/arena.tests.
 import random
+import ./tests/plain { PlainArena }
 
 // A lifetime is in microseconds from now, and a pick counts back from the newest item.
 type Step =
@@ -14,10 +15,19 @@ type Item { handle: Handle, bytes: List<u8>, deadline: Int, due: Int, is_freed: 
 
 fn Item.is_readable(self, now: Int) -> Bool { not @is_freed and now < @deadline }
 
-type Trial { arena: Arena, segment_count: Int, segment_size: Int, now: Int, items: List<Item> = [] }
+type Trial {
+  arena: Arena,
+  plain: PlainArena,  // It knows which expired items still count toward a segment's fullness.
+  segment_count: Int,
+  segment_size: Int,
+  now: Int,
+  items: List<Item> = [],
+}
 
 fn Trial.new(segment_count: SegmentCount, segment_size: SegmentSize, now: Int) -> Trial {
-  Trial { arena: Arena.new(segment_count, segment_size), segment_count, segment_size, now }
+  arena = Arena.new(segment_count, segment_size)
+  plain = PlainArena.new(segment_count, segment_size)
+  Trial { arena, plain, segment_count, segment_size, now }
 }
 
 fn at(micros: Int) -> MonotonicTime { MonotonicTime.distant_past() + micros * 1us }
@@ -31,11 +41,13 @@ fn Trial.run(edit self, step: Step) {
       @now += micros
       @expect_same_items()  // Reads are right even before the arena has caught up.
       @arena.expire(at(@now))
+      @plain.expire(@now)
     }
   }
 
   @expect_same_items()
   @expect_sound_segments()
+  @expect_exact_counts()
   @expect_true_forecast()
 }
 
@@ -58,12 +70,14 @@ fn Trial.allocate(edit self, size: Int, lifetime: Int) {
   }
 
   expect lifetime > 0 and not @items.any(item => item.handle == handle)
+  expect @plain.allocate(bytes, deadline, @now) == @items.size
   @items.push(Item { handle, bytes, deadline, due: deadline + lifetime / 8 })
 }
 
 fn Trial.free(edit self, index: Int) {
   edit item = @items[index]
   expect @arena.free(item.handle, at(@now)) == item.is_readable(@now)
+  expect @plain.free(index, @now) == item.is_readable(@now)
   item.is_freed = true
 }
 
@@ -81,6 +95,7 @@ fn Trial.extend(edit self, index: Int, lifetime: Int) {
   }
 
   expect item.is_readable(@now) and deadline >= item.deadline
+  @plain.extend(index, deadline, @now)
   item.deadline = deadline
   item.due = max(item.due, deadline + lifetime / 8)
 }
@@ -98,7 +113,7 @@ fn Trial.expect_same_items(self) {
     // Its segment hasn't been reclaimed, and is due neither too early nor too late.
     block = @arena.slots.block(item.handle.slot)
     segment = @arena.pool.segment(@arena.pool.segment_of(block))
-    expect segment.arrivals.has(item.handle.slot)
+    expect segment.live > 0 and segment.arrivals.has(item.handle.slot)
     expect item.deadline <= segment.band_end <= item.due
   }
 }
@@ -132,6 +147,15 @@ fn Trial.expect_sound_segments(self) {
 
   expect in_use <= @segment_count
   expect @arena.free_bytes() == (@segment_count - in_use) * @segment_size
+}
+
+fn Trial.expect_exact_counts(self) {
+  ends = @arena.schedule.upcoming_ends()
+  expect ends == @plain.forecast().map(release => Tick(release.0))
+  for end in ends {
+    counts = @arena.schedule.segments(end).map(id => Int(@arena.pool.segment(id).live))
+    expect counts == @plain.live_counts(end)
+  }
 }
 
 // Lets a copy of the arena run down, and compares what happens with what was forecast.

@@ -83,6 +83,11 @@ pub fn PlainArena.forecast(self) -> List<(Int, Int)> {
   releases.filter(release => release.1 > 0).sorted()
 }
 
+// Returns the bytes that count toward each segment's fullness, for the band that ends then.
+pub fn PlainArena.live_counts(self, end: Int) -> List<Int> {
+  @band(end).segments.map(segment => @live(segment))
+}
+
 fn PlainArena.band_end(self, deadline: Int) -> Int {
   var width = 1
   while 16 * width <= deadline - @now { width *= 2 }
