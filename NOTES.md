@@ -22,4 +22,5 @@
 - An item that has expired counts toward its segment's fullness until its band ends, or until a merge or a compaction comes across it and drops it.
 - The holes that frees leave are reused only once their segment is less than half full, so an allocation can fail with `:full` while there are holes.
 - Extending to the current deadline succeeds and changes nothing. Extending within the item's band, or extending an item that's alone in its segment, succeeds even in a full arena.
+- An expired item holds its slot until a sweep finds it, so `:out_of_handles` can come with fewer than 2^32 items alive. The refused allocation takes no space, and still counts toward the next sweep.
 - An arena that's larger than the machine can allocate ends the program, as any other allocation would.

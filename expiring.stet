@@ -100,7 +100,11 @@ pub fn Arena.allocate(edit self, bytes: [u8], deadline: MonotonicTime, now: Mono
   if bytes.size > @pool.segment_size { fail :too_large }
 
   segment = @make_room(band_end(until, @now), footprint(bytes.size)) else fail :full
-  handle = @slots.add(@now) else fail :out_of_handles
+  handle = @slots.add(@now) else {
+    if @pool.is_empty(segment) { @reclaim_empty(segment) }  // It was only taken for this item.
+    fail :out_of_handles
+  }
+
   block = @pool.append(segment, handle.slot, bytes.size)
   @slots.set(handle.slot, until, block)
   @pool.bytes(block).copy_from(bytes)

@@ -7,6 +7,10 @@ import ./bands { Tick }
 pub type SlotId = distinct u32
 pub type SegmentId = distinct u32
 
+const max_slots = 1 << 32
+
+pub type SlotCount = Int where 0 <= it <= max_slots
+
 // A slot that reaches this generation is never reused, since starting over would revive its
 // handles.
 const last_generation: u32 = 0xffff_ffff
@@ -46,9 +50,11 @@ pub type Slots {
   vacant: List<SlotId> = [],
   next_to_sweep: Size = 0,
   adds_until_sweep: Int = sweep_period,
+  limit: SlotCount = max_slots,
 }
 
-pub fn Slots.new() -> Slots { Slots {} }
+// Only tests pass a limit, since a table of 2^32 slots takes 64 GiB.
+pub fn Slots.new(limit: SlotCount = max_slots) -> Slots { Slots { limit } }
 
 pub inline fn Slots.is_live(self, handle: Handle, now: Tick) -> Bool {
   claim result == (@deadline_of(handle) is some(deadline) and now < deadline)
@@ -106,12 +112,12 @@ fn Slots.set_wide(edit self, id: SlotId, deadline: Tick, block: Block) {
 }
 
 // Returns a handle for a new item, which finds nothing until the caller has called `set`. Returns
-// none if all 2^32 slots are taken.
+// none if the table is at its limit and no slot is vacant.
 pub inline fn Slots.add(edit self, now: Tick) -> Handle? {
   claim if result is some(handle) {
     @deadline_of(handle) is not none and not (old self).has_issued(handle)
   } else {
-    old @entries.size >= 1 << 32
+    old @entries.size >= @limit
   }
 
   claim every other: Handle { @is_no_later(other, old self) }
@@ -127,7 +133,8 @@ pub inline fn Slots.add(edit self, now: Tick) -> Handle? {
     return Handle { slot: id, generation: slot.generation }
   }
 
-  index = try u32.of(@entries.size)
+  if @entries.size >= @limit { return none }
+  index = u32(@entries.size)
   if index == 0 { @epoch = now }
   @entries.push(Slot { packed: 0, generation: 0, address: 0 })
   Handle { slot: SlotId(index), generation: 0 }

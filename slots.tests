@@ -70,3 +70,5 @@ test "the sweep finds wide slots too" {
   for turn in 0..1000 { _ = slots.issue((turn + 1) * span_limit, turn * span_limit) }
   expect slots.entries.size <= 2 * sweep_period
 }
+
+expect Slots.new().limit == 1 << 32
