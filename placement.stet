@@ -39,6 +39,7 @@ fn Arena.grow_band(edit self, end: Tick) -> SegmentId {
 // Moves an item to the band of its new deadline, and gives it that deadline.
 fn Arena.move_to_band(edit self, slot: SlotId, source: SegmentId, deadline: Tick)
     fails ExtendError {
+  proved require @now < @slots.deadline_at(Int(slot))
   claim if succeeds {
     @slots.changes_one_deadline(old @slots, slot, deadline)
   } else {

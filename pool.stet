@@ -131,6 +131,7 @@ pub fn Pool.remove(edit self, id: SegmentId, size: Size) {
 // are dropped instead of being copied.
 pub fn Pool.merge(edit self, source: SegmentId, target: SegmentId, edit slots: Slots, now: Tick) {
   require @can_merge(source, target), @can_append(target, @segment(source).live)
+  proved require slots.epoch <= now
 
   @move_survivors(source, target, edit slots, now)
 }
@@ -138,6 +139,8 @@ pub fn Pool.merge(edit self, source: SegmentId, target: SegmentId, edit slots: S
 // Squeezes the holes and the expired items out of a segment. Doing that in place writes over bytes
 // that have just been read, and so are in the cache.
 pub fn Pool.compact(edit self, id: SegmentId, edit slots: Slots, now: Tick) {
+  proved require slots.epoch <= now
+
   @move_survivors(id, id, edit slots, now)
 }
 
@@ -148,6 +151,7 @@ fn Pool.move_survivors(
   edit slots: Slots,
   now: Tick,
 ) {
+  proved require slots.epoch <= now
   claim slots.keeps_deadlines(old slots)
 
   edit emptied = @segments[Int(source)]
@@ -179,6 +183,9 @@ fn Pool.gather_survivors(
   slots: Slots,
   now: Tick,
 ) -> Int {
+  claim 0 <= result <= arrivals.size
+  claim every i in result..arrivals.size { now < slots.deadline_at(Int(arrivals[i])) }
+
   for slot in reverse arrivals { slots.prefetch(slot) }
 
   // Which ones survive can't be predicted, so they're gathered without a branch.

@@ -52,9 +52,16 @@ pub type Slots {
   adds_until_sweep: Int = sweep_period,
   limit: SlotCount = max_slots,
 }
+  // A slot on the vacant list holds no item, and is listed only once.
+  claim every id in @vacant { Int(id) < @entries.size and @entries[Int(id)].packed == 0 }
+  claim @vacant.all_distinct(id => id)
 
 // Only tests pass a limit, since a table of 2^32 slots takes 64 GiB.
-pub fn Slots.new(limit: SlotCount = max_slots) -> Slots { Slots { limit } }
+pub fn Slots.new(limit: SlotCount = max_slots) -> Slots {
+  claim result.epoch == 0 and every id: SlotId { result.deadline_at(Int(id)) == 0 }
+
+  Slots { limit }
+}
 
 pub inline fn Slots.is_live(self, handle: Handle, now: Tick) -> Bool {
   claim result == (@deadline_of(handle) is some(deadline) and now < deadline)
@@ -75,6 +82,8 @@ pub inline fn Slots.deadline(self, id: SlotId) -> Int {
 }
 
 pub inline fn Slots.block(self, id: SlotId) -> Block {
+  claim result.address == @address_at(Int(id)) and result.size == @size_at(Int(id))
+
   slot = @entries[Int(id)]
   if slot.packed == wide_mark {
     wide = @wide[Int(id)]
@@ -86,8 +95,10 @@ pub inline fn Slots.block(self, id: SlotId) -> Block {
 
 // Records an item's deadline, and where it is.
 pub inline fn Slots.set(edit self, id: SlotId, deadline: Tick, block: Block) {
+  proved require not @is_vacant(id)
   claim @changes_one_deadline(old self, id, deadline)
-  claim @block(id) == block
+  claim @address_at(Int(id)) == block.address and @size_at(Int(id)) == block.size
+  claim @keeps_other_slots(old self, id)
 
   span = deadline - @epoch
   if 0 < span < span_limit and block.size < size_limit and block.address < address_limit {
@@ -100,6 +111,8 @@ pub inline fn Slots.set(edit self, id: SlotId, deadline: Tick, block: Block) {
 }
 
 fn Slots.set_wide(edit self, id: SlotId, deadline: Tick, block: Block) {
+  proved require not @is_vacant(id)
+
   @wide.grow_to(Int(id) + 1, WideSlot { deadline: 0, address_high: 0, size: 0 })
   @wide[Int(id)] = WideSlot {
     deadline,
@@ -120,6 +133,14 @@ pub inline fn Slots.add(edit self, now: Tick) -> Handle? {
     old @entries.size >= @limit
   }
 
+  // The new handle finds nothing, and its slot held no live item.
+  claim if result is some(handle) {
+    @deadline_of(handle) == @epoch
+      and (old self).deadline_at(Int(handle.slot)) <= max(old @epoch, now)
+      and not @is_vacant(handle.slot)
+  }
+
+  claim if old @epoch <= now { @keeps_live_slots(old self, now) }
   claim every other: Handle { @is_no_later(other, old self) }
   claim @epoch == old @epoch or @epoch == now
 
@@ -143,6 +164,7 @@ pub inline fn Slots.add(edit self, now: Tick) -> Handle? {
 // Frees the expired slots in the next stretch of the table.
 fn Slots.sweep(edit self, now: Tick) {
   claim @frees_only_expired(old self, now)
+  claim @keeps_live_slots(old self, now)
 
   start = @next_to_sweep
   end = min(start + sweep_length, @entries.size)
@@ -151,13 +173,22 @@ fn Slots.sweep(edit self, now: Tick) {
   var expired = [u32(0); sweep_length], count = 0
   for index in start..end {
     invariant every i in 0..count { @epoch < @deadline_at(expired[i]) <= now }
+    invariant every i in 0..count {
+      expired[i] < index and every j in 0..i { expired[j] < expired[i] }
+    }
 
     deadline = @deadline(SlotId(u32(index)))
     expired[count] = u32(index)
     count += Int((@epoch < deadline) & (deadline <= now))
   }
 
-  for index in expired[..count] { @free(SlotId(index)) }
+  for done, index in expired[..count] {
+    invariant every i in done..count { @epoch < @deadline_at(expired[i]) <= now }
+    invariant @frees_only_expired(old self, now)
+    invariant @keeps_live_slots(old self, now)
+
+    @free(SlotId(index))
+  }
 
   @next_to_sweep = if end == @entries.size { 0 } else { end }
   @adds_until_sweep = sweep_period
@@ -165,13 +196,32 @@ fn Slots.sweep(edit self, now: Tick) {
 
 // Makes an item unreadable, and lets its slot be reused.
 pub fn Slots.free(edit self, id: SlotId) {
+  proved require @epoch < @deadline_at(Int(id))
   claim @changes_one_deadline(old self, id, @epoch)
+  claim @keeps_other_slots(old self, id)
 
   @entries[Int(id)].packed = 0
   @vacant.push(id)
 }
 
-spec fn Slots.deadline_at(self, index: Int) -> Int {
+pub spec fn Slots.is_vacant(self, id: SlotId) -> Bool { @vacant.has(id) }
+
+pub spec fn Slots.address_at(self, index: Int) -> Int {
+  opaque
+
+  slot = @entries.get(index) else return 0
+  high = if slot.packed == wide_mark { @wide.get(index)?.address_high else 0 } else { 0 }
+  Int(high) * address_limit + slot.address
+}
+
+pub spec fn Slots.size_at(self, index: Int) -> Int {
+  opaque
+
+  slot = @entries.get(index) else return 0
+  if slot.packed == wide_mark { @wide.get(index)?.size else 0 } else { slot.packed % size_limit }
+}
+
+pub spec fn Slots.deadline_at(self, index: Int) -> Int {
   slot = @entries.get(index) else return 0
   if slot.packed == wide_mark {
     @wide.get(index)?.deadline else 0
@@ -210,6 +260,25 @@ spec fn Slots.frees_only_expired(self, before: Slots, now: Tick) -> Bool {
   @has_same_handles(before) and every i in 0..@entries.size {
     @deadline_at(i) == before.deadline_at(i) or @deadline_at(i) <= before.deadline_at(i) <= now
   }
+}
+
+// Since `before`, nothing has happened to the slots that are live at `now`, and no other has become
+// live.
+pub spec fn Slots.keeps_live_slots(self, before: Slots, now: Tick) -> Bool {
+  every i: Int {
+    if now < before.deadline_at(i) { @is_same_at(i, before) } else { @deadline_at(i) <= now }
+  }
+}
+
+pub spec fn Slots.keeps_other_slots(self, before: Slots, id: SlotId) -> Bool {
+  every i: Int { i == Int(id) or @is_same_at(i, before) }
+}
+
+spec fn Slots.is_same_at(self, index: Int, before: Slots) -> Bool {
+  @deadline_at(index) == before.deadline_at(index)
+    and @address_at(index) == before.address_at(index)
+    and @size_at(index) == before.size_at(index)
+    and @entries.get(index)?.generation == before.entries.get(index)?.generation
 }
 
 // Since `before`, items may have moved, but nothing else has happened to them.
