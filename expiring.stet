@@ -61,6 +61,9 @@ pub type Arena {
   // A vacant slot's deadline reads as the epoch, so that has to be in the past.
   claim @slots.epoch <= @now
 
+  // The schedule has just the segments that are in use, each in its own band.
+  claim every id: SegmentId { @schedule.due.get(id) == @pool.due(id) }
+
   // Only `extend` makes a deadline later.
   claim every pub method except [get, extend] {
     every any_handle: Handle { @slots.is_no_later(any_handle, old @slots) }

@@ -7,6 +7,7 @@ part of expiring
 // Returns a segment of the band that has room for this many bytes at its end.
 inline fn Arena.make_room(edit self, end: Tick, bytes: Size) -> SegmentId? {
   claim @slots.keeps_deadlines(old @slots)
+  claim if result is some(id) { @pool.due(id) == end }
 
   if @schedule.open_segment(end) is some(open) and @pool.can_append(open, bytes) { return open }
   @compact_or_grow(end, bytes)
@@ -14,6 +15,7 @@ inline fn Arena.make_room(edit self, end: Tick, bytes: Size) -> SegmentId? {
 
 fn Arena.compact_or_grow(edit self, end: Tick, bytes: Size) -> SegmentId? {
   claim @slots.keeps_deadlines(old @slots)
+  claim if result is some(id) { @pool.due(id) == end }
 
   // Compacting a fuller segment could copy nearly all of it for each item that's added.
   if @schedule.open_segment(end) is some(open)
@@ -29,6 +31,8 @@ fn Arena.compact_or_grow(edit self, end: Tick, bytes: Size) -> SegmentId? {
 // Gives a band a new segment, for an item that doesn't fit in its open one. If that one is sparse,
 // it stays open, since the item will fill most of the new segment.
 fn Arena.grow_band(edit self, end: Tick) -> SegmentId {
+  claim @pool.due(result) == end
+
   previous = @schedule.open_segment(end)
   segment = @pool.acquire(end)
   @schedule.add(end, segment)
@@ -68,6 +72,7 @@ inline fn Arena.vacate(edit self, segment: SegmentId, size: Size) {
 }
 
 fn Arena.tidy(edit self, sparse: SegmentId) {
+  proved require @pool.due(sparse) is not none
   claim @slots.keeps_deadlines(old @slots)
 
   if @pool.is_empty(sparse) { @reclaim_empty(sparse) } else { @merge_or_reopen(sparse) }
@@ -76,6 +81,8 @@ fn Arena.tidy(edit self, sparse: SegmentId) {
 // Merges a sparse segment with its band's open one. If they don't fit, the open one is more than
 // half full, so the sparse one can take its place.
 fn Arena.merge_or_reopen(edit self, sparse: SegmentId) {
+  proved require @pool.due(sparse) is not none
+
   end = @pool.segment(sparse).band_end
   open = @schedule.open_segment(end) else panic("the band has at least the sparse segment")
   if open == sparse { return }
@@ -83,6 +90,7 @@ fn Arena.merge_or_reopen(edit self, sparse: SegmentId) {
 }
 
 fn Arena.merge(edit self, sparse: SegmentId, open: SegmentId) {
+  proved require @pool.due(sparse) is not none, @pool.due(open) is not none
   proved require @pool.segment(sparse).band_end == @pool.segment(open).band_end
   proved require Int(@pool.segment(sparse).live) + @pool.segment(open).live <= @pool.segment_size
 
@@ -96,12 +104,23 @@ fn Arena.merge(edit self, sparse: SegmentId, open: SegmentId) {
 }
 
 fn Arena.reclaim_empty(edit self, segment: SegmentId) {
+  proved require @pool.due(segment) is not none
+
   @schedule.remove(@pool.segment(segment).band_end, segment)
   @pool.release(segment, @now)
 }
 
 fn Arena.reclaim_ended(edit self) {
   while @schedule.pop_ended(@now) is some(segments) {
-    for segment in segments { @pool.release(segment, @now) }
+    invariant every id: SegmentId { @schedule.due.get(id) == @pool.due(id) }
+
+    for done, segment in segments {
+      invariant every id in segments[done..] { @pool.due(id) is not none }
+      invariant every id: SegmentId {
+        segments[done..].has(id) or @schedule.due.get(id) == @pool.due(id)
+      }
+
+      @pool.release(segment, @now)
+    }
   }
 }

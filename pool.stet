@@ -37,6 +37,9 @@ pub type Pool {
   pub readonly segments: List<Segment> = [],  // Those that have ever been used.
   unused: List<SegmentId> = [],
 }
+  // An unused segment is empty, and is listed only once.
+  claim every id in @unused { Int(id) < @segments.size and @segments[Int(id)].live == 0 }
+  claim @unused.all_distinct(id => id)
 
 pub fn Pool.new(segment_count: SegmentCount, segment_size: SegmentSize) -> Pool {
   memory = List.filled((segment_count + spare_segments) * segment_size, u8(0))
@@ -79,6 +82,9 @@ pub fn Pool.bytes(self, block: Block) -> edit [u8] {
 
 // Takes an unused segment for a band.
 pub fn Pool.acquire(edit self, band_end: Tick) -> SegmentId {
+  claim (old self).due(result) is none and @due(result) == band_end
+  claim every other: SegmentId { other == result or @due(other) == (old self).due(other) }
+
   id = @unused.pop() else @add_segment()
   @segments[Int(id)] = Segment { band_end }
   id
@@ -104,6 +110,9 @@ fn Pool.add_segment(edit self) -> SegmentId {
 // memory of a long list takes longer than that of a short one.
 pub fn Pool.release(edit self, id: SegmentId, now: Tick) {
   require @is_empty(id) or @segment(id).band_end <= now
+  proved require @due(id) is not none
+  claim @due(id) is none
+  claim every other: SegmentId { other == id or @due(other) == (old self).due(other) }
 
   @unused.push(id)
   @segments[Int(id)].live = 0
@@ -112,6 +121,8 @@ pub fn Pool.release(edit self, id: SegmentId, now: Tick) {
 // Reserves a block at the end of a segment. The caller has to fill it.
 pub fn Pool.append(edit self, id: SegmentId, slot: SlotId, size: Size) -> Block {
   require @can_append(id, footprint(size))
+  proved require @due(id) is not none
+  claim @uses_same_segments(old self)
 
   start = @start(id)
   edit segment = @segments[Int(id)]
@@ -124,6 +135,8 @@ pub fn Pool.append(edit self, id: SegmentId, slot: SlotId, size: Size) -> Block 
 
 // Takes an item out of its segment, which leaves a hole where its bytes were.
 pub fn Pool.remove(edit self, id: SegmentId, size: Size) {
+  claim @uses_same_segments(old self) and @due(id) is not none
+
   @segments[Int(id)].live -= u32(footprint(size))
 }
 
@@ -131,7 +144,7 @@ pub fn Pool.remove(edit self, id: SegmentId, size: Size) {
 // are dropped instead of being copied.
 pub fn Pool.merge(edit self, source: SegmentId, target: SegmentId, edit slots: Slots, now: Tick) {
   require @can_merge(source, target), @can_append(target, @segment(source).live)
-  proved require slots.epoch <= now
+  proved require slots.epoch <= now, @due(target) is not none
 
   @move_survivors(source, target, edit slots, now)
 }
@@ -139,7 +152,7 @@ pub fn Pool.merge(edit self, source: SegmentId, target: SegmentId, edit slots: S
 // Squeezes the holes and the expired items out of a segment. Doing that in place writes over bytes
 // that have just been read, and so are in the cache.
 pub fn Pool.compact(edit self, id: SegmentId, edit slots: Slots, now: Tick) {
-  proved require slots.epoch <= now
+  proved require slots.epoch <= now, @due(id) is not none
 
   @move_survivors(id, id, edit slots, now)
 }
@@ -151,7 +164,8 @@ fn Pool.move_survivors(
   edit slots: Slots,
   now: Tick,
 ) {
-  proved require slots.epoch <= now
+  proved require slots.epoch <= now, @due(target) is not none
+  claim @uses_same_segments(old self)
   claim slots.keeps_deadlines(old slots)
 
   edit emptied = @segments[Int(source)]
@@ -205,7 +219,20 @@ fn Pool.gather_survivors(
 
 // Copies a block to the end of a segment, and returns the new block.
 pub fn Pool.append_copy(edit self, id: SegmentId, slot: SlotId, original: Block) -> Block {
+  proved require @due(id) is not none
+  claim @uses_same_segments(old self)
+
   block = @append(id, slot, original.size)
   @memory.copy_items(original.address, block.address, block.size)
   block
+}
+
+// When a segment is to be reclaimed, or none if it's unused.
+pub spec fn Pool.due(self, id: SegmentId) -> Tick? {
+  if Int(id) < @segments.size and not @unused.has(id) { @segments[Int(id)].band_end } else { none }
+}
+
+// Since `before`, no segment has been acquired or released.
+pub spec fn Pool.uses_same_segments(self, before: Pool) -> Bool {
+  every id: SegmentId { @due(id) == before.due(id) }
 }

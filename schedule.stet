@@ -16,9 +16,36 @@ pub type Schedule {
   ends: Heap<Tick>,         // The end of each band that's in the wheel.
   first_end: Int = no_end,  // The least of those, since every call that edits asks for it.
   positions: List<u32>,     // Each segment's index in its band's list.
+
+  // The end of each segment's band. The methods' claims are written in terms of this.
+  pub readonly due: ProofOnly<SpecMap<SegmentId, Tick>> = proof_only(SpecMap<SegmentId, Tick>()),
 }
+  // A band lists just the segments that are due at its end, each once.
+  claim every band in @wheel {
+    every id in band.segments { @due.get(id) == band.end }
+  }
+
+  claim every band in @wheel {
+    every position, id in band.segments { @position(id) == position }
+  }
+
+  claim every id: SegmentId {
+    if @due.get(id) is some(end) { @lists(end, id) }
+  }
+
+  // The heap has just the ends of the bands that are in the wheel, each once.
+  claim every index, band in @wheel {
+    band.end == 0 or (cell_of(band.end) == index and @ends.items().has(band.end))
+  }
+
+  claim every end in @ends.items() { @has_band(end) }
+  claim every end: Tick { @ends.items().count_of(end) <= 1 }
+  claim is_heap(@ends.items(), is_earlier)
+  claim @first_end == (@ends.items().first() else no_end)
 
 pub fn Schedule.new() -> Schedule {
+  claim result.due.is_empty()
+
   Schedule { wheel: List.filled(rows * row_size, Band {}), ends: Heap(), positions: [] }
 }
 
@@ -39,15 +66,30 @@ pub proof fn pending_bands_never_share_a_cell(a: Tick, b: Tick, earlier: Tick, n
 fn is_earlier(a: Tick, b: Tick) -> Bool { a < b }
 
 pub fn Schedule.segments(self, end: Tick) -> [SegmentId] {
+  claim result == @listed(end) and @has_cell_for(end)
+
   band = @wheel[cell(end)]
   if band.end != end and band.end != 0 { panic("two pending bands never share a cell") }
   band.segments
 }
 
-pub fn Schedule.open_segment(self, end: Tick) -> SegmentId? { try @segments(end).last() }
+pub fn Schedule.open_segment(self, end: Tick) -> SegmentId? {
+  claim if result is some(id) { @due.get(id) == end }
+  claim @has_cell_for(end)
+
+  try @segments(end).last()
+}
 
 // Adds a segment to a band, as its open one.
 pub fn Schedule.add(edit self, end: Tick, segment: SegmentId) {
+  proved require @has_cell_for(end) and not @due.has(segment)
+  claim identical(@due, (old @due).with_entry(segment, end))
+
+  prove every band in @wheel {
+    every id in band.segments { id != segment }
+  }
+
+  @due = proof_only(@due.with_entry(segment, end))
   edit band = @wheel[cell(end)]
   if band.end == 0 {
     band.end = end
@@ -62,6 +104,17 @@ pub fn Schedule.add(edit self, end: Tick, segment: SegmentId) {
 
 // Makes one of a band's segments its open one.
 pub fn Schedule.reopen(edit self, end: Tick, segment: SegmentId) {
+  proved require @due.get(segment) == end
+  claim identical(@due, old @due) and @listed(end).last() == segment
+
+  prove @lists(end, segment)
+  spec listed = @wheel[cell_of(end)].segments
+  prove every index, band in @wheel {
+    every id in band.segments {
+      if id == segment or id == listed[listed.size - 1] { index == cell_of(end) }
+    }
+  }
+
   edit segments = @wheel[cell(end)].segments
   last = segments.size - 1
   open = segments[last]
@@ -71,20 +124,50 @@ pub fn Schedule.reopen(edit self, end: Tick, segment: SegmentId) {
 
 // Takes a segment out of its band. If another segment was the open one, it stays so.
 pub fn Schedule.remove(edit self, end: Tick, segment: SegmentId) {
+  proved require @due.get(segment) == end
+  claim identical(@due, (old @due).without(segment))
+
   open = @open_segment(end) else panic("the segment is in this band")
   @reopen(end, segment)
   @wheel[cell(end)].segments.pop()
+  @due = proof_only(@due.without(segment))
   if open != segment { @reopen(end, open) }
 }
 
-pub fn Schedule.has_ended_band(self, now: Tick) -> Bool { @first_end <= now }
+pub fn Schedule.has_ended_band(self, now: Tick) -> Bool {
+  claim result or every _, end in @due { now < end }
+
+  proof heap_root_is_minimum(@ends.items(), is_earlier)
+  @first_end <= now
+}
 
 // Removes the earliest band if it has ended, and returns its segments.
 pub fn Schedule.pop_ended(edit self, now: Tick) -> List<SegmentId>? {
+  claim if result is some(ended) {
+    ended.all_distinct(id => id)
+      and (every id in ended { (old @due).get(id) is some(end) and end <= now })
+      and every id: SegmentId {
+        @due.get(id) == if ended.has(id) { none } else { (old @due).get(id) }
+      }
+  } else {
+    identical(self, old self) and every _, end in @due { now < end }
+  }
+
   if not @has_ended_band(now) { return none }
 
   end: Tick = try @ends.pop(is_earlier)
+  prove (@ends.items() + [end]).count_of(end) == 1
+  prove not @ends.items().has(end)
+  prove every other in @ends.items() {
+    (old self).has_band(other) and cell_of(other) != cell_of(end)
+  }
+
   @first_end = @ends.peek() else no_end
+  @due = proof_only(@due.filter((_, other) => other != end))
+  prove every id: SegmentId {
+    @due.get(id) == if (old @due).get(id) == end { none } else { (old @due).get(id) }
+  }
+
   edit band = @wheel[cell(end)]
   band.end = 0
   band.segments.take()
@@ -93,4 +176,30 @@ pub fn Schedule.pop_ended(edit self, now: Tick) -> List<SegmentId>? {
 // Returns the ends of the bands that have segments, earliest first.
 pub fn Schedule.upcoming_ends(self) -> List<Tick> {
   @ends.unordered().filter(end => not @segments(end).is_empty()).sorted()
+}
+
+// No proof here depends on which cell an end has.
+spec fn cell_of(end: Tick) -> Int {
+  opaque
+
+  if end > 0 { cell(end) } else { 0 }
+}
+
+spec fn Schedule.position(self, id: SegmentId) -> Int { @positions.get(Int(id)) else -1 }
+
+spec fn Schedule.has_band(self, end: Tick) -> Bool {
+  end > 0 and @wheel.get(cell_of(end))?.end == end
+}
+
+// No other band is in the cell that this one needs.
+pub spec fn Schedule.has_cell_for(self, end: Tick) -> Bool {
+  @has_band(end) or @wheel.get(cell_of(end))?.end == 0
+}
+
+pub spec fn Schedule.listed(self, end: Tick) -> [SegmentId] {
+  if @has_band(end) { @wheel[cell_of(end)].segments } else { [] }
+}
+
+spec fn Schedule.lists(self, end: Tick, id: SegmentId) -> Bool {
+  @has_band(end) and @wheel[cell_of(end)].segments.get(@position(id)) == id
 }
