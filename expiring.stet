@@ -14,6 +14,7 @@ part placement
 import ./bands { Tick, band_end, to_tick, to_time }
 import ./pool { Pool, footprint }
 import ./schedule { Schedule }
+import ./segment { counts_its_member }
 import ./slots { Block, SegmentId, SlotId, Slots }
 
 // Refers to an item wherever it moves, and finds nothing once the item has expired or been freed.
@@ -60,6 +61,10 @@ pub type Arena {
 }
   // A vacant slot's deadline reads as the epoch, so that has to be in the past.
   claim @slots.epoch <= @now
+
+  // Each readable item has a block of its own, which is counted, in a segment that's in use and
+  // isn't due before the item's deadline.
+  claim @pool.holds_all(@slots, @now)
 
   // The schedule has just the segments that are in use, each in its own band.
   claim every id: SegmentId { @schedule.due.get(id) == @pool.due(id) }
@@ -146,7 +151,7 @@ pub fn Arena.free(edit self, handle: Handle, now: MonotonicTime) -> ignorable Bo
 
   block = @slots.block(handle.slot)
   @slots.free(handle.slot)
-  @vacate(@pool.segment_of(block), block.size)
+  @vacate(@pool.segment_of(block), handle.slot, block.size)
   true
 }
 

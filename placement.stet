@@ -8,6 +8,7 @@ part of expiring
 inline fn Arena.make_room(edit self, end: Tick, bytes: Size) -> SegmentId? {
   claim @slots.keeps_deadlines(old @slots)
   claim if result is some(id) { @pool.due(id) == end }
+  claim @moves_only_within(old self, end)
 
   if @schedule.open_segment(end) is some(open) and @pool.can_append(open, bytes) { return open }
   @compact_or_grow(end, bytes)
@@ -16,6 +17,7 @@ inline fn Arena.make_room(edit self, end: Tick, bytes: Size) -> SegmentId? {
 fn Arena.compact_or_grow(edit self, end: Tick, bytes: Size) -> SegmentId? {
   claim @slots.keeps_deadlines(old @slots)
   claim if result is some(id) { @pool.due(id) == end }
+  claim @moves_only_within(old self, end)
 
   // Compacting a fuller segment could copy nearly all of it for each item that's added.
   if @schedule.open_segment(end) is some(open)
@@ -43,7 +45,8 @@ fn Arena.grow_band(edit self, end: Tick) -> SegmentId {
 // Moves an item to the band of its new deadline, and gives it that deadline.
 fn Arena.move_to_band(edit self, slot: SlotId, source: SegmentId, deadline: Tick)
     fails ExtendError {
-  proved require @now < @slots.deadline_at(Int(slot))
+  proved require @pool.lives_in(source, slot, @slots, @now)
+  proved require @pool.due(source) is some(source_end) and source_end < deadline
   claim if succeeds {
     @slots.changes_one_deadline(old @slots, slot, deadline)
   } else {
@@ -59,15 +62,17 @@ fn Arena.move_to_band(edit self, slot: SlotId, source: SegmentId, deadline: Tick
     @grow_band(end)
   }
 
-  @slots.set(slot, deadline, @pool.append_copy(target, slot, block))
-  @vacate(source, block.size)
+  @pool.move_item(slot, target, deadline, edit @slots)
+  @vacate(source, slot, block.size)
 }
 
 // Gives up the room of an item that has been freed or moved.
-inline fn Arena.vacate(edit self, segment: SegmentId, size: Size) {
+inline fn Arena.vacate(edit self, segment: SegmentId, slot: SlotId, size: Size) {
+  proved require @pool.member(segment, slot)?.footprint == footprint(size)
+  proved require not @pool.lives_in(segment, slot, @slots, @now)
   claim @slots.keeps_deadlines(old @slots)
 
-  @pool.remove(segment, size)
+  @pool.remove(segment, slot, size)
   if @pool.is_sparse(segment) { @tidy(segment) }
 }
 
@@ -104,23 +109,39 @@ fn Arena.merge(edit self, sparse: SegmentId, open: SegmentId) {
 }
 
 fn Arena.reclaim_empty(edit self, segment: SegmentId) {
-  proved require @pool.due(segment) is not none
+  proved require @pool.due(segment) is not none, @pool.is_empty(segment)
+
+  prove every slot: SlotId { @pool.member(segment, slot) is none } by {
+    counts_its_member(@pool.segments[Int(segment)], slot)
+  }
 
   @schedule.remove(@pool.segment(segment).band_end, segment)
-  @pool.release(segment, @now)
+  @pool.release(segment, proof_only(@slots), @now)
 }
 
 fn Arena.reclaim_ended(edit self) {
   while @schedule.pop_ended(@now) is some(segments) {
     invariant every id: SegmentId { @schedule.due.get(id) == @pool.due(id) }
+    invariant @pool.holds_all(@slots, @now)
 
     for done, segment in segments {
-      invariant every id in segments[done..] { @pool.due(id) is not none }
+      invariant @pool.holds_all(@slots, @now)
+      invariant every id in segments[done..] { @pool.due(id) is some(end) and end <= @now }
       invariant every id: SegmentId {
         segments[done..].has(id) or @schedule.due.get(id) == @pool.due(id)
       }
 
-      @pool.release(segment, @now)
+      @pool.release(segment, proof_only(@slots), @now)
+    }
+  }
+}
+
+// Since `before`, the items of other bands have stayed where they were.
+spec fn Arena.moves_only_within(self, before: Arena, end: Tick) -> Bool {
+  every slot: SlotId {
+    home = before.pool.home(slot, before.slots)
+    if before.pool.due(home) is some(due) and due != end {
+      @slots.is_same_at(Int(slot), before.slots) and @pool.due(home) == due
     }
   }
 }

@@ -1,5 +1,8 @@
 // The memory itself: one allocation, divided into equal segments that are filled from the front.
+part pool_rules
+
 import ./bands { Tick }
+import ./segment { Member, Segment }
 import ./slots { Block, SegmentId, SlotId, Slots }
 
 // Offsets and segment numbers are stored in 32 bits, and their product has to fit in an Int.
@@ -20,16 +23,6 @@ const huge_page = 2 << 20
 const cache_line = 64
 const prefetch_distance = 8  // A merge fetches each item this many turns before it copies it.
 
-pub data Segment {
-  band_end: Tick = 0,
-  used: u32 = 0,  // Where the next item goes.
-  live: u32 = 0,  // The total footprint of the items that haven't been freed or moved.
-
-  // The slot of each item that was appended, in order. Taking one out would cost several cache
-  // misses, so it stays even after the item has gone and the slot has been reused.
-  arrivals: List<SlotId> = [],
-}
-
 pub type Pool {
   pub readonly segment_size: SegmentSize,
   segment_count: SegmentCount,
@@ -40,6 +33,7 @@ pub type Pool {
   // An unused segment is empty, and is listed only once.
   claim every id in @unused { Int(id) < @segments.size and @segments[Int(id)].live == 0 }
   claim @unused.all_distinct(id => id)
+  claim every each in @segments { each.used <= @segment_size }
 
 pub fn Pool.new(segment_count: SegmentCount, segment_size: SegmentSize) -> Pool {
   memory = List.filled((segment_count + spare_segments) * segment_size, u8(0))
@@ -73,6 +67,8 @@ pub fn Pool.can_merge(self, a: SegmentId, b: SegmentId) -> Bool {
 fn Pool.start(self, id: SegmentId) -> Size { Int(id) * @segment_size }
 
 pub fn Pool.segment_of(self, block: Block) -> SegmentId {
+  claim result == segment_at(block.address, @segment_size)
+
   SegmentId(u32(block.address / @segment_size))
 }
 
@@ -83,10 +79,10 @@ pub fn Pool.bytes(self, block: Block) -> edit [u8] {
 // Takes an unused segment for a band.
 pub fn Pool.acquire(edit self, band_end: Tick) -> SegmentId {
   claim (old self).due(result) is none and @due(result) == band_end
-  claim every other: SegmentId { other == result or @due(other) == (old self).due(other) }
+  claim @keeps_other_segments(old self, result)
 
   id = @unused.pop() else @add_segment()
-  @segments[Int(id)] = Segment { band_end }
+  @segments[Int(id)] = Segment.new(band_end)
   id
 }
 
@@ -102,49 +98,51 @@ fn Pool.add_segment(edit self) -> SegmentId {
   }
 
   @memory.grow_to(start + @segment_size, 0)
-  @segments.push(Segment {})
+  @segments.push(Segment.new(band_end: 0))
   SegmentId(u32(@segments.size - 1))
 }
 
 // Makes a segment unused. It keeps its arrivals until it's acquired again, since giving back the
 // memory of a long list takes longer than that of a short one.
-pub fn Pool.release(edit self, id: SegmentId, now: Tick) {
+pub fn Pool.release(edit self, id: SegmentId, slots: ProofOnly<Slots>, now: Tick) {
   require @is_empty(id) or @segment(id).band_end <= now
   proved require @due(id) is not none
-  claim @due(id) is none
-  claim every other: SegmentId { other == id or @due(other) == (old self).due(other) }
+
+  // A segment is reclaimed only when all its items are freed or expired.
+  proved require every slot: SlotId {
+    if slots.has_item(slot, now) { @home(slot, slots) != id }
+  }
+
+  claim @due(id) is none and @keeps_other_segments(old self, id)
 
   @unused.push(id)
-  @segments[Int(id)].live = 0
+  @segments[Int(id)].drop_items()
 }
 
 // Reserves a block at the end of a segment. The caller has to fill it.
 pub fn Pool.append(edit self, id: SegmentId, slot: SlotId, size: Size) -> Block {
   require @can_append(id, footprint(size))
   proved require @due(id) is not none
-  claim @uses_same_segments(old self)
+  claim result.size == size and @has_appended(old self, id, slot, result)
 
-  start = @start(id)
-  edit segment = @segments[Int(id)]
-  block = Block { address: start + segment.used, size: u32(size) }
-  segment.arrivals.push(slot)
-  segment.used += u32(footprint(size))
-  segment.live += u32(footprint(size))
-  block
+  offset = @segments[Int(id)].append(slot, footprint(size))
+  proof address_splits(id, offset, @segment_size)
+  Block { address: @start(id) + offset, size: u32(size) }
 }
 
 // Takes an item out of its segment, which leaves a hole where its bytes were.
-pub fn Pool.remove(edit self, id: SegmentId, size: Size) {
-  claim @uses_same_segments(old self) and @due(id) is not none
+pub fn Pool.remove(edit self, id: SegmentId, slot: SlotId, size: Size) {
+  proved require @member(id, slot)?.footprint == footprint(size)
+  claim @due(id) is not none and @keeps_other_members(old self, id, slot)
 
-  @segments[Int(id)].live -= u32(footprint(size))
+  @segments[Int(id)].remove(slot, footprint(size))
 }
 
 // Moves one segment's items to the end of another, which leaves it empty. Items that have expired
 // are dropped instead of being copied.
 pub fn Pool.merge(edit self, source: SegmentId, target: SegmentId, edit slots: Slots, now: Tick) {
   require @can_merge(source, target), @can_append(target, @segment(source).live)
-  proved require slots.epoch <= now, @due(target) is not none
+  proved require @holds_all(slots, now), @due(target) is not none
 
   @move_survivors(source, target, edit slots, now)
 }
@@ -152,7 +150,7 @@ pub fn Pool.merge(edit self, source: SegmentId, target: SegmentId, edit slots: S
 // Squeezes the holes and the expired items out of a segment. Doing that in place writes over bytes
 // that have just been read, and so are in the cache.
 pub fn Pool.compact(edit self, id: SegmentId, edit slots: Slots, now: Tick) {
-  proved require slots.epoch <= now, @due(id) is not none
+  proved require @holds_all(slots, now), @due(id) is not none
 
   @move_survivors(id, id, edit slots, now)
 }
@@ -164,21 +162,34 @@ fn Pool.move_survivors(
   edit slots: Slots,
   now: Tick,
 ) {
-  proved require slots.epoch <= now, @due(target) is not none
-  claim @uses_same_segments(old self)
+  proved require @holds_all(slots, now)
+  proved require Int(source) < @segments.size and @due(target) == @segments[Int(source)].band_end
+  claim @holds_all(slots, now) and @uses_same_segments(old self)
+  claim source == target or @is_empty(source)
   claim slots.keeps_deadlines(old slots)
+  claim every slot: SlotId {
+    @home(slot, old slots) == source or slots.is_same_at(Int(slot), old slots)
+  }
 
-  edit emptied = @segments[Int(source)]
-  var arrivals = emptied.arrivals.take()
-  emptied.used = 0
-  emptied.live = 0
-
-  first = @gather_survivors(edit arrivals, source, slots, now)
+  spec before = @segments[Int(source)]
+  var arrivals = @segments[Int(source)].take_arrivals()
+  first = @gather_survivors(edit arrivals, source, slots, now, proof_only(before))
   survivors = arrivals[first..]
   for slot in survivors.first_items(prefetch_distance) { @prefetch(slots.block(slot)) }
   for i, slot in survivors {
+    invariant @uses_same_segments(old self) and slots.keeps_deadlines(old slots)
+    invariant source == target or @is_empty(source)
+    invariant every k in i..survivors.size { slots.is_same_at(Int(survivors[k]), old slots) }
+    invariant every other: SlotId {
+      @home(other, old slots) == source or slots.is_same_at(Int(other), old slots)
+    }
+
+    invariant every other: SlotId {
+      if (old slots).has_item(other, now) { survivors[i..].has(other) or @holds(other, slots) }
+    }
+
     if survivors.get(i + prefetch_distance) is some(later) { @prefetch(slots.block(later)) }
-    slots.set(slot, slots.deadline(slot), @append_copy(target, slot, slots.block(slot)))
+    @move_item(slot, target, slots.deadline(slot), edit slots)
   }
 }
 
@@ -189,16 +200,34 @@ pub inline fn Pool.prefetch(self, block: Block) {
 
 // Moves the arrivals that are still in the segment to the end of the list, in order, and returns
 // where they start. A slot that was reused may be listed twice, and only its last entry is in
-// order.
+// order. `books` is the segment as it was before its arrivals were taken.
 fn Pool.gather_survivors(
   self,
   edit arrivals: [SlotId],
   id: SegmentId,
   slots: Slots,
   now: Tick,
+  books: ProofOnly<Segment>,
 ) -> Int {
+  proved require arrivals == books.arrivals, books.used <= @segment_size
+  proved require every slot: SlotId {
+    if @lives_in(id, slot, slots, now) {
+      books.has_member(slot, @offset(slot, slots), footprint_of(slot, slots))
+    }
+  }
+
+  // It keeps just the segment's readable items, each once, in the order of their addresses.
   claim 0 <= result <= arrivals.size
-  claim every i in result..arrivals.size { now < slots.deadline_at(Int(arrivals[i])) }
+  claim every k in result..arrivals.size { @lives_in(id, arrivals[k], slots, now) }
+  claim every slot: SlotId {
+    if @lives_in(id, slot, slots, now) { arrivals[result..].has(slot) }
+  }
+
+  claim every k in result..arrivals.size {
+    every j in result..k {
+      @offset(arrivals[j], slots) + footprint_of(arrivals[j], slots) <= @offset(arrivals[k], slots)
+    }
+  }
 
   for slot in reverse arrivals { slots.prefetch(slot) }
 
@@ -206,9 +235,36 @@ fn Pool.gather_survivors(
   start = @start(id)
   var first = arrivals.size, limit = start + @segment_size
   for i in reverse 0..arrivals.size {
+    invariant i <= first <= arrivals.size and limit <= start + @segment_size
+    invariant every k in 0..i { arrivals[k] == books.arrivals[k] }
+    invariant every other: SlotId {
+      if @lives_in(id, other, slots, now) and books.members.get(other) is some(member) {
+        (i <= member.arrival) == (limit <= start + member.offset)
+      }
+    }
+
+    invariant every other: SlotId {
+      if @lives_in(id, other, slots, now) and limit <= start + @offset(other, slots) {
+        arrivals[first..].has(other)
+      }
+    }
+
+    invariant every k in first..arrivals.size {
+      @lives_in(id, arrivals[k], slots, now) and limit <= start + @offset(arrivals[k], slots)
+    }
+
+    invariant every k in first..arrivals.size {
+      every j in first..k {
+        @offset(arrivals[j], slots) + footprint_of(arrivals[j], slots)
+          <= @offset(arrivals[k], slots)
+      }
+    }
+
     slot = arrivals[i]
     address = slots.block(slot).address
     survives = (now < slots.deadline(slot)) & (start <= address) & (address < limit)
+    proof address_is_in_segment(address, id, @segment_size)
+    prove survives == (@lives_in(id, slot, slots, now) and books.members.get(slot)?.arrival == i)
     arrivals[first - 1] = slot
     first -= Int(survives)
     limit = if survives { address } else { limit }
@@ -217,22 +273,33 @@ fn Pool.gather_survivors(
   first
 }
 
+// Copies an item to the end of a segment, and points its slot there, with this deadline. The caller
+// has to take it out of the segment that it was in.
+pub inline fn Pool.move_item(
+  edit self,
+  slot: SlotId,
+  target: SegmentId,
+  deadline: Tick,
+  edit slots: Slots,
+) {
+  proved require not slots.is_vacant(slot), @due(target) is some(end) and deadline <= end
+  claim slots.changes_one_deadline(old slots, slot, deadline)
+    and slots.keeps_other_slots(old slots, slot)
+  claim @holds(slot, slots) and @home(slot, slots) == target
+  claim @keeps_other_members(old self, target, slot)
+  claim every other: SlotId {
+    if (old self).holds(other, old slots) { @holds(other, slots) }
+  }
+
+  slots.set(slot, deadline, @append_copy(target, slot, slots.block(slot)))
+}
+
 // Copies a block to the end of a segment, and returns the new block.
-pub fn Pool.append_copy(edit self, id: SegmentId, slot: SlotId, original: Block) -> Block {
+fn Pool.append_copy(edit self, id: SegmentId, slot: SlotId, original: Block) -> Block {
   proved require @due(id) is not none
-  claim @uses_same_segments(old self)
+  claim result.size == original.size and @has_appended(old self, id, slot, result)
 
   block = @append(id, slot, original.size)
   @memory.copy_items(original.address, block.address, block.size)
   block
-}
-
-// When a segment is to be reclaimed, or none if it's unused.
-pub spec fn Pool.due(self, id: SegmentId) -> Tick? {
-  if Int(id) < @segments.size and not @unused.has(id) { @segments[Int(id)].band_end } else { none }
-}
-
-// Since `before`, no segment has been acquired or released.
-pub spec fn Pool.uses_same_segments(self, before: Pool) -> Bool {
-  every id: SegmentId { @due(id) == before.due(id) }
 }

@@ -204,6 +204,9 @@ pub fn Slots.free(edit self, id: SlotId) {
   @vacant.push(id)
 }
 
+// The slot has an item that can be read at this time.
+pub spec fn Slots.has_item(self, id: SlotId, now: Tick) -> Bool { now < @deadline_at(Int(id)) }
+
 pub spec fn Slots.is_vacant(self, id: SlotId) -> Bool { @vacant.has(id) }
 
 pub spec fn Slots.address_at(self, index: Int) -> Int {
@@ -274,7 +277,7 @@ pub spec fn Slots.keeps_other_slots(self, before: Slots, id: SlotId) -> Bool {
   every i: Int { i == Int(id) or @is_same_at(i, before) }
 }
 
-spec fn Slots.is_same_at(self, index: Int, before: Slots) -> Bool {
+pub spec fn Slots.is_same_at(self, index: Int, before: Slots) -> Bool {
   @deadline_at(index) == before.deadline_at(index)
     and @address_at(index) == before.address_at(index)
     and @size_at(index) == before.size_at(index)
