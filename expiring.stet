@@ -69,6 +69,11 @@ pub type Arena {
   // The schedule has just the segments that are in use, each in its own band.
   claim every id: SegmentId { @schedule.due.get(id) == @pool.due(id) }
 
+  // No call loses or alters an item. `free` and `extend` claim that of all items but their own.
+  claim every pub method except [get, free, extend] {
+    every any_handle: Handle { @keeps(any_handle, old self) }
+  }
+
   // Only `extend` makes a deadline later.
   claim every pub method except [get, extend] {
     every any_handle: Handle { @slots.is_no_later(any_handle, old @slots) }
@@ -101,6 +106,7 @@ pub fn Arena.allocate(edit self, bytes: [u8], deadline: MonotonicTime, now: Mono
   claim (fails :deadline_passed) == (deadline <= now or to_tick(deadline) <= old @now)
   claim if fails :too_large { bytes.size > @pool.segment_size }
   claim if fails :full { @pool.free_segments() <= 0 }
+  claim @now == max(old @now, to_tick(now))
 
   @expire(now)
   until = to_tick(deadline)
@@ -113,9 +119,7 @@ pub fn Arena.allocate(edit self, bytes: [u8], deadline: MonotonicTime, now: Mono
     fail :out_of_handles
   }
 
-  block = @pool.append(segment, handle.slot, bytes.size)
-  @slots.set(handle.slot, until, block)
-  @pool.bytes(block).copy_from(bytes)
+  @slots.set(handle.slot, until, @pool.store(segment, handle.slot, bytes))
   handle
 }
 
@@ -127,6 +131,7 @@ pub inline fn Arena.get(self, handle: Handle, now: MonotonicTime) -> edit [u8]? 
 
 // Says whether an item can still be read.
 pub inline fn Arena.has(self, handle: Handle, now: MonotonicTime) -> Bool {
+  claim never panics
   claim if @is_gone(handle) { not result }
   claim every deadline: MonotonicTime {
     if @expires_at(handle, deadline) { result == (now < deadline) }
@@ -145,6 +150,8 @@ pub fn Arena.deadline(self, handle: Handle, now: MonotonicTime) -> MonotonicTime
 pub fn Arena.free(edit self, handle: Handle, now: MonotonicTime) -> ignorable Bool {
   claim result == (old self).has(handle, now)
   claim if result { @is_gone(handle) }
+  claim every other: Handle { other == handle or @keeps(other, old self) }
+  claim @now == max(old @now, to_tick(now))
 
   @expire(now)
   if not @has(handle, now) { return false }
@@ -164,6 +171,10 @@ pub fn Arena.extend(edit self, handle: Handle, deadline: MonotonicTime, now: Mon
   claim every other: Handle {
     (succeeds and other == handle) or @slots.is_no_later(other, old @slots)
   }
+
+  claim if succeeds { identical(@contents(handle), (old self).contents(handle)) }
+  claim every other: Handle { (succeeds and other == handle) or @keeps(other, old self) }
+  claim @now == max(old @now, to_tick(now))
 
   @expire(now)
   until = to_tick(deadline)
@@ -188,6 +199,7 @@ pub inline fn Arena.expire(edit self, now: MonotonicTime) {
   }
 
   claim @slots.keeps_deadlines(old @slots)
+  claim @keeps_items(old self)
 
   @now = max(@now, to_tick(now))
   if @schedule.has_ended_band(@now) { @reclaim_ended() }
@@ -227,4 +239,40 @@ pub spec fn Arena.expires_at(self, handle: Handle, deadline: MonotonicTime) -> B
 // The item has been freed, or the arena has reached its deadline.
 pub spec fn Arena.is_gone(self, handle: Handle) -> Bool {
   @slots.has_issued(handle) and (@slots.deadline_of(handle) else 0) <= @now
+}
+
+// Unless the arena has reached its deadline, an item that `before` had still has the same deadline
+// and bytes, and its space is due back at the same time.
+pub spec fn Arena.keeps(self, handle: Handle, before: Arena) -> Bool {
+  if before.slots.deadline_of(handle) is some(deadline) and @now < deadline {
+    @slots.deadline_of(handle) == deadline
+      and @pool.keeps_item(handle.slot, @slots, before.pool, before.slots)
+  }
+}
+
+// The bytes that `get` returns, while the item can be read.
+pub spec fn Arena.contents(self, handle: Handle) -> [u8] { @pool.contents(handle.slot, @slots) }
+
+// The latest time that a call which edits the arena was given.
+pub spec fn Arena.time(self) -> MonotonicTime { to_time(@now) }
+
+// If these are two readable items, they share no byte of memory.
+pub spec fn Arena.are_apart(self, a: Handle, b: Handle) -> Bool {
+  if a != b and @now < (@slots.deadline_of(a) else 0) and @now < (@slots.deadline_of(b) else 0) {
+    pool.ends_before(a.slot, b.slot, @slots) or pool.ends_before(b.slot, a.slot, @slots)
+  }
+}
+
+pub proof fn items_never_overlap(arena: Arena, a: Handle, b: Handle) {
+  claim arena.are_apart(a, b)
+
+  pool.held_blocks_are_apart(arena.pool, a.slot, b.slot, arena.slots)
+}
+
+pub proof fn items_are_in_memory(arena: Arena, handle: Handle) {
+  claim if arena.slots.has_item(handle.slot, arena.now) {
+    arena.pool.is_in_memory(handle.slot, arena.slots)
+  }
+
+  pool.held_blocks_are_in_memory(arena.pool, handle.slot, arena.slots)
 }

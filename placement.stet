@@ -6,7 +6,7 @@ part of expiring
 
 // Returns a segment of the band that has room for this many bytes at its end.
 inline fn Arena.make_room(edit self, end: Tick, bytes: Size) -> SegmentId? {
-  claim @slots.keeps_deadlines(old @slots)
+  claim @slots.keeps_deadlines(old @slots) and @keeps_items(old self)
   claim if result is some(id) { @pool.due(id) == end }
   claim @moves_only_within(old self, end)
 
@@ -15,7 +15,7 @@ inline fn Arena.make_room(edit self, end: Tick, bytes: Size) -> SegmentId? {
 }
 
 fn Arena.compact_or_grow(edit self, end: Tick, bytes: Size) -> SegmentId? {
-  claim @slots.keeps_deadlines(old @slots)
+  claim @slots.keeps_deadlines(old @slots) and @keeps_items(old self)
   claim if result is some(id) { @pool.due(id) == end }
   claim @moves_only_within(old self, end)
 
@@ -34,9 +34,20 @@ fn Arena.compact_or_grow(edit self, end: Tick, bytes: Size) -> SegmentId? {
 // it stays open, since the item will fill most of the new segment.
 fn Arena.grow_band(edit self, end: Tick) -> SegmentId {
   claim @pool.due(result) == end
+  claim @keeps_items(old self) and @moves_only_within(old self, end)
 
   previous = @schedule.open_segment(end)
   segment = @pool.acquire(end)
+  prove every slot: SlotId {
+    if @slots.has_item(slot, @now) {
+      (old @pool).holds(slot, @slots) and @pool.home(slot, @slots) != segment
+    }
+  }
+
+  prove every slot: SlotId {
+    if @slots.has_item(slot, @now) { @pool.keeps_item(slot, @slots, old @pool, @slots) }
+  }
+
   @schedule.add(end, segment)
   if previous is some(open) and @pool.is_sparse(open) { @schedule.reopen(end, open) }
   segment
@@ -52,6 +63,9 @@ fn Arena.move_to_band(edit self, slot: SlotId, source: SegmentId, deadline: Tick
   } else {
     @slots.keeps_deadlines(old @slots)
   }
+
+  claim identical(@pool.contents(slot, @slots), (old @pool).contents(slot, old @slots))
+  claim every other: SlotId { (succeeds and other == slot) or @keeps_slot(other, old self) }
 
   end = band_end(deadline, @now)
   block = @slots.block(slot)
@@ -70,7 +84,7 @@ fn Arena.move_to_band(edit self, slot: SlotId, source: SegmentId, deadline: Tick
 inline fn Arena.vacate(edit self, segment: SegmentId, slot: SlotId, size: Size) {
   proved require @pool.member(segment, slot)?.footprint == footprint(size)
   proved require not @pool.lives_in(segment, slot, @slots, @now)
-  claim @slots.keeps_deadlines(old @slots)
+  claim @slots.keeps_deadlines(old @slots) and @keeps_items(old self)
 
   @pool.remove(segment, slot, size)
   if @pool.is_sparse(segment) { @tidy(segment) }
@@ -78,7 +92,7 @@ inline fn Arena.vacate(edit self, segment: SegmentId, slot: SlotId, size: Size) 
 
 fn Arena.tidy(edit self, sparse: SegmentId) {
   proved require @pool.due(sparse) is not none
-  claim @slots.keeps_deadlines(old @slots)
+  claim @slots.keeps_deadlines(old @slots) and @keeps_items(old self)
 
   if @pool.is_empty(sparse) { @reclaim_empty(sparse) } else { @merge_or_reopen(sparse) }
 }
@@ -87,6 +101,7 @@ fn Arena.tidy(edit self, sparse: SegmentId) {
 // half full, so the sparse one can take its place.
 fn Arena.merge_or_reopen(edit self, sparse: SegmentId) {
   proved require @pool.due(sparse) is not none
+  claim @slots.keeps_deadlines(old @slots) and @keeps_items(old self)
 
   end = @pool.segment(sparse).band_end
   open = @schedule.open_segment(end) else panic("the band has at least the sparse segment")
@@ -98,6 +113,7 @@ fn Arena.merge(edit self, sparse: SegmentId, open: SegmentId) {
   proved require @pool.due(sparse) is not none, @pool.due(open) is not none
   proved require @pool.segment(sparse).band_end == @pool.segment(open).band_end
   proved require Int(@pool.segment(sparse).live) + @pool.segment(open).live <= @pool.segment_size
+  claim @slots.keeps_deadlines(old @slots) and @keeps_items(old self)
 
   if not @pool.can_append(open, @pool.segment(sparse).live) {
     @pool.compact(open, edit @slots, @now)
@@ -110,6 +126,7 @@ fn Arena.merge(edit self, sparse: SegmentId, open: SegmentId) {
 
 fn Arena.reclaim_empty(edit self, segment: SegmentId) {
   proved require @pool.due(segment) is not none, @pool.is_empty(segment)
+  claim @keeps_items(old self) and @pool.keeps_other_segments(old @pool, segment)
 
   prove every slot: SlotId { @pool.member(segment, slot) is none } by {
     counts_its_member(@pool.segments[Int(segment)], slot)
@@ -120,12 +137,14 @@ fn Arena.reclaim_empty(edit self, segment: SegmentId) {
 }
 
 fn Arena.reclaim_ended(edit self) {
+  claim @keeps_items(old self)
+
   while @schedule.pop_ended(@now) is some(segments) {
     invariant every id: SegmentId { @schedule.due.get(id) == @pool.due(id) }
-    invariant @pool.holds_all(@slots, @now)
+    invariant @pool.holds_all(@slots, @now) and @keeps_items(old self)
 
     for done, segment in segments {
-      invariant @pool.holds_all(@slots, @now)
+      invariant @pool.holds_all(@slots, @now) and @keeps_items(old self)
       invariant every id in segments[done..] { @pool.due(id) is some(end) and end <= @now }
       invariant every id: SegmentId {
         segments[done..].has(id) or @schedule.due.get(id) == @pool.due(id)
@@ -144,4 +163,13 @@ spec fn Arena.moves_only_within(self, before: Arena, end: Tick) -> Bool {
       @slots.is_same_at(Int(slot), before.slots) and @pool.due(home) == due
     }
   }
+}
+
+// Since `before`, no readable item's bytes or band have changed.
+spec fn Arena.keeps_items(self, before: Arena) -> Bool {
+  every slot: SlotId { @keeps_slot(slot, before) }
+}
+
+spec fn Arena.keeps_slot(self, slot: SlotId, before: Arena) -> Bool {
+  if before.slots.has_item(slot, @now) { @pool.keeps_item(slot, @slots, before.pool, before.slots) }
 }

@@ -34,6 +34,7 @@ pub type Pool {
   claim every id in @unused { Int(id) < @segments.size and @segments[Int(id)].live == 0 }
   claim @unused.all_distinct(id => id)
   claim every each in @segments { each.used <= @segment_size }
+  claim @segments.size * @segment_size <= @memory.size
 
 pub fn Pool.new(segment_count: SegmentCount, segment_size: SegmentSize) -> Pool {
   memory = List.filled((segment_count + spare_segments) * segment_size, u8(0))
@@ -80,6 +81,7 @@ pub fn Pool.bytes(self, block: Block) -> edit [u8] {
 pub fn Pool.acquire(edit self, band_end: Tick) -> SegmentId {
   claim (old self).due(result) is none and @due(result) == band_end
   claim @keeps_other_segments(old self, result)
+  claim @keeps_bytes_outside(old self, result, 0, 0)
 
   id = @unused.pop() else @add_segment()
   @segments[Int(id)] = Segment.new(band_end)
@@ -87,6 +89,8 @@ pub fn Pool.acquire(edit self, band_end: Tick) -> SegmentId {
 }
 
 fn Pool.add_segment(edit self) -> SegmentId {
+  claim @keeps_bytes_outside(old self, result, 0, 0)
+
   total = @segment_count + spare_segments
   if @segments.size == total { panic("the caller checked that a segment is free") }
 
@@ -99,6 +103,15 @@ fn Pool.add_segment(edit self) -> SegmentId {
 
   @memory.grow_to(start + @segment_size, 0)
   @segments.push(Segment.new(band_end: 0))
+  prove @memory[..start] == (old @memory)[..start]
+  prove every address: Int {
+    every size: Int {
+      if (old self).is_block(address, size) { 0 <= address and address + size <= start }
+    }
+  } by {
+    segments_are_in_order(address, old @segments.size, @segment_size)
+  }
+
   SegmentId(u32(@segments.size - 1))
 }
 
@@ -119,10 +132,24 @@ pub fn Pool.release(edit self, id: SegmentId, slots: ProofOnly<Slots>, now: Tick
   @segments[Int(id)].drop_items()
 }
 
+// Stores a new item's bytes at the end of a segment.
+pub inline fn Pool.store(edit self, id: SegmentId, slot: SlotId, bytes: [u8]) -> Block {
+  proved require @due(id) is not none
+  claim result.size == bytes.size and @has_appended(old self, id, slot, result)
+  claim identical(bytes_at(@memory, result.address, result.size), bytes)
+  claim @keeps_bytes_outside(old self, id, (old self).used(id), @used(id))
+
+  block = @append(id, slot, bytes.size)
+  @bytes(block).copy_from(bytes)
+  proof writes_stay_in_their_segment(old self, self, id, (old self).used(id), @used(id))
+  block
+}
+
 // Reserves a block at the end of a segment. The caller has to fill it.
-pub fn Pool.append(edit self, id: SegmentId, slot: SlotId, size: Size) -> Block {
+fn Pool.append(edit self, id: SegmentId, slot: SlotId, size: Size) -> Block {
   require @can_append(id, footprint(size))
   proved require @due(id) is not none
+  claim result.address == Int(id) * @segment_size + (old self).used(id)
   claim result.size == size and @has_appended(old self, id, slot, result)
 
   offset = @segments[Int(id)].append(slot, footprint(size))
@@ -165,6 +192,10 @@ fn Pool.move_survivors(
   proved require @holds_all(slots, now)
   proved require Int(source) < @segments.size and @due(target) == @segments[Int(source)].band_end
   claim @holds_all(slots, now) and @uses_same_segments(old self)
+  claim every slot: SlotId {
+    if (old slots).has_item(slot, now) { @keeps_item(slot, slots, old self, old slots) }
+  }
+
   claim source == target or @is_empty(source)
   claim slots.keeps_deadlines(old slots)
   claim every slot: SlotId {
@@ -178,6 +209,15 @@ fn Pool.move_survivors(
   for slot in survivors.first_items(prefetch_distance) { @prefetch(slots.block(slot)) }
   for i, slot in survivors {
     invariant @uses_same_segments(old self) and slots.keeps_deadlines(old slots)
+    invariant every other: SlotId {
+      if (old slots).has_item(other, now) { @keeps_item(other, slots, old self, old slots) }
+    }
+
+    // Compacting in place never catches up with an item that has yet to move.
+    invariant if source == target {
+      every k in i..survivors.size { @used(source) <= @offset(survivors[k], old slots) }
+    }
+
     invariant source == target or @is_empty(source)
     invariant every k in i..survivors.size { slots.is_same_at(Int(survivors[k]), old slots) }
     invariant every other: SlotId {
@@ -291,6 +331,16 @@ pub inline fn Pool.move_item(
     if (old self).holds(other, old slots) { @holds(other, slots) }
   }
 
+  claim every other: SlotId {
+    if other != slot and (old self).holds(other, old slots) {
+      @keeps_item(other, slots, old self, old slots)
+    }
+  }
+
+  claim identical(@contents(slot, slots), (old self).contents(slot, old slots))
+  claim @used(target) == (old self).used(target) + footprint_of(slot, old slots)
+  claim @keeps_bytes_outside(old self, target, (old self).used(target), @used(target))
+
   slots.set(slot, deadline, @append_copy(target, slot, slots.block(slot)))
 }
 
@@ -298,8 +348,14 @@ pub inline fn Pool.move_item(
 fn Pool.append_copy(edit self, id: SegmentId, slot: SlotId, original: Block) -> Block {
   proved require @due(id) is not none
   claim result.size == original.size and @has_appended(old self, id, slot, result)
+  claim identical(
+    bytes_at(@memory, result.address, result.size),
+    bytes_at(old @memory, original.address, original.size),
+  )
+  claim @keeps_bytes_outside(old self, id, (old self).used(id), @used(id))
 
   block = @append(id, slot, original.size)
   @memory.copy_items(original.address, block.address, block.size)
+  proof writes_stay_in_their_segment(old self, self, id, (old self).used(id), @used(id))
   block
 }

@@ -21,6 +21,23 @@ pub spec fn Pool.offset(self, slot: SlotId, slots: Slots) -> Int {
 
 pub spec fn footprint_of(slot: SlotId, slots: Slots) -> Int { max(slots.size_at(Int(slot)), 1) }
 
+// The bytes that a slot points at.
+pub spec fn Pool.contents(self, slot: SlotId, slots: Slots) -> [u8] {
+  bytes_at(@memory, slots.address_at(Int(slot)), slots.size_at(Int(slot)))
+}
+
+// The item may have moved, but it has the same bytes, and its space is due back at the same time.
+pub spec fn Pool.keeps_item(
+  self,
+  slot: SlotId,
+  slots: Slots,
+  before: Pool,
+  slots_before: Slots,
+) -> Bool {
+  identical(@contents(slot, slots), before.contents(slot, slots_before))
+    and @due(@home(slot, slots)) == before.due(before.home(slot, slots_before))
+}
+
 pub spec fn Pool.lives_in(self, id: SegmentId, slot: SlotId, slots: Slots, now: Tick) -> Bool {
   slots.has_item(slot, now) and @home(slot, slots) == id
 }
@@ -83,6 +100,32 @@ pub spec fn Pool.has_appended(
     and @used(id) == member.offset + member.footprint
 }
 
+// Since `before`, no block has been written over, except between these offsets of this segment.
+spec fn Pool.keeps_bytes_outside(self, before: Pool, id: SegmentId, start: Int, end: Int) -> Bool {
+  every address: Int {
+    every size: Int {
+      offset = offset_at(address, @segment_size)
+      is_apart = segment_at(address, @segment_size) != id or offset + size <= start or end <= offset
+      if before.is_block(address, size) and is_apart {
+        identical(bytes_at(@memory, address, size), bytes_at(before.memory, address, size))
+      }
+    }
+  }
+}
+
+// These bytes are all in one segment.
+spec fn Pool.is_block(self, address: Int, size: Int) -> Bool {
+  offset = offset_at(address, @segment_size)
+  Int(segment_at(address, @segment_size)) < @segments.size
+    and 0 <= offset <= offset + size <= @segment_size
+}
+
+spec fn bytes_at(memory: [u8], address: Int, size: Int) -> [u8] {
+  opaque
+
+  if 0 <= address <= address + size <= memory.size { memory[address..address + size] } else { [] }
+}
+
 spec fn Pool.used(self, id: SegmentId) -> Int { @segments.get(Int(id))?.used else 0 }
 
 // These two are opaque, to keep division out of the proofs that only compare addresses.
@@ -107,4 +150,69 @@ proof fn address_splits(id: SegmentId, offset: Int, size: SegmentSize) {
 proof fn address_is_in_segment(address: Size, id: SegmentId, size: SegmentSize) {
   claim if Int(id) * size <= address < Int(id) * size + size { segment_at(address, size) == id }
   claim if segment_at(address, size) == id { address == Int(id) * size + offset_at(address, size) }
+}
+
+// Where an address is, compared with the start of any segment.
+proof fn segments_are_in_order(address: Int, index: Int, size: SegmentSize) {
+  home = Int(segment_at(address, size))
+  start = address - offset_at(address, size)
+
+  claim start >= 0
+  claim if home < index { start + size <= index * size }
+  claim if home == index { start == index * size }
+  claim if home > index { start >= index * size + size }
+}
+
+proof fn writes_stay_in_their_segment(
+  before: Pool,
+  after: Pool,
+  id: SegmentId,
+  start: Int,
+  end: Int,
+) {
+  base = Int(id) * before.segment_size
+
+  require after.segment_size == before.segment_size, after.memory.size == before.memory.size
+  require 0 <= start <= end <= before.segment_size
+  require every i, byte in after.memory {
+    base + start <= i < base + end or byte == before.memory[i]
+  }
+
+  claim after.keeps_bytes_outside(before, id, start, end)
+
+  prove every address: Int {
+    every size: Int {
+      offset = offset_at(address, before.segment_size)
+      if segment_at(address, before.segment_size) == id {
+        address == base + offset
+      } else if before.is_block(address, size) {
+        address + size <= base or base + before.segment_size <= address
+      }
+    }
+  } by {
+    segments_are_in_order(address, Int(id), before.segment_size)
+  }
+}
+
+pub spec fn ends_before(a: SlotId, b: SlotId, slots: Slots) -> Bool {
+  slots.address_at(Int(a)) + slots.size_at(Int(a)) <= slots.address_at(Int(b))
+}
+
+pub proof fn held_blocks_are_apart(pool: Pool, a: SlotId, b: SlotId, slots: Slots) {
+  claim if a != b and pool.holds(a, slots) and pool.holds(b, slots) {
+    ends_before(a, b, slots) or ends_before(b, a, slots)
+  }
+
+  segments_are_in_order(slots.address_at(Int(a)), Int(pool.home(a, slots)), pool.segment_size)
+  segments_are_in_order(slots.address_at(Int(b)), Int(pool.home(a, slots)), pool.segment_size)
+}
+
+pub spec fn Pool.is_in_memory(self, slot: SlotId, slots: Slots) -> Bool {
+  slots.address_at(Int(slot)) + slots.size_at(Int(slot)) <= @memory.size
+}
+
+pub proof fn held_blocks_are_in_memory(pool: Pool, slot: SlotId, slots: Slots) {
+  claim if pool.holds(slot, slots) { pool.is_in_memory(slot, slots) }
+
+  segments_are_in_order(slots.address_at(Int(slot)), pool.segments.size, pool.segment_size)
 }

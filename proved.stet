@@ -1,10 +1,12 @@
 // Laws about the package's calls. This file is only here for its proofs, and users can't import it.
-import ./expiring { Arena, Handle }
+import ./expiring { Arena, Handle, items_are_in_memory, items_never_overlap }
 
 // `get` returns a place, so it can't have a claim of its own.
 pub fn get_agrees_with_has(arena: Arena, handle: Handle, now: MonotonicTime) -> Bool {
+  claim never panics
   claim result == arena.has(handle, now)
 
+  proof items_are_in_memory(arena, handle)
   arena.get(handle, now) is not none
 }
 
@@ -13,4 +15,33 @@ pub fn expire_at_deadline(edit arena: Arena, handle: Handle, deadline: Monotonic
   claim if (old arena).expires_at(handle, deadline) { arena.is_gone(handle) }
 
   arena.expire(deadline)
+}
+
+// What `keeps` means to a caller: the item reads back as it did, until its deadline.
+pub proof fn a_kept_item_reads_the_same(
+  before: Arena,
+  after: Arena,
+  handle: Handle,
+  now: MonotonicTime,
+) {
+  require after.keeps(handle, before), after.time() <= now
+  claim if before.get(handle, now) is some(bytes) {
+    after.get(handle, now) is some(kept) and kept == bytes
+  }
+}
+
+pub proof fn get_returns_the_contents(arena: Arena, handle: Handle, now: MonotonicTime) {
+  claim if arena.get(handle, now) is some(bytes) { bytes == arena.contents(handle) }
+}
+
+// Items never overlap, so writing over one leaves every other as it was.
+pub fn overwrite(edit arena: Arena, handle: Handle, new_bytes: [u8], now: MonotonicTime) {
+  claim if arena.has(handle, now) { arena.contents(handle) == new_bytes }
+  claim every other: Handle { other == handle or arena.keeps(other, old arena) }
+
+  prove every other: Handle { arena.are_apart(handle, other) } by {
+    items_never_overlap(arena, handle, other)
+  }
+
+  if edit arena.get(handle, now) is some(bytes) { bytes.copy_from(new_bytes) }
 }

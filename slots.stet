@@ -56,6 +56,9 @@ pub type Slots {
   claim every id in @vacant { Int(id) < @entries.size and @entries[Int(id)].packed == 0 }
   claim @vacant.all_distinct(id => id)
 
+  // A slot that's marked as wide has its WideSlot.
+  claim every index, slot in @entries { slot.packed != wide_mark or index < @wide.size }
+
 // Only tests pass a limit, since a table of 2^32 slots takes 64 GiB.
 pub fn Slots.new(limit: SlotCount = max_slots) -> Slots {
   claim result.epoch == 0 and every id: SlotId { result.deadline_at(Int(id)) == 0 }
