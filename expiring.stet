@@ -66,8 +66,12 @@ pub type Arena {
   // isn't due before the item's deadline.
   claim @pool.holds_all(@slots, @now)
 
-  // The schedule has just the segments that are in use, each in its own band.
-  claim every id: SegmentId { @schedule.due.get(id) == @pool.due(id) }
+  claim agree(@schedule, @pool)
+
+  // No segment is still in use once it's due.
+  claim every id: SegmentId {
+    if @pool.due(id) is some(due) { @now < due }
+  }
 
   // No call loses or alters an item. `free` and `extend` claim that of all items but their own.
   claim every pub method except [get, free, extend] {
@@ -103,6 +107,7 @@ pub fn Arena.allocate(edit self, bytes: [u8], deadline: MonotonicTime, now: Mono
     @expires_at(result, deadline) and not (old @slots).has_issued(result)
   }
 
+  claim if succeeds { @returns_space_soon_after(result, deadline) }
   claim (fails :deadline_passed) == (deadline <= now or to_tick(deadline) <= old @now)
   claim if fails :too_large { bytes.size > @pool.segment_size }
   claim if fails :full { @pool.free_segments() <= 0 }
@@ -119,7 +124,7 @@ pub fn Arena.allocate(edit self, bytes: [u8], deadline: MonotonicTime, now: Mono
     fail :out_of_handles
   }
 
-  @slots.set(handle.slot, until, @pool.store(segment, handle.slot, bytes))
+  @store(segment, handle.slot, bytes, until)
   handle
 }
 
@@ -168,6 +173,10 @@ pub fn Arena.extend(edit self, handle: Handle, deadline: MonotonicTime, now: Mon
     fails ExtendError {
   claim (fails :gone) == not (old self).has(handle, now)
   claim if succeeds { @expires_at(handle, deadline) }
+  claim if succeeds {
+    @due(handle) == (old self).due(handle) or @returns_space_soon_after(handle, deadline)
+  }
+
   claim every other: Handle {
     (succeeds and other == handle) or @slots.is_no_later(other, old @slots)
   }
@@ -202,7 +211,9 @@ pub inline fn Arena.expire(edit self, now: MonotonicTime) {
   claim @keeps_items(old self)
 
   @now = max(@now, to_tick(now))
-  if @schedule.has_ended_band(@now) { @reclaim_ended() }
+  if @schedule.has_ended_band(@now) {
+    reclaim_ended(edit @pool, edit @schedule, proof_only(@slots), @now)
+  }
 }
 
 // Returns the total size of the segments that were unused after the last call that edited the
@@ -252,6 +263,15 @@ pub spec fn Arena.keeps(self, handle: Handle, before: Arena) -> Bool {
 
 // The bytes that `get` returns, while the item can be read.
 pub spec fn Arena.contents(self, handle: Handle) -> [u8] { @pool.contents(handle.slot, @slots) }
+
+// When a readable item's segment is to be reclaimed.
+pub spec fn Arena.due(self, handle: Handle) -> MonotonicTime? {
+  to_time(try @pool.due(@pool.home(handle.slot, @slots)))
+}
+
+pub spec fn Arena.returns_space_soon_after(self, handle: Handle, deadline: MonotonicTime) -> Bool {
+  @is_due_soon_after(handle.slot, to_tick(deadline))
+}
 
 // The latest time that a call which edits the arena was given.
 pub spec fn Arena.time(self) -> MonotonicTime { to_time(@now) }

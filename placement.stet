@@ -6,6 +6,7 @@ part of expiring
 
 // Returns a segment of the band that has room for this many bytes at its end.
 inline fn Arena.make_room(edit self, end: Tick, bytes: Size) -> SegmentId? {
+  proved require @now < end
   claim @slots.keeps_deadlines(old @slots) and @keeps_items(old self)
   claim if result is some(id) { @pool.due(id) == end }
   claim @moves_only_within(old self, end)
@@ -15,6 +16,7 @@ inline fn Arena.make_room(edit self, end: Tick, bytes: Size) -> SegmentId? {
 }
 
 fn Arena.compact_or_grow(edit self, end: Tick, bytes: Size) -> SegmentId? {
+  proved require @now < end
   claim @slots.keeps_deadlines(old @slots) and @keeps_items(old self)
   claim if result is some(id) { @pool.due(id) == end }
   claim @moves_only_within(old self, end)
@@ -33,6 +35,7 @@ fn Arena.compact_or_grow(edit self, end: Tick, bytes: Size) -> SegmentId? {
 // Gives a band a new segment, for an item that doesn't fit in its open one. If that one is sparse,
 // it stays open, since the item will fill most of the new segment.
 fn Arena.grow_band(edit self, end: Tick) -> SegmentId {
+  proved require @now < end
   claim @pool.due(result) == end
   claim @keeps_items(old self) and @moves_only_within(old self, end)
 
@@ -53,6 +56,19 @@ fn Arena.grow_band(edit self, end: Tick) -> SegmentId {
   segment
 }
 
+// Puts a new item at the end of a segment.
+inline fn Arena.store(edit self, segment: SegmentId, slot: SlotId, bytes: [u8], deadline: Tick) {
+  proved require not @slots.is_vacant(slot), not @slots.has_item(slot, @now)
+  proved require @pool.due(segment) is some(due) and deadline <= due
+  claim @slots.changes_one_deadline(old @slots, slot, deadline) and @keeps_items(old self)
+  claim identical(@pool.contents(slot, @slots), bytes)
+  claim @pool.home(slot, @slots) == segment and @pool.uses_same_segments(old @pool)
+
+  block = @pool.store(segment, slot, bytes)
+  proof pool.appending_keeps_items(old @pool, @pool, segment, @slots)
+  @slots.set(slot, deadline, block)
+}
+
 // Moves an item to the band of its new deadline, and gives it that deadline.
 fn Arena.move_to_band(edit self, slot: SlotId, source: SegmentId, deadline: Tick)
     fails ExtendError {
@@ -66,6 +82,7 @@ fn Arena.move_to_band(edit self, slot: SlotId, source: SegmentId, deadline: Tick
 
   claim identical(@pool.contents(slot, @slots), (old @pool).contents(slot, old @slots))
   claim every other: SlotId { (succeeds and other == slot) or @keeps_slot(other, old self) }
+  claim if succeeds { @is_due_soon_after(slot, deadline) }
 
   end = band_end(deadline, @now)
   block = @slots.block(slot)
@@ -136,23 +153,34 @@ fn Arena.reclaim_empty(edit self, segment: SegmentId) {
   @pool.release(segment, proof_only(@slots), @now)
 }
 
-fn Arena.reclaim_ended(edit self) {
-  claim @keeps_items(old self)
+// This takes the arena's parts, since an Arena never has a segment that's overdue.
+fn reclaim_ended(edit pool: Pool, edit schedule: Schedule, slots: ProofOnly<Slots>, now: Tick) {
+  proved require pool.holds_all(slots, now) and agree(schedule, pool)
+  claim pool.holds_all(slots, now) and agree(schedule, pool)
 
-  while @schedule.pop_ended(@now) is some(segments) {
-    invariant every id: SegmentId { @schedule.due.get(id) == @pool.due(id) }
-    invariant @pool.holds_all(@slots, @now) and @keeps_items(old self)
+  // It reclaims every segment that's due, and no other.
+  claim every id: SegmentId {
+    pool.due(id) == if (old pool).due(id) is some(end) and now < end { some(end) } else { none }
+  }
 
-    for done, segment in segments {
-      invariant @pool.holds_all(@slots, @now) and @keeps_items(old self)
-      invariant every id in segments[done..] { @pool.due(id) is some(end) and end <= @now }
-      invariant every id: SegmentId {
-        segments[done..].has(id) or @schedule.due.get(id) == @pool.due(id)
+  while schedule.pop_ended(now) is some(ended) {
+    invariant pool.releases_only_due(old pool, now) and agree(schedule, pool)
+
+    for done, id in ended {
+      invariant pool.releases_only_due(old pool, now)
+      invariant every other in ended[done..] { pool.due(other) is some(end) and end <= now }
+      invariant every other: SegmentId {
+        ended[done..].has(other) or schedule.due.get(other) == pool.due(other)
       }
 
-      @pool.release(segment, proof_only(@slots), @now)
+      pool.release(id, slots, now)
     }
   }
+}
+
+// The schedule has just the segments that are in use, each in its own band.
+spec fn agree(schedule: Schedule, pool: Pool) -> Bool {
+  every id: SegmentId { schedule.due.get(id) == pool.due(id) }
 }
 
 // Since `before`, the items of other bands have stayed where they were.
@@ -172,4 +200,9 @@ spec fn Arena.keeps_items(self, before: Arena) -> Bool {
 
 spec fn Arena.keeps_slot(self, slot: SlotId, before: Arena) -> Bool {
   if before.slots.has_item(slot, @now) { @pool.keeps_item(slot, @slots, before.pool, before.slots) }
+}
+
+// The item's segment is due at most an eighth of its remaining lifetime after this deadline.
+spec fn Arena.is_due_soon_after(self, slot: SlotId, deadline: Tick) -> Bool {
+  @pool.due(@pool.home(slot, @slots)) is some(due) and due <= deadline + (deadline - @now) / 8
 }

@@ -66,6 +66,18 @@ pub spec fn Pool.uses_same_segments(self, before: Pool) -> Bool {
   every id: SegmentId { @due(id) == before.due(id) }
 }
 
+// Since `before`, some segments that are due may have been released.
+pub spec fn Pool.releases_only_due(self, before: Pool, now: Tick) -> Bool {
+  every id: SegmentId {
+    if before.due(id) is some(end) and end <= now {
+      @due(id) is none or @due(id) == end
+    } else {
+      @due(id) == before.due(id)
+        and every slot: SlotId { @member(id, slot) == before.member(id, slot) }
+    }
+  }
+}
+
 pub spec fn Pool.keeps_other_segments(self, before: Pool, id: SegmentId) -> Bool {
   (every other: SegmentId { other == id or @due(other) == before.due(other) })
     and every other: SegmentId {
@@ -215,4 +227,15 @@ pub proof fn held_blocks_are_in_memory(pool: Pool, slot: SlotId, slots: Slots) {
   claim if pool.holds(slot, slots) { pool.is_in_memory(slot, slots) }
 
   segments_are_in_order(slots.address_at(Int(slot)), pool.segments.size, pool.segment_size)
+}
+
+// A write that's past a segment's used part can't touch an item.
+pub proof fn appending_keeps_items(before: Pool, after: Pool, id: SegmentId, slots: Slots) {
+  require after.segment_size == before.segment_size
+  require after.keeps_bytes_outside(before, id, before.used(id), after.used(id))
+  claim every slot: SlotId {
+    if before.holds(slot, slots) {
+      identical(after.contents(slot, slots), before.contents(slot, slots))
+    }
+  }
 }
