@@ -210,10 +210,18 @@ pub inline fn Arena.expire(edit self, now: MonotonicTime) {
   claim @slots.keeps_deadlines(old @slots)
   claim @keeps_items(old self)
 
+  // Just what was scheduled is free now, and the rest of the schedule stands.
+  claim @free_bytes() == (old self).free_bytes_at(@time())
+  claim every later: MonotonicTime {
+    if @time() <= later { @free_bytes_at(later) == (old self).free_bytes_at(later) }
+  }
+
   @now = max(@now, to_tick(now))
   if @schedule.has_ended_band(@now) {
     reclaim_ended(edit @pool, edit @schedule, proof_only(@slots), @now)
   }
+
+  proof schedule.nothing_is_due_yet(@schedule, @now)
 }
 
 // Returns the total size of the segments that were unused after the last call that edited the
@@ -223,10 +231,45 @@ pub fn Arena.free_bytes(self) -> Int { @pool.free_segments() * @pool.segment_siz
 // Says when the segments in use will come back if no item is allocated, freed or extended, earliest
 // first. It starts from the last call that edited the arena, so a release may already be due.
 pub fn Arena.forecast(self) -> List<Release> {
+  claim every i, release in result {
+    every j in 0..i { result[j].at < release.at }
+  }
+
+  claim every time: MonotonicTime { @is_in_forecast(time, @free_bytes_at(time), result) }
+  claim every release in result {
+    release.bytes > 0 and release.free_bytes == @free_bytes_at(release.at)
+  }
+
+  claim every time: MonotonicTime {
+    @free_bytes() + released_by(time, result) == @free_bytes_at(time)
+  }
+
   var releases = List<Release>(), free_bytes = @free_bytes()
-  for end in @schedule.upcoming_ends() {
+  ends = @schedule.upcoming_ends()
+  for done, end in ends {
+    invariant releases.size == done
+      and every i, release in releases { release.at == to_time(ends[i]) }
+    invariant every release in releases {
+      release.bytes > 0 and release.free_bytes == @free_bytes_at(release.at)
+    }
+
+    invariant free_bytes
+      == @free_bytes() + ends[..done].sum(each => @schedule.listed(each).size) * @pool.segment_size
+    invariant every time: MonotonicTime {
+      released_by(time, releases)
+        == ends[..done].sum(each => @schedule.size_if_due(each, to_tick(time))) * @pool.segment_size
+    }
+
+    invariant every time: MonotonicTime {
+      @is_in_forecast(time, @free_bytes() + released_by(time, releases), releases)
+    }
+
+    proof schedule.only_earlier_bands_are_due(@schedule, ends, done)
     bytes = @schedule.segments(end).size * @pool.segment_size
     free_bytes += bytes
+    prove to_tick(to_time(end)) == end
+    prove @schedule.count_due(end) == ends[..done + 1].sum(each => @schedule.listed(each).size)
+    prove bytes > 0 and free_bytes == @free_bytes_at(to_time(end))
     releases.push(Release { at: to_time(end), bytes, free_bytes })
   }
 
@@ -236,8 +279,18 @@ pub fn Arena.forecast(self) -> List<Release> {
 // Returns the first time, from now on, at which the forecast has this many bytes free. Returns none
 // if that's more than the whole arena.
 pub fn Arena.available_at(self, bytes: Int, now: MonotonicTime) -> MonotonicTime? {
+  claim if result is some(time) { now <= time and bytes <= @free_bytes_at(time) }
+  claim every time: MonotonicTime {
+    if now <= time and bytes <= @free_bytes_at(time) { result is some(first) and first <= time }
+  }
+
+  proof free_space_only_grows(self, now, now)
   if bytes <= @free_bytes() { return now }
   releases = @forecast()
+  prove every each in releases { each.free_bytes <= @free_bytes_at(max(each.at, now)) } by {
+    free_space_only_grows(self, each.at, max(each.at, now))
+  }
+
   release = try releases.first_where(each => bytes <= each.free_bytes)
   max(release.at, now)
 }
@@ -271,6 +324,35 @@ pub spec fn Arena.due(self, handle: Handle) -> MonotonicTime? {
 
 pub spec fn Arena.returns_space_soon_after(self, handle: Handle, deadline: MonotonicTime) -> Bool {
   @is_due_soon_after(handle.slot, to_tick(deadline))
+}
+
+// How much will be free at this time, by the schedule. `forecast` claims to report this, and
+// `expire` claims that it comes true.
+pub spec fn Arena.free_bytes_at(self, time: MonotonicTime) -> Int {
+  free_by(to_tick(time), @pool, @schedule) * @pool.segment_size
+}
+
+// This much is free now, or is what the forecast gives for some release at or before this time.
+spec fn Arena.is_in_forecast(
+  self,
+  time: MonotonicTime,
+  free_bytes: Int,
+  releases: [Release],
+) -> Bool {
+  free_bytes == @free_bytes()
+    or any release in releases { release.at <= time and release.free_bytes == free_bytes }
+}
+
+proof fn free_space_only_grows(arena: Arena, earlier: MonotonicTime, later: MonotonicTime) {
+  require earlier <= later
+  claim arena.free_bytes() <= arena.free_bytes_at(earlier) <= arena.free_bytes_at(later)
+
+  schedule.more_is_due_later(arena.schedule, to_tick(earlier), to_tick(later))
+}
+
+// How much a forecast says will have come back by this time.
+pub spec fn released_by(time: MonotonicTime, releases: [Release]) -> Int {
+  releases.sum(release => if release.at <= time { release.bytes } else { 0 })
 }
 
 // The latest time that a call which edits the arena was given.

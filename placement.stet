@@ -163,10 +163,24 @@ fn reclaim_ended(edit pool: Pool, edit schedule: Schedule, slots: ProofOnly<Slot
     pool.due(id) == if (old pool).due(id) is some(end) and now < end { some(end) } else { none }
   }
 
+  claim every time: Tick {
+    if now <= time {
+      free_by(time, pool, schedule) == free_by(time, old pool, old schedule)
+    }
+  }
+
   while schedule.pop_ended(now) is some(ended) {
+    invariant every time: Tick {
+      if now <= time {
+        free_by(time, pool, schedule) == free_by(time, old pool, old schedule)
+      }
+    }
+
     invariant pool.releases_only_due(old pool, now) and agree(schedule, pool)
 
+    spec free_before = pool.free_segments()
     for done, id in ended {
+      invariant pool.free_segments() == free_before + done
       invariant pool.releases_only_due(old pool, now)
       invariant every other in ended[done..] { pool.due(other) is some(end) and end <= now }
       invariant every other: SegmentId {
@@ -176,6 +190,11 @@ fn reclaim_ended(edit pool: Pool, edit schedule: Schedule, slots: ProofOnly<Slot
       pool.release(id, slots, now)
     }
   }
+}
+
+// How many segments are free, or due by this time.
+spec fn free_by(time: Tick, pool: Pool, schedule: Schedule) -> Int {
+  pool.free_segments() + schedule.count_due(time)
 }
 
 // The schedule has just the segments that are in use, each in its own band.

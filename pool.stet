@@ -127,6 +127,7 @@ pub fn Pool.release(edit self, id: SegmentId, slots: ProofOnly<Slots>, now: Tick
   }
 
   claim @due(id) is none and @keeps_other_segments(old self, id)
+  claim @free_segments() == (old self).free_segments() + 1
 
   @unused.push(id)
   @segments[Int(id)].drop_items()

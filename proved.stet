@@ -1,5 +1,5 @@
 // Laws about the package's calls. This file is only here for its proofs, and users can't import it.
-import ./expiring { Arena, Handle, items_are_in_memory, items_never_overlap }
+import ./expiring { Arena, Handle, Release, items_are_in_memory, items_never_overlap, released_by }
 
 // `get` returns a place, so it can't have a claim of its own.
 pub fn get_agrees_with_has(arena: Arena, handle: Handle, now: MonotonicTime) -> Bool {
@@ -44,4 +44,19 @@ pub fn overwrite(edit arena: Arena, handle: Handle, new_bytes: [u8], now: Monoto
   }
 
   if edit arena.get(handle, now) is some(bytes) { bytes.copy_from(new_bytes) }
+}
+
+// At any time, what's free is just what the forecast said would be: no more, and no less.
+pub fn the_forecast_comes_true(edit arena: Arena, time: MonotonicTime) -> List<Release> {
+  claim if (old arena).time() <= time {
+    arena.free_bytes() == (old arena).free_bytes() + released_by(time, result)
+  }
+
+  claim every release in result {
+    if release.at == arena.time() { arena.free_bytes() == release.free_bytes }
+  }
+
+  forecast = arena.forecast()
+  arena.expire(time)
+  forecast
 }

@@ -153,6 +153,12 @@ pub fn Schedule.pop_ended(edit self, now: Tick) -> List<SegmentId>? {
     identical(self, old self) and every _, end in @due { now < end }
   }
 
+  claim if result is some(ended) {
+    every time: Tick {
+      if now <= time { @count_due(time) == (old self).count_due(time) - ended.size }
+    }
+  }
+
   if not @has_ended_band(now) { return none }
 
   end: Tick = try @ends.pop(is_earlier)
@@ -170,12 +176,34 @@ pub fn Schedule.pop_ended(edit self, now: Tick) -> List<SegmentId>? {
 
   edit band = @wheel[cell(end)]
   band.end = 0
-  band.segments.take()
+  ended = band.segments.take()
+  proof popping_subtracts_one_band(old self, @ends.items(), @wheel, end)
+  ended
 }
 
 // Returns the ends of the bands that have segments, earliest first.
 pub fn Schedule.upcoming_ends(self) -> List<Tick> {
-  @ends.unordered().filter(end => not @segments(end).is_empty()).sorted()
+  claim every i, end in result {
+    every j in 0..i { result[j] < end }
+  }
+
+  claim every end in result { @listed(end).size > 0 }
+  claim every time: Tick {
+    result.sum(end => @size_if_due(end, time)) == @count_due(time)
+  }
+
+  var ends = List<Tick>()
+  for done, end in @ends.unordered() {
+    invariant ends == @ends.items()[..done].filter(each => @listed(each).size > 0)
+
+    if not @segments(end).is_empty() { ends.push(end) }
+  }
+
+  prove every end: Tick { ends.count_of(end) <= 1 }
+  prove every time: Tick { ends.sum(end => @size_if_due(end, time)) == @count_due(time) }
+  ends.sort()
+  prove every end: Tick { ends.count_of(end) <= 1 }
+  ends
 }
 
 // No proof here depends on which cell an end has.
@@ -202,4 +230,72 @@ pub spec fn Schedule.listed(self, end: Tick) -> [SegmentId] {
 
 spec fn Schedule.lists(self, end: Tick, id: SegmentId) -> Bool {
   @has_band(end) and @wheel[cell_of(end)].segments.get(@position(id)) == id
+}
+
+// How many segments are due at or before this time.
+pub spec fn Schedule.count_due(self, time: Tick) -> Int { total_due(@ends.items(), @wheel, time) }
+
+spec fn total_due(ends: [Tick], wheel: [Band], time: Tick) -> Int {
+  opaque
+
+  ends.sum(end => due_size(wheel, end, time))
+}
+
+pub spec fn Schedule.size_if_due(self, end: Tick, time: Tick) -> Int { due_size(@wheel, end, time) }
+
+spec fn due_size(wheel: [Band], end: Tick, time: Tick) -> Int {
+  band = wheel.get(cell_of(end)) else return 0
+  if 0 < end <= time and band.end == end { band.segments.size } else { 0 }
+}
+
+pub proof fn nothing_is_due_yet(schedule: Schedule, now: Tick) {
+  require every id: SegmentId {
+    if schedule.due.get(id) is some(end) { now < end }
+  }
+
+  claim schedule.count_due(now) == 0
+
+  prove every end in schedule.ends.items() {
+    if schedule.listed(end).first() is some(id) { schedule.due.get(id) == end }
+  }
+
+  sum_bounds(schedule.ends.items(), end => schedule.size_if_due(end, now), 0, 0)
+}
+
+pub proof fn only_earlier_bands_are_due(schedule: Schedule, ends: [Tick], last: Int) {
+  require 0 <= last < ends.size,
+    every i, end in ends {
+      every j in 0..i { ends[j] < end }
+    }
+
+  claim ends.sum(end => schedule.size_if_due(end, ends[last]))
+    == ends[..last + 1].sum(end => schedule.listed(end).size)
+
+  prove every i, end in ends { (end <= ends[last]) == (i <= last) }
+
+  sum_same(
+    ends[..last + 1],
+    end => schedule.size_if_due(end, ends[last]),
+    end => schedule.listed(end).size,
+  )
+  sum_bounds(ends[last + 1..], end => schedule.size_if_due(end, ends[last]), 0, 0)
+}
+
+pub proof fn more_is_due_later(schedule: Schedule, earlier: Tick, later: Tick) {
+  require earlier <= later
+  claim 0 <= schedule.count_due(earlier) <= schedule.count_due(later)
+}
+
+proof fn popping_subtracts_one_band(before: Schedule, ends: [Tick], wheel: [Band], popped: Tick) {
+  require is_permutation(ends + [popped], before.ends.items())
+  require every end in ends {
+    identical(wheel.get(cell_of(end)), before.wheel.get(cell_of(end)))
+  }
+
+  claim every time: Tick {
+    total_due(ends, wheel, time) == before.count_due(time) - before.size_if_due(popped, time)
+  } by {
+    permutation_sum(ends + [popped], before.ends.items(), end => due_size(before.wheel, end, time))
+    sum_same(ends, end => due_size(wheel, end, time), end => due_size(before.wheel, end, time))
+  }
 }
