@@ -6,9 +6,9 @@ part of expiring
 
 // Returns a segment of the band that has room for this many bytes at its end.
 inline fn Arena.make_room(edit self, end: Tick, bytes: Size) -> SegmentId? {
-  proved require @now < end
+  proved require @now < end, bytes <= @pool.segment_size
   claim @slots.keeps_deadlines(old @slots) and @keeps_items(old self)
-  claim if result is some(id) { @pool.due(id) == end }
+  claim if result is some(id) { @pool.due(id) == end and @pool.can_append(id, bytes) }
   claim @moves_only_within(old self, end)
 
   if @schedule.open_segment(end) is some(open) and @pool.can_append(open, bytes) { return open }
@@ -16,9 +16,9 @@ inline fn Arena.make_room(edit self, end: Tick, bytes: Size) -> SegmentId? {
 }
 
 fn Arena.compact_or_grow(edit self, end: Tick, bytes: Size) -> SegmentId? {
-  proved require @now < end
+  proved require @now < end, bytes <= @pool.segment_size
   claim @slots.keeps_deadlines(old @slots) and @keeps_items(old self)
-  claim if result is some(id) { @pool.due(id) == end }
+  claim if result is some(id) { @pool.due(id) == end and @pool.can_append(id, bytes) }
   claim @moves_only_within(old self, end)
 
   // Compacting a fuller segment could copy nearly all of it for each item that's added.
@@ -36,7 +36,7 @@ fn Arena.compact_or_grow(edit self, end: Tick, bytes: Size) -> SegmentId? {
 // it stays open, since the item will fill most of the new segment.
 fn Arena.grow_band(edit self, end: Tick) -> SegmentId {
   proved require @now < end
-  claim @pool.due(result) == end
+  claim @pool.due(result) == end and @pool.segment(result).used == 0
   claim @keeps_items(old self) and @moves_only_within(old self, end)
 
   previous = @schedule.open_segment(end)
@@ -60,6 +60,7 @@ fn Arena.grow_band(edit self, end: Tick) -> SegmentId {
 inline fn Arena.store(edit self, segment: SegmentId, slot: SlotId, bytes: [u8], deadline: Tick) {
   proved require not @slots.is_vacant(slot), not @slots.has_item(slot, @now)
   proved require @pool.due(segment) is some(due) and deadline <= due
+  proved require @pool.can_append(segment, footprint(bytes.size))
   claim @slots.changes_one_deadline(old @slots, slot, deadline) and @keeps_items(old self)
   claim identical(@pool.contents(slot, @slots), bytes)
   claim @pool.home(slot, @slots) == segment and @pool.uses_same_segments(old @pool)
@@ -127,7 +128,7 @@ fn Arena.merge_or_reopen(edit self, sparse: SegmentId) {
 }
 
 fn Arena.merge(edit self, sparse: SegmentId, open: SegmentId) {
-  proved require @pool.due(sparse) is not none, @pool.due(open) is not none
+  proved require @pool.due(sparse) is not none, @pool.due(open) is not none, sparse != open
   proved require @pool.segment(sparse).band_end == @pool.segment(open).band_end
   proved require Int(@pool.segment(sparse).live) + @pool.segment(open).live <= @pool.segment_size
   claim @slots.keeps_deadlines(old @slots) and @keeps_items(old self)

@@ -2,7 +2,7 @@
 part pool_rules
 
 import ./bands { Tick }
-import ./segment { Member, Segment }
+import ./segment { Member, Segment, total_footprint }
 import ./slots { Block, SegmentId, SlotId, Slots }
 
 // Offsets and segment numbers are stored in 32 bits, and their product has to fit in an Int.
@@ -135,7 +135,7 @@ pub fn Pool.release(edit self, id: SegmentId, slots: ProofOnly<Slots>, now: Tick
 
 // Stores a new item's bytes at the end of a segment.
 pub inline fn Pool.store(edit self, id: SegmentId, slot: SlotId, bytes: [u8]) -> Block {
-  proved require @due(id) is not none
+  proved require @due(id) is not none, @can_append(id, footprint(bytes.size))
   claim result.size == bytes.size and @has_appended(old self, id, slot, result)
   claim identical(bytes_at(@memory, result.address, result.size), bytes)
   claim @keeps_bytes_outside(old self, id, (old self).used(id), @used(id))
@@ -149,7 +149,7 @@ pub inline fn Pool.store(edit self, id: SegmentId, slot: SlotId, bytes: [u8]) ->
 // Reserves a block at the end of a segment. The caller has to fill it.
 fn Pool.append(edit self, id: SegmentId, slot: SlotId, size: Size) -> Block {
   require @can_append(id, footprint(size))
-  proved require @due(id) is not none
+  proved require @due(id) is not none, @can_append(id, footprint(size))
   claim result.address == Int(id) * @segment_size + (old self).used(id)
   claim result.size == size and @has_appended(old self, id, slot, result)
 
@@ -171,6 +171,9 @@ pub fn Pool.remove(edit self, id: SegmentId, slot: SlotId, size: Size) {
 pub fn Pool.merge(edit self, source: SegmentId, target: SegmentId, edit slots: Slots, now: Tick) {
   require @can_merge(source, target), @can_append(target, @segment(source).live)
   proved require @holds_all(slots, now), @due(target) is not none
+  proved require @due(source) is not none,
+    @can_merge(source, target),
+    @can_append(target, @segment(source).live)
 
   @move_survivors(source, target, edit slots, now)
 }
@@ -190,8 +193,14 @@ fn Pool.move_survivors(
   edit slots: Slots,
   now: Tick,
 ) {
+  spec used_at_first = if source == target { 0 } else { (old self).used(target) }
+  spec most_used = used_at_first + (old @segments)[Int(source)].live
+
   proved require @holds_all(slots, now)
   proved require Int(source) < @segments.size and @due(target) == @segments[Int(source)].band_end
+  proved require source == target or most_used <= @segment_size
+  claim @used(target) <= most_used
+  claim @keeps_other_counts(old self, source, target)
   claim @holds_all(slots, now) and @uses_same_segments(old self)
   claim every slot: SlotId {
     if (old slots).has_item(slot, now) { @keeps_item(slot, slots, old self, old slots) }
@@ -208,7 +217,15 @@ fn Pool.move_survivors(
   first = @gather_survivors(edit arrivals, source, slots, now, proof_only(before))
   survivors = arrivals[first..]
   for slot in survivors.first_items(prefetch_distance) { @prefetch(slots.block(slot)) }
+  spec var waiting = before.members
   for i, slot in survivors {
+    // The survivors fit, since the count covers those that have yet to move.
+    invariant @used(target) + total_footprint(waiting) <= most_used
+    invariant every k in i..survivors.size {
+      waiting.get(survivors[k]) == before.members.get(survivors[k])
+    }
+
+    invariant @keeps_other_counts(old self, source, target)
     invariant @uses_same_segments(old self) and slots.keeps_deadlines(old slots)
     invariant every other: SlotId {
       if (old slots).has_item(other, now) { @keeps_item(other, slots, old self, old slots) }
@@ -231,6 +248,7 @@ fn Pool.move_survivors(
 
     if survivors.get(i + prefetch_distance) is some(later) { @prefetch(slots.block(later)) }
     @move_item(slot, target, slots.deadline(slot), edit slots)
+    spec waiting = waiting.without(slot)
   }
 }
 
@@ -324,6 +342,7 @@ pub inline fn Pool.move_item(
   edit slots: Slots,
 ) {
   proved require not slots.is_vacant(slot), @due(target) is some(end) and deadline <= end
+  proved require @used(target) + footprint_of(slot, slots) <= @segment_size
   claim slots.changes_one_deadline(old slots, slot, deadline)
     and slots.keeps_other_slots(old slots, slot)
   claim @holds(slot, slots) and @home(slot, slots) == target
@@ -339,6 +358,7 @@ pub inline fn Pool.move_item(
   }
 
   claim identical(@contents(slot, slots), (old self).contents(slot, old slots))
+  claim @keeps_other_counts(old self, target, target)
   claim @used(target) == (old self).used(target) + footprint_of(slot, old slots)
   claim @keeps_bytes_outside(old self, target, (old self).used(target), @used(target))
 
@@ -347,7 +367,7 @@ pub inline fn Pool.move_item(
 
 // Copies a block to the end of a segment, and returns the new block.
 fn Pool.append_copy(edit self, id: SegmentId, slot: SlotId, original: Block) -> Block {
-  proved require @due(id) is not none
+  proved require @due(id) is not none, @can_append(id, footprint(original.size))
   claim result.size == original.size and @has_appended(old self, id, slot, result)
   claim identical(
     bytes_at(@memory, result.address, result.size),

@@ -87,6 +87,12 @@ pub spec fn Pool.keeps_other_segments(self, before: Pool, id: SegmentId) -> Bool
     }
 }
 
+spec fn Pool.keeps_other_counts(self, before: Pool, a: SegmentId, b: SegmentId) -> Bool {
+  every id: SegmentId {
+    id == a or id == b or @segments.get(Int(id))?.live == before.segments.get(Int(id))?.live
+  }
+}
+
 pub spec fn Pool.keeps_other_members(self, before: Pool, id: SegmentId, slot: SlotId) -> Bool {
   @uses_same_segments(before) and every home: SegmentId {
     every other: SlotId {

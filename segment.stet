@@ -18,7 +18,7 @@ pub type Segment {
   pub readonly members: ProofOnly<SpecMap<SlotId, Member>> = proof_only(SpecMap<SlotId, Member>()),
 }
   // The count is never too low.
-  claim @members.entry_list().sum(entry => entry.value.footprint) <= @live
+  claim total_footprint(@members) <= @live <= @used
 
   // Members lie in the used part, in the order that they arrived, and never overlap.
   claim every slot: SlotId {
@@ -90,6 +90,10 @@ pub fn Segment.take_arrivals(edit self) -> List<SlotId> {
   @drop_items()
   @used = 0
   @arrivals.take()
+}
+
+pub spec fn total_footprint(members: SpecMap<SlotId, Member>) -> Int {
+  members.entry_list().sum(entry => entry.value.footprint)
 }
 
 pub spec fn Segment.has_member(self, slot: SlotId, offset: Int, footprint: Int) -> Bool {
