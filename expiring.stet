@@ -109,6 +109,7 @@ pub fn Arena.allocate(edit self, bytes: [u8], deadline: MonotonicTime, now: Mono
 
   claim if succeeds { @returns_space_soon_after(result, deadline) }
   claim (fails :deadline_passed) == (deadline <= now or to_tick(deadline) <= old @now)
+  claim if fails :out_of_handles { @slots.is_at_limit() }
   claim if fails :too_large { bytes.size > @pool.segment_size }
   claim if fails :full { @pool.free_segments() <= 0 }
   claim @now == max(old @now, to_tick(now))
@@ -172,6 +173,9 @@ pub fn Arena.free(edit self, handle: Handle, now: MonotonicTime) -> ignorable Bo
 pub fn Arena.extend(edit self, handle: Handle, deadline: MonotonicTime, now: MonotonicTime)
     fails ExtendError {
   claim (fails :gone) == not (old self).has(handle, now)
+  claim (fails :earlier_deadline)
+    == ((old self).deadline(handle, now) is some(current) and deadline < current)
+  claim if fails :full { @pool.free_segments() <= 0 }
   claim if succeeds { @expires_at(handle, deadline) }
   claim if succeeds {
     @due(handle) == (old self).due(handle) or @returns_space_soon_after(handle, deadline)

@@ -83,7 +83,11 @@ fn Arena.move_to_band(edit self, slot: SlotId, source: SegmentId, deadline: Tick
 
   claim identical(@pool.contents(slot, @slots), (old @pool).contents(slot, old @slots))
   claim every other: SlotId { (succeeds and other == slot) or @keeps_slot(other, old self) }
-  claim if succeeds { @is_due_soon_after(slot, deadline) }
+  claim if succeeds {
+    @is_due_soon_after(slot, deadline)
+  } else {
+    fails :full and @pool.free_segments() <= 0
+  }
 
   end = band_end(deadline, @now)
   block = @slots.block(slot)

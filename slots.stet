@@ -133,7 +133,7 @@ pub inline fn Slots.add(edit self, now: Tick) -> Handle? {
   claim if result is some(handle) {
     @deadline_of(handle) is not none and not (old self).has_issued(handle)
   } else {
-    old @entries.size >= @limit
+    old @entries.size >= @limit and @is_at_limit()
   }
 
   // The new handle finds nothing, and its slot held no live item.
@@ -209,6 +209,8 @@ pub fn Slots.free(edit self, id: SlotId) {
 
 // The slot has an item that can be read at this time.
 pub spec fn Slots.has_item(self, id: SlotId, now: Tick) -> Bool { now < @deadline_at(Int(id)) }
+
+pub spec fn Slots.is_at_limit(self) -> Bool { @entries.size >= @limit and @vacant.is_empty() }
 
 pub spec fn Slots.is_vacant(self, id: SlotId) -> Bool { @vacant.has(id) }
 
