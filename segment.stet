@@ -79,6 +79,8 @@ pub inline fn Segment.remove(edit self, slot: SlotId, footprint: Size) {
 
 // Drops every item, without visiting them or giving back the memory of the arrivals.
 pub fn Segment.drop_items(edit self) {
+  claim never frees
+
   @members = proof_only(SpecMap<SlotId, Member>())
   @live = 0
 }
