@@ -9,7 +9,7 @@
 
 pub module
 
-part placement
+part placement, expiring_terms, proofs/expiring
 
 import ./bands { Tick, band_end, to_tick, to_time }
 import ./pool { Pool, footprint }
@@ -66,6 +66,7 @@ pub type Arena {
   // isn't due before the item's deadline.
   claim @pool.holds_all(@slots, @now)
 
+  // The schedule has just the segments that are in use.
   claim agree(@schedule, @pool)
 
   // No segment is still in use once it's due.
@@ -148,6 +149,12 @@ pub inline fn Arena.has(self, handle: Handle, now: MonotonicTime) -> Bool {
 
 // Returns an item's deadline, or none if it has expired or been freed.
 pub fn Arena.deadline(self, handle: Handle, now: MonotonicTime) -> MonotonicTime? {
+  claim if result is some(deadline) {
+    @expires_at(handle, deadline) and now < deadline
+  } else {
+    not @has(handle, now)
+  }
+
   if @has(handle, now) { to_time(@slots.deadline(handle.slot)) } else { none }
 }
 
@@ -297,88 +304,4 @@ pub fn Arena.available_at(self, bytes: Int, now: MonotonicTime) -> MonotonicTime
 
   release = try releases.first_where(each => bytes <= each.free_bytes)
   max(release.at, now)
-}
-
-// The item has this deadline, which the arena hasn't reached yet.
-pub spec fn Arena.expires_at(self, handle: Handle, deadline: MonotonicTime) -> Bool {
-  @slots.deadline_of(handle) == to_tick(deadline) and @now < to_tick(deadline)
-}
-
-// The item has been freed, or the arena has reached its deadline.
-pub spec fn Arena.is_gone(self, handle: Handle) -> Bool {
-  @slots.has_issued(handle) and (@slots.deadline_of(handle) else 0) <= @now
-}
-
-// Unless the arena has reached its deadline, an item that `before` had still has the same deadline
-// and bytes, and its space is due back at the same time.
-pub spec fn Arena.keeps(self, handle: Handle, before: Arena) -> Bool {
-  if before.slots.deadline_of(handle) is some(deadline) and @now < deadline {
-    @slots.deadline_of(handle) == deadline
-      and @pool.keeps_item(handle.slot, @slots, before.pool, before.slots)
-  }
-}
-
-// The bytes that `get` returns, while the item can be read.
-pub spec fn Arena.contents(self, handle: Handle) -> [u8] { @pool.contents(handle.slot, @slots) }
-
-// When a readable item's segment is to be reclaimed.
-pub spec fn Arena.due(self, handle: Handle) -> MonotonicTime? {
-  to_time(try @pool.due(@pool.home(handle.slot, @slots)))
-}
-
-pub spec fn Arena.returns_space_soon_after(self, handle: Handle, deadline: MonotonicTime) -> Bool {
-  @is_due_soon_after(handle.slot, to_tick(deadline))
-}
-
-// How much will be free at this time, by the schedule. `forecast` claims to report this, and
-// `expire` claims that it comes true.
-pub spec fn Arena.free_bytes_at(self, time: MonotonicTime) -> Int {
-  free_by(to_tick(time), @pool, @schedule) * @pool.segment_size
-}
-
-// This much is free now, or is what the forecast gives for some release at or before this time.
-spec fn Arena.is_in_forecast(
-  self,
-  time: MonotonicTime,
-  free_bytes: Int,
-  releases: [Release],
-) -> Bool {
-  free_bytes == @free_bytes()
-    or any release in releases { release.at <= time and release.free_bytes == free_bytes }
-}
-
-proof fn free_space_only_grows(arena: Arena, earlier: MonotonicTime, later: MonotonicTime) {
-  require earlier <= later
-  claim arena.free_bytes() <= arena.free_bytes_at(earlier) <= arena.free_bytes_at(later)
-
-  schedule.more_is_due_later(arena.schedule, to_tick(earlier), to_tick(later))
-}
-
-// How much a forecast says will have come back by this time.
-pub spec fn released_by(time: MonotonicTime, releases: [Release]) -> Int {
-  releases.sum(release => if release.at <= time { release.bytes } else { 0 })
-}
-
-// The latest time that a call which edits the arena was given.
-pub spec fn Arena.time(self) -> MonotonicTime { to_time(@now) }
-
-// If these are two readable items, they share no byte of memory.
-pub spec fn Arena.are_apart(self, a: Handle, b: Handle) -> Bool {
-  if a != b and @now < (@slots.deadline_of(a) else 0) and @now < (@slots.deadline_of(b) else 0) {
-    pool.ends_before(a.slot, b.slot, @slots) or pool.ends_before(b.slot, a.slot, @slots)
-  }
-}
-
-pub proof fn items_never_overlap(arena: Arena, a: Handle, b: Handle) {
-  claim arena.are_apart(a, b)
-
-  pool.held_blocks_are_apart(arena.pool, a.slot, b.slot, arena.slots)
-}
-
-pub proof fn items_are_in_memory(arena: Arena, handle: Handle) {
-  claim if arena.slots.has_item(handle.slot, arena.now) {
-    arena.pool.is_in_memory(handle.slot, arena.slots)
-  }
-
-  pool.held_blocks_are_in_memory(arena.pool, handle.slot, arena.slots)
 }

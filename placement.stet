@@ -196,37 +196,3 @@ fn reclaim_ended(edit pool: Pool, edit schedule: Schedule, slots: ProofOnly<Slot
     }
   }
 }
-
-// How many segments are free, or due by this time.
-spec fn free_by(time: Tick, pool: Pool, schedule: Schedule) -> Int {
-  pool.free_segments() + schedule.count_due(time)
-}
-
-// The schedule has just the segments that are in use, each in its own band.
-spec fn agree(schedule: Schedule, pool: Pool) -> Bool {
-  every id: SegmentId { schedule.due.get(id) == pool.due(id) }
-}
-
-// Since `before`, the items of other bands have stayed where they were.
-spec fn Arena.moves_only_within(self, before: Arena, end: Tick) -> Bool {
-  every slot: SlotId {
-    home = before.pool.home(slot, before.slots)
-    if before.pool.due(home) is some(due) and due != end {
-      @slots.is_same_at(Int(slot), before.slots) and @pool.due(home) == due
-    }
-  }
-}
-
-// Since `before`, no readable item's bytes or band have changed.
-spec fn Arena.keeps_items(self, before: Arena) -> Bool {
-  every slot: SlotId { @keeps_slot(slot, before) }
-}
-
-spec fn Arena.keeps_slot(self, slot: SlotId, before: Arena) -> Bool {
-  if before.slots.has_item(slot, @now) { @pool.keeps_item(slot, @slots, before.pool, before.slots) }
-}
-
-// The item's segment is due at most an eighth of its remaining lifetime after this deadline.
-spec fn Arena.is_due_soon_after(self, slot: SlotId, deadline: Tick) -> Bool {
-  @pool.due(@pool.home(slot, @slots)) is some(due) and due <= deadline + (deadline - @now) / 8
-}

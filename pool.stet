@@ -1,5 +1,5 @@
 // The memory itself: one allocation, divided into equal segments that are filled from the front.
-part pool_rules
+part pool_terms, proofs/pool
 
 import cost
 import ./bands { Tick }
@@ -34,6 +34,8 @@ pub type Pool {
   // An unused segment is empty, and is listed only once.
   claim every id in @unused { Int(id) < @segments.size and @segments[Int(id)].live == 0 }
   claim @unused.all_distinct(id => id)
+
+  // Each segment's items lie inside it, and it lies inside the memory.
   claim every each in @segments { each.used <= @segment_size }
   claim @segments.size * @segment_size <= @memory.size
 

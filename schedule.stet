@@ -1,4 +1,6 @@
 // Keeps track of which segments are in each band, and which band ends next.
+part proofs/schedule
+
 import ./bands { Tick, is_pending }
 import ./slots { SegmentId }
 
@@ -246,56 +248,4 @@ pub spec fn Schedule.size_if_due(self, end: Tick, time: Tick) -> Int { due_size(
 spec fn due_size(wheel: [Band], end: Tick, time: Tick) -> Int {
   band = wheel.get(cell_of(end)) else return 0
   if 0 < end <= time and band.end == end { band.segments.size } else { 0 }
-}
-
-pub proof fn nothing_is_due_yet(schedule: Schedule, now: Tick) {
-  require every id: SegmentId {
-    if schedule.due.get(id) is some(end) { now < end }
-  }
-
-  claim schedule.count_due(now) == 0
-
-  prove every end in schedule.ends.items() {
-    if schedule.listed(end).first() is some(id) { schedule.due.get(id) == end }
-  }
-
-  sum_bounds(schedule.ends.items(), end => schedule.size_if_due(end, now), 0, 0)
-}
-
-pub proof fn only_earlier_bands_are_due(schedule: Schedule, ends: [Tick], last: Int) {
-  require 0 <= last < ends.size,
-    every i, end in ends {
-      every j in 0..i { ends[j] < end }
-    }
-
-  claim ends.sum(end => schedule.size_if_due(end, ends[last]))
-    == ends[..last + 1].sum(end => schedule.listed(end).size)
-
-  prove every i, end in ends { (end <= ends[last]) == (i <= last) }
-
-  sum_same(
-    ends[..last + 1],
-    end => schedule.size_if_due(end, ends[last]),
-    end => schedule.listed(end).size,
-  )
-  sum_bounds(ends[last + 1..], end => schedule.size_if_due(end, ends[last]), 0, 0)
-}
-
-pub proof fn more_is_due_later(schedule: Schedule, earlier: Tick, later: Tick) {
-  require earlier <= later
-  claim 0 <= schedule.count_due(earlier) <= schedule.count_due(later)
-}
-
-proof fn popping_subtracts_one_band(before: Schedule, ends: [Tick], wheel: [Band], popped: Tick) {
-  require is_permutation(ends + [popped], before.ends.items())
-  require every end in ends {
-    identical(wheel.get(cell_of(end)), before.wheel.get(cell_of(end)))
-  }
-
-  claim every time: Tick {
-    total_due(ends, wheel, time) == before.count_due(time) - before.size_if_due(popped, time)
-  } by {
-    permutation_sum(ends + [popped], before.ends.items(), end => due_size(before.wheel, end, time))
-    sum_same(ends, end => due_size(wheel, end, time), end => due_size(before.wheel, end, time))
-  }
 }

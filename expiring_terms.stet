@@ -1,0 +1,99 @@
+// The terms that the arena's claims are written in. Nothing here is compiled.
+part of expiring
+
+// The latest time that a call which edits the arena was given.
+pub spec fn Arena.time(self) -> MonotonicTime { to_time(@now) }
+
+// The item has this deadline, which the arena hasn't reached yet.
+pub spec fn Arena.expires_at(self, handle: Handle, deadline: MonotonicTime) -> Bool {
+  @slots.deadline_of(handle) == to_tick(deadline) and @now < to_tick(deadline)
+}
+
+// The item has been freed, or the arena has reached its deadline.
+pub spec fn Arena.is_gone(self, handle: Handle) -> Bool {
+  @slots.has_issued(handle) and (@slots.deadline_of(handle) else 0) <= @now
+}
+
+// Unless the arena has reached its deadline, an item that `before` had still has the same deadline
+// and bytes, and its space is due back at the same time.
+pub spec fn Arena.keeps(self, handle: Handle, before: Arena) -> Bool {
+  if before.slots.deadline_of(handle) is some(deadline) and @now < deadline {
+    @slots.deadline_of(handle) == deadline
+      and @pool.keeps_item(handle.slot, @slots, before.pool, before.slots)
+  }
+}
+
+// The bytes that `get` returns, while the item can be read.
+pub spec fn Arena.contents(self, handle: Handle) -> [u8] { @pool.contents(handle.slot, @slots) }
+
+// If these are two readable items, they share no byte of memory.
+pub spec fn Arena.are_apart(self, a: Handle, b: Handle) -> Bool {
+  if a != b and @now < (@slots.deadline_of(a) else 0) and @now < (@slots.deadline_of(b) else 0) {
+    pool.ends_before(a.slot, b.slot, @slots) or pool.ends_before(b.slot, a.slot, @slots)
+  }
+}
+
+// When a readable item's segment is to be reclaimed.
+pub spec fn Arena.due(self, handle: Handle) -> MonotonicTime? {
+  to_time(try @pool.due(@pool.home(handle.slot, @slots)))
+}
+
+pub spec fn Arena.returns_space_soon_after(self, handle: Handle, deadline: MonotonicTime) -> Bool {
+  @is_due_soon_after(handle.slot, to_tick(deadline))
+}
+
+// How much will be free at this time, by the schedule. `forecast` claims to report this, and
+// `expire` claims that it comes true.
+pub spec fn Arena.free_bytes_at(self, time: MonotonicTime) -> Int {
+  free_by(to_tick(time), @pool, @schedule) * @pool.segment_size
+}
+
+// How much a forecast says will have come back by this time.
+pub spec fn released_by(time: MonotonicTime, releases: [Release]) -> Int {
+  releases.sum(release => if release.at <= time { release.bytes } else { 0 })
+}
+
+// This much is free now, or is what the forecast gives for some release at or before this time.
+spec fn Arena.is_in_forecast(
+  self,
+  time: MonotonicTime,
+  free_bytes: Int,
+  releases: [Release],
+) -> Bool {
+  free_bytes == @free_bytes()
+    or any release in releases { release.at <= time and release.free_bytes == free_bytes }
+}
+
+// How many segments are free, or due by this time.
+spec fn free_by(time: Tick, pool: Pool, schedule: Schedule) -> Int {
+  pool.free_segments() + schedule.count_due(time)
+}
+
+// The schedule has just the segments that are in use, each in its own band.
+spec fn agree(schedule: Schedule, pool: Pool) -> Bool {
+  every id: SegmentId { schedule.due.get(id) == pool.due(id) }
+}
+
+// Since `before`, the items of other bands have stayed where they were.
+spec fn Arena.moves_only_within(self, before: Arena, end: Tick) -> Bool {
+  every slot: SlotId {
+    home = before.pool.home(slot, before.slots)
+    if before.pool.due(home) is some(due) and due != end {
+      @slots.is_same_at(Int(slot), before.slots) and @pool.due(home) == due
+    }
+  }
+}
+
+// Since `before`, no readable item's bytes or band have changed.
+spec fn Arena.keeps_items(self, before: Arena) -> Bool {
+  every slot: SlotId { @keeps_slot(slot, before) }
+}
+
+spec fn Arena.keeps_slot(self, slot: SlotId, before: Arena) -> Bool {
+  if before.slots.has_item(slot, @now) { @pool.keeps_item(slot, @slots, before.pool, before.slots) }
+}
+
+// The item's segment is due at most an eighth of its remaining lifetime after this deadline.
+spec fn Arena.is_due_soon_after(self, slot: SlotId, deadline: Tick) -> Bool {
+  @pool.due(@pool.home(slot, @slots)) is some(due) and due <= deadline + (deadline - @now) / 8
+}

@@ -1,0 +1,23 @@
+// Lemmas for the arena's claims, and for the laws in proved.stet.
+part of expiring
+
+proof fn free_space_only_grows(arena: Arena, earlier: MonotonicTime, later: MonotonicTime) {
+  require earlier <= later
+  claim arena.free_bytes() <= arena.free_bytes_at(earlier) <= arena.free_bytes_at(later)
+
+  schedule.more_is_due_later(arena.schedule, to_tick(earlier), to_tick(later))
+}
+
+internal proof fn items_never_overlap(arena: Arena, a: Handle, b: Handle) {
+  claim arena.are_apart(a, b)
+
+  pool.held_blocks_are_apart(arena.pool, a.slot, b.slot, arena.slots)
+}
+
+internal proof fn items_are_in_memory(arena: Arena, handle: Handle) {
+  claim if arena.slots.has_item(handle.slot, arena.now) {
+    arena.pool.is_in_memory(handle.slot, arena.slots)
+  }
+
+  pool.held_blocks_are_in_memory(arena.pool, handle.slot, arena.slots)
+}
