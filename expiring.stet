@@ -298,9 +298,6 @@ pub fn Arena.available_at(self, bytes: Int, now: MonotonicTime) -> MonotonicTime
   proof free_space_only_grows(self, now, now)
   if bytes <= @free_bytes() { return now }
   releases = @forecast()
-  prove every each in releases { each.free_bytes <= @free_bytes_at(max(each.at, now)) } by {
-    free_space_only_grows(self, each.at, max(each.at, now))
-  }
 
   release = try releases.first_where(each => bytes <= each.free_bytes)
   max(release.at, now)

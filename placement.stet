@@ -9,6 +9,7 @@ inline fn Arena.make_room(edit self, end: Tick, bytes: Size) -> SegmentId? {
   proved require @now < end, bytes <= @pool.segment_size
   claim @slots.keeps_deadlines(old @slots) and @keeps_items(old self)
   claim if result is some(id) { @pool.due(id) == end and @pool.can_append(id, bytes) }
+  claim if result is none { @pool.free_segments() <= 0 }
   claim @moves_only_within(old self, end)
 
   if @schedule.open_segment(end) is some(open) and @pool.can_append(open, bytes) { return open }
@@ -19,6 +20,7 @@ fn Arena.compact_or_grow(edit self, end: Tick, bytes: Size) -> SegmentId? {
   proved require @now < end, bytes <= @pool.segment_size
   claim @slots.keeps_deadlines(old @slots) and @keeps_items(old self)
   claim if result is some(id) { @pool.due(id) == end and @pool.can_append(id, bytes) }
+  claim if result is none { @pool.free_segments() <= 0 }
   claim @moves_only_within(old self, end)
 
   // Compacting a fuller segment could copy nearly all of it for each item that's added.
@@ -150,6 +152,7 @@ fn Arena.reclaim_empty(edit self, segment: SegmentId) {
   proved require @pool.due(segment) is not none, @pool.is_empty(segment)
   claim @keeps_items(old self) and @pool.keeps_other_segments(old @pool, segment)
 
+  // Every member is counted, so a count of zero means that there are none.
   prove every slot: SlotId { @pool.member(segment, slot) is none } by {
     counts_its_member(@pool.segments[Int(segment)], slot)
   }
@@ -175,12 +178,6 @@ fn reclaim_ended(edit pool: Pool, edit schedule: Schedule, slots: ProofOnly<Slot
   }
 
   while schedule.pop_ended(now) is some(ended) {
-    invariant every time: Tick {
-      if now <= time {
-        free_by(time, pool, schedule) == free_by(time, old pool, old schedule)
-      }
-    }
-
     invariant pool.releases_only_due(old pool, now) and agree(schedule, pool)
 
     spec free_before = pool.free_segments()

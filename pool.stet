@@ -106,14 +106,6 @@ fn Pool.add_segment(edit self) -> SegmentId {
 
   @memory.grow_to(start + @segment_size, 0)
   @segments.push(Segment.new(band_end: 0))
-  prove @memory[..start] == (old @memory)[..start]
-  prove every address: Int {
-    every size: Int {
-      if (old self).is_block(address, size) { 0 <= address and address + size <= start }
-    }
-  } by {
-    segments_are_in_order(address, old @segments.size, @segment_size)
-  }
 
   SegmentId(u32(@segments.size - 1))
 }
@@ -148,7 +140,6 @@ pub inline fn Pool.store(edit self, id: SegmentId, slot: SlotId, bytes: [u8]) ->
 
   block = @append(id, slot, bytes.size)
   @bytes(block).copy_from(bytes)
-  proof writes_stay_in_their_segment(old self, self, id, (old self).used(id), @used(id))
   block
 }
 
@@ -160,7 +151,6 @@ fn Pool.append(edit self, id: SegmentId, slot: SlotId, size: Size) -> Block {
   claim result.size == size and @has_appended(old self, id, slot, result)
 
   offset = @segments[Int(id)].append(slot, footprint(size))
-  proof address_splits(id, offset, @segment_size)
   Block { address: @start(id) + offset, size: u32(size) }
 }
 
@@ -300,8 +290,6 @@ fn Pool.gather_survivors(
   start = @start(id)
   var first = arrivals.size, limit = start + @segment_size
   for i in reverse 0..arrivals.size {
-    invariant i <= first <= arrivals.size and limit <= start + @segment_size
-    invariant every k in 0..i { arrivals[k] == books.arrivals[k] }
     invariant every other: SlotId {
       if @lives_in(id, other, slots, now) and books.members.get(other) is some(member) {
         (i <= member.arrival) == (limit <= start + member.offset)
@@ -318,17 +306,12 @@ fn Pool.gather_survivors(
       @lives_in(id, arrivals[k], slots, now) and limit <= start + @offset(arrivals[k], slots)
     }
 
-    invariant every k in first..arrivals.size {
-      every j in first..k {
-        @offset(arrivals[j], slots) + footprint_of(arrivals[j], slots)
-          <= @offset(arrivals[k], slots)
-      }
-    }
-
     slot = arrivals[i]
     address = slots.block(slot).address
     survives = (now < slots.deadline(slot)) & (start <= address) & (address < limit)
     proof address_is_in_segment(address, id, @segment_size)
+
+    // An earlier entry of a reused slot fails the test, since its last entry has lowered the limit.
     prove survives == (@lives_in(id, slot, slots, now) and books.members.get(slot)?.arrival == i)
     arrivals[first - 1] = slot
     first -= Int(survives)
@@ -383,6 +366,5 @@ fn Pool.append_copy(edit self, id: SegmentId, slot: SlotId, original: Block) -> 
 
   block = @append(id, slot, original.size)
   @memory.copy_items(original.address, block.address, block.size)
-  proof writes_stay_in_their_segment(old self, self, id, (old self).used(id), @used(id))
   block
 }

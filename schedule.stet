@@ -110,12 +110,6 @@ pub fn Schedule.reopen(edit self, end: Tick, segment: SegmentId) {
   claim identical(@due, old @due) and @listed(end).last() == segment
 
   prove @lists(end, segment)
-  spec listed = @wheel[cell_of(end)].segments
-  prove every index, band in @wheel {
-    every id in band.segments {
-      if id == segment or id == listed[listed.size - 1] { index == cell_of(end) }
-    }
-  }
 
   edit segments = @wheel[cell(end)].segments
   last = segments.size - 1
@@ -139,7 +133,6 @@ pub fn Schedule.remove(edit self, end: Tick, segment: SegmentId) {
 pub fn Schedule.has_ended_band(self, now: Tick) -> Bool {
   claim result or every _, end in @due { now < end }
 
-  proof heap_root_is_minimum(@ends.items(), is_earlier)
   @first_end <= now
 }
 
@@ -164,7 +157,6 @@ pub fn Schedule.pop_ended(edit self, now: Tick) -> List<SegmentId>? {
   if not @has_ended_band(now) { return none }
 
   end: Tick = try @ends.pop(is_earlier)
-  prove (@ends.items() + [end]).count_of(end) == 1
   prove not @ends.items().has(end)
   prove every other in @ends.items() {
     (old self).has_band(other) and cell_of(other) != cell_of(end)

@@ -175,6 +175,7 @@ fn Slots.sweep(edit self, now: Tick) {
   // Which slots have expired can't be predicted, so they're gathered without a branch.
   var expired = [u32(0); sweep_length], count = 0
   for index in start..end {
+    // It gathers only slots that have expired and aren't vacant, and none twice.
     invariant every i in 0..count { @epoch < @deadline_at(expired[i]) <= now }
     invariant every i in 0..count {
       expired[i] < index and every j in 0..i { expired[j] < expired[i] }
@@ -187,8 +188,6 @@ fn Slots.sweep(edit self, now: Tick) {
 
   for done, index in expired[..count] {
     invariant every i in done..count { @epoch < @deadline_at(expired[i]) <= now }
-    invariant @frees_only_expired(old self, now)
-    invariant @keeps_live_slots(old self, now)
 
     @free(SlotId(index))
   }

@@ -18,6 +18,4 @@ internal proof fn items_are_in_memory(arena: Arena, handle: Handle) {
   claim if arena.slots.has_item(handle.slot, arena.now) {
     arena.pool.is_in_memory(handle.slot, arena.slots)
   }
-
-  pool.held_blocks_are_in_memory(arena.pool, handle.slot, arena.slots)
 }

@@ -11,8 +11,6 @@ pub proof fn nothing_is_due_yet(schedule: Schedule, now: Tick) {
   prove every end in schedule.ends.items() {
     if schedule.listed(end).first() is some(id) { schedule.due.get(id) == end }
   }
-
-  sum_bounds(schedule.ends.items(), end => schedule.size_if_due(end, now), 0, 0)
 }
 
 pub proof fn only_earlier_bands_are_due(schedule: Schedule, ends: [Tick], last: Int) {
@@ -31,7 +29,6 @@ pub proof fn only_earlier_bands_are_due(schedule: Schedule, ends: [Tick], last: 
     end => schedule.size_if_due(end, ends[last]),
     end => schedule.listed(end).size,
   )
-  sum_bounds(ends[last + 1..], end => schedule.size_if_due(end, ends[last]), 0, 0)
 }
 
 pub proof fn more_is_due_later(schedule: Schedule, earlier: Tick, later: Tick) {
@@ -48,7 +45,6 @@ proof fn popping_subtracts_one_band(before: Schedule, ends: [Tick], wheel: [Band
   claim every time: Tick {
     total_due(ends, wheel, time) == before.count_due(time) - before.size_if_due(popped, time)
   } by {
-    permutation_sum(ends + [popped], before.ends.items(), end => due_size(before.wheel, end, time))
     sum_same(ends, end => due_size(wheel, end, time), end => due_size(before.wheel, end, time))
   }
 }
