@@ -48,21 +48,37 @@ bench/main.stet times 5 million items of 100 bytes. These are typical results, w
 bench/service.stet times a busy service with about a million items alive: 10 million allocations, with 40 million reads, 10 million frees and 5 million extensions of random handles. It takes about 7.5 s and 590 MB, of which the segments in use are 545 MB. Nearly three quarters of that time is the reads' wait for memory: for the caller's handle, then its slot, and then its bytes. bench/unusual.stet times tiny and unusual loads.
 
 ## What's proved
-These hold for calls that return. That no call panics is only tested.
+These hold for every sequence of calls, as long as the calls return. `get` and `has` are proved never to panic. That no other call panics or runs forever is only tested. The numbers are those of the rules in NOTES.md.
+
+**Items (rules 1 and 2)**
 - A new item reads back as the bytes that were given, has the deadline that was asked for, and gets a handle that the arena never issued before.
-- `get` finds an item exactly while the time is before the deadline that's recorded for it. Only a successful `extend` of that item makes that deadline later.
-- Merging or compacting segments changes no item's deadline.
-- Once an item has been freed, or `expire` has been given its deadline, no call that edits the arena brings it back, even with an earlier `now`.
-- The band that's worked out for a deadline ends no earlier than it, and at most an eighth of the lifetime later.
-- Two segments merge only if their bands end together and their counts of live bytes fit in one segment. That those counts are right is only tested.
+- Until its deadline, an item keeps its bytes and its deadline through every call, even one that fails, and through every move, merge and compaction. Only freeing it loses it, and a successful `extend` of it changes its deadline and not its bytes.
+- Readable items never overlap, so writing to one through `get` changes no other.
+- `get` finds an item exactly while the time is before its deadline.
+- Once an item has been freed, or a call that edits the arena has reached its deadline, no call brings it back, even with an earlier `now`.
+- A slot that's listed for reuse holds no item, and is listed once.
+
+**Segments (rules 3 to 5)**
+- A segment is reclaimed only when it has no readable item. Each readable item is in a segment that's in use and isn't due before the item's deadline.
+- A segment's count of live bytes is never less than its readable items take. That it's never too high is only tested.
+- Two segments merge only if their bands end together and their survivors fit in one. Nothing is appended past a segment's end.
+- Releasing a segment takes a fixed number of steps, in Stet's model of cost. The cost of a whole `expire`, which also finds the bands that have ended, is only tested.
+
+**Space (rules 6 and 7)**
+- A new item's segment is due at most an eighth of its lifetime after its deadline. Extending the item leaves that time alone, or sets it by the same rule, and no other call changes it while the item is readable.
+- After any call that edits the arena, no segment that's due is still in use.
+- If you only call `expire`, `free_bytes` is exactly what the forecast gave for that time, and `available_at` gives the first time at which that much is free. That the forecast ends with the whole arena free is only tested.
+
+**Refusals**
+- `allocate` and `extend` fail only for the reason that they give, and with `:full` only if no segment is free. That a full arena still uses the room in its open segments is only tested.
 
 ## What's checked on every call
-A segment is reclaimed only if it's empty or its band has ended, and nothing is appended past a segment's end.
+A band is never read from, or put in, a cell of the timer wheel that another band holds. The arithmetic that keeps bands apart is proved, but not that the arena only asks for such bands, so a clash would panic.
 
 ## What's only tested
-- An item keeps its bytes and its deadline through other calls, moves and merges, and stays in a segment that's due neither before its deadline nor more than an eighth of its lifetime after. The tests compare the arena with a plain list after every step, and test/churn.stet checks two million items.
-- Every answer, down to the forecast and which calls fail with `:full`, is that of a slow and plain arena (tests/plain.tests).
-- Only a band's open segment is ever less than half full.
-- The forecast comes true to the microsecond.
+- Every answer, down to the forecast and which calls fail with `:full`, is that of a slow and plain arena (tests/plain.tests). So is each segment's exact count of live bytes, after every step.
+- Only a band's open segment is ever less than half full, and the spare segment is back before each call returns.
 - Expired slots are reused, so the table stays within about 4/3 of the most items that were alive at once.
+- An allocation that fails with `:out_of_handles` takes no space. The tests lower the limit from 2^32 slots to two.
 - Expiry takes about as long for a segment of 10,000 items as for a segment of one (test/expiry_cost.stet).
+- The built package passes two million items through an arena (test/churn.stet), and stores, compacts, merges and extends items on both sides of the 4 GiB line (test/beyond_4_gib.stet).
