@@ -58,11 +58,10 @@ These hold for every sequence of calls, as long as the calls return. `get` and `
 - Once an item has been freed, or a call that edits the arena has reached its deadline, no call brings it back, even with an earlier `now`.
 - A slot that's listed for reuse holds no item, and is listed once.
 
-**Segments (rules 3 to 5)**
+**Segments (rules 3 and 4)**
 - A segment is reclaimed only when it has no readable item. Each readable item is in a segment that's in use and isn't due before the item's deadline.
 - A segment's count of live bytes is never less than its readable items take. That it's never too high is only tested.
 - Two segments merge only if their bands end together and their survivors fit in one. Nothing is appended past a segment's end.
-- Releasing a segment takes a fixed number of steps, in Stet's model of cost. The cost of a whole `expire`, which also finds the bands that have ended, is only tested.
 
 **Space (rules 6 and 7)**
 - A new item's segment is due at most an eighth of its lifetime after its deadline. Extending the item leaves that time alone, or sets it by the same rule, and no other call changes it while the item is readable.
@@ -80,5 +79,5 @@ A band is never read from, or put in, a cell of the timer wheel that another ban
 - Only a band's open segment is ever less than half full, and the spare segment is back before each call returns.
 - Expired slots are reused, so the table stays within about 4/3 of the most items that were alive at once.
 - An allocation that fails with `:out_of_handles` takes no space. The tests lower the limit from 2^32 slots to two.
-- Expiry takes about as long for a segment of 10,000 items as for a segment of one (test/expiry_cost.stet).
+- Expiry takes about as long for a segment of 10,000 items as for a segment of one, which is rule 5 (test/expiry_cost.stet).
 - The built package passes two million items through an arena (test/churn.stet), and stores, compacts, merges and extends items on both sides of the 4 GiB line (test/beyond_4_gib.stet).

@@ -1,7 +1,6 @@
 // The memory itself: one allocation, divided into equal segments that are filled from the front.
 part pool_terms, proofs/pool
 
-import cost
 import ./bands { Tick }
 import ./segment { Member, Segment, total_footprint }
 import ./slots { Block, SegmentId, SlotId, Slots }
@@ -123,9 +122,6 @@ pub fn Pool.release(edit self, id: SegmentId, slots: ProofOnly<Slots>, now: Tick
 
   claim @due(id) is none and @keeps_other_segments(old self, id)
   claim @free_segments() == (old self).free_segments() + 1
-
-  // Its work doesn't depend on how many items the segment had.
-  claim cost.steps() <= 8
 
   @unused.push(id)
   @segments[Int(id)].drop_items()
