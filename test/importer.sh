@@ -1,6 +1,6 @@
 #!/bin/sh
-# Releases README.md's example in a project of its own, as a user would. An importer proves the
-# package's `proved require` lines again, by stricter rules than this project's own proof.
+# Releases and runs two programs in a project of their own, as a user would. An importer proves what
+# it relies on again, by stricter rules than this project's own proof.
 set -eu
 
 package=$PWD
@@ -13,3 +13,8 @@ stet add "$package" local/expiring
 
 sed -n '/^```stet$/,/^```$/p' "$package/README.md" | grep -v '^```' > src/main.stet
 stet release
+test "$(out/main)" = "$(printf 'name=Ann\ngone')"
+
+sed 's|^import expiring|import local/expiring|' "$package/tests/every_call.stet" > src/main.stet
+stet release
+out/main

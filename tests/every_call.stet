@@ -1,0 +1,37 @@
+// A user's program, which test/importer.sh releases. It makes every call, and its own claims rest
+// on the package's.
+import expiring { Arena, Handle }
+
+fn save(edit arena: Arena, form: [u8], now: MonotonicTime) -> Handle {
+  claim if succeeds { arena.get(result, now) is some(stored) and stored == form }
+
+  arena.allocate(form, now + 10m, now)
+}
+
+fn renew(edit arena: Arena, form: Handle, now: MonotonicTime) {
+  claim if succeeds { arena.expires_at(form, now + 1h) }
+
+  arena.extend(form, now + 1h, now)
+}
+
+fn submit(edit arena: Arena, form: Handle, now: MonotonicTime) -> Bool {
+  claim if result { not arena.has(form, now) }
+
+  arena.free(form, now)
+}
+
+fn main() {
+  var arena = Arena.new(segment_count: 1, segment_size: 8)
+  now = Clock.monotonic()
+  form = save(edit arena, "name=Ann", now)
+  renew(edit arena, form, now)
+  if arena.deadline(form, now) != now + 1h { panic("the deadline is wrong") }
+
+  if edit arena.get(form, now) is some(bytes) { bytes.copy_from("name=Bob") }
+  arena.expire(now + 30m)
+  if arena.get(form, now + 30m)?.utf8() != "name=Bob" { panic("the item read back wrongly") }
+  if arena.available_at(8, now + 30m) != arena.forecast()[0].at { panic("the forecast is wrong") }
+
+  if not submit(edit arena, form, now + 30m) { panic("the item was lost") }
+  if arena.has(form, now + 30m) or arena.free_bytes() != 8 { panic("the item wasn't freed") }
+}
