@@ -251,15 +251,20 @@ pub inline fn Pool.prefetch(self, block: Block) {
 
 // Moves the arrivals that are still in the segment to the end of the list, in order, and returns
 // where they start. A slot that was reused may be listed twice, and only its last entry is in
-// order. `books` is the segment as it was before its arrivals were taken.
+// order.
+//
+// `before` is the segment as it was before its arrivals were taken. It's optional because an
+// importer's prover has to find a value of each proof-only type, and can't find a Segment.
 fn Pool.gather_survivors(
   self,
   edit arrivals: [SlotId],
   id: SegmentId,
   slots: Slots,
   now: Tick,
-  books: ProofOnly<Segment>,
+  before: ProofOnly<Segment?>,
 ) -> Int {
+  spec books = before else Segment.new(band_end: 0)
+
   proved require arrivals == books.arrivals, books.used <= @segment_size
   proved require every slot: SlotId {
     if @lives_in(id, slot, slots, now) {
