@@ -236,3 +236,11 @@ test "a refused allocation succeeds at the time that space was promised" {
   expect arena.allocate("next", at(9000), at(1023)) fails :full
   _ = arena.allocate("next", at(9000), at(1024))
 }
+
+test "a refused empty item succeeds at the time that space was promised" {
+  var arena = Arena.new(1, 4)
+  _ = arena.allocate("full", at(1000), at(0))
+  expect arena.allocate("", at(9000), at(7)) fails :full
+  expect arena.available_at(0, at(7)) == at(1024)
+  _ = arena.allocate("", at(9000), at(1024))
+}
