@@ -112,7 +112,7 @@ pub fn Arena.allocate(edit self, bytes: [u8], deadline: MonotonicTime, now: Mono
   claim (fails :deadline_passed) == (deadline <= now or to_tick(deadline) <= old @now)
   claim if fails :out_of_handles { @slots.is_at_limit() }
   claim if fails :too_large { bytes.size > @pool.segment_size }
-  claim if fails :full { @pool.free_segments() <= 0 }
+  claim if fails :full { @free_bytes() <= 0 and (old self).free_bytes_at(@time()) <= 0 }
   claim @now == max(old @now, to_tick(now))
 
   @expire(now)
@@ -182,7 +182,7 @@ pub fn Arena.extend(edit self, handle: Handle, deadline: MonotonicTime, now: Mon
   claim (fails :gone) == not (old self).has(handle, now)
   claim (fails :earlier_deadline)
     == ((old self).deadline(handle, now) is some(current) and deadline < current)
-  claim if fails :full { @pool.free_segments() <= 0 }
+  claim if fails :full { @free_bytes() <= 0 and (old self).free_bytes_at(@time()) <= 0 }
   claim if succeeds { @expires_at(handle, deadline) }
   claim if succeeds {
     @due(handle) == (old self).due(handle) or @returns_space_soon_after(handle, deadline)

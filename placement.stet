@@ -9,7 +9,7 @@ inline fn Arena.make_room(edit self, end: Tick, bytes: Size) -> SegmentId? {
   proved require @now < end, bytes <= @pool.segment_size
   claim @slots.keeps_deadlines(old @slots) and @keeps_items(old self)
   claim if result is some(id) { @pool.due(id) == end and @pool.can_append(id, bytes) }
-  claim if result is none { @pool.free_segments() <= 0 }
+  claim if result is none { @pool.free_segments() <= 0 and identical(self, old self) }
   claim @moves_only_within(old self, end)
 
   if @schedule.open_segment(end) is some(open) and @pool.can_append(open, bytes) { return open }
@@ -20,7 +20,7 @@ fn Arena.compact_or_grow(edit self, end: Tick, bytes: Size) -> SegmentId? {
   proved require @now < end, bytes <= @pool.segment_size
   claim @slots.keeps_deadlines(old @slots) and @keeps_items(old self)
   claim if result is some(id) { @pool.due(id) == end and @pool.can_append(id, bytes) }
-  claim if result is none { @pool.free_segments() <= 0 }
+  claim if result is none { @pool.free_segments() <= 0 and identical(self, old self) }
   claim @moves_only_within(old self, end)
 
   // Compacting a fuller segment could copy nearly all of it for each item that's added.
@@ -88,7 +88,7 @@ fn Arena.move_to_band(edit self, slot: SlotId, source: SegmentId, deadline: Tick
   claim if succeeds {
     @is_due_soon_after(slot, deadline)
   } else {
-    fails :full and @pool.free_segments() <= 0
+    fails :full and @pool.free_segments() <= 0 and identical(self, old self)
   }
 
   end = band_end(deadline, @now)

@@ -60,3 +60,16 @@ pub fn the_forecast_comes_true(edit arena: Arena, time: MonotonicTime) -> List<R
   arena.expire(time)
   forecast
 }
+
+// An allocation that waits until `available_at` is never refused for lack of space.
+pub fn allocate_when_available(
+  edit arena: Arena,
+  bytes: [u8],
+  deadline: MonotonicTime,
+  now: MonotonicTime,
+) -> Handle? {
+  claim not fails :full
+
+  time = try arena.available_at(bytes.size, now)
+  arena.allocate(bytes, deadline, time)
+}
