@@ -29,7 +29,7 @@ demo/main.stet also shows a merge and the forecast. Build it with `stet build de
 | `expire(now)` | Reclaims the segments that are due. `allocate`, `free` and `extend` do this first, so you don't need a timer. |
 | `free_bytes()` | Returns the total size of the unused segments. |
 | `forecast()` | Lists when segments will come back if you change nothing, and how much will be free then. |
-| `available_at(bytes, now)` | Returns when that much will be free, which is a time to retry after `:full`. |
+| `available_at(bytes, now)` | Returns when that much will be free, and at least the one byte that an empty item takes. That's a time to retry after `:full`. |
 
 Times are `MonotonicTime`s, so a change to the wall clock expires nothing. The arena has no clock of its own, and doesn't remember the time of a read, so pass each call the current time. Use a handle only with the arena that it came from. An arena is a plain value with one owner, and has no lock.
 

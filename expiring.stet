@@ -112,7 +112,10 @@ pub fn Arena.allocate(edit self, bytes: [u8], deadline: MonotonicTime, now: Mono
   claim (fails :deadline_passed) == (deadline <= now or to_tick(deadline) <= old @now)
   claim if fails :out_of_handles { @slots.is_at_limit() }
   claim if fails :too_large { bytes.size > @pool.segment_size }
-  claim if fails :full { @free_bytes() <= 0 and (old self).free_bytes_at(@time()) <= 0 }
+  claim if fails :full {
+    @free_bytes() <= 0 and (old self).free_bytes_at(@time()) <= 0
+  }
+
   claim @now == max(old @now, to_tick(now))
 
   @expire(now)
@@ -182,7 +185,10 @@ pub fn Arena.extend(edit self, handle: Handle, deadline: MonotonicTime, now: Mon
   claim (fails :gone) == not (old self).has(handle, now)
   claim (fails :earlier_deadline)
     == ((old self).deadline(handle, now) is some(current) and deadline < current)
-  claim if fails :full { @free_bytes() <= 0 and (old self).free_bytes_at(@time()) <= 0 }
+  claim if fails :full {
+    @free_bytes() <= 0 and (old self).free_bytes_at(@time()) <= 0
+  }
+
   claim if succeeds { @expires_at(handle, deadline) }
   claim if succeeds {
     @due(handle) == (old self).due(handle) or @returns_space_soon_after(handle, deadline)
@@ -288,17 +294,21 @@ pub fn Arena.forecast(self) -> List<Release> {
 }
 
 // Returns the first time, from now on, at which the forecast has this many bytes free. Returns none
-// if that's more than the whole arena.
+// if that's more than the whole arena. It always waits for at least one byte, which is what an
+// empty item takes.
 pub fn Arena.available_at(self, bytes: Int, now: MonotonicTime) -> MonotonicTime? {
-  claim if result is some(time) { now <= time and bytes <= @free_bytes_at(time) }
+  spec least = max(bytes, 1)
+
+  claim if result is some(time) { now <= time and least <= @free_bytes_at(time) }
   claim every time: MonotonicTime {
-    if now <= time and bytes <= @free_bytes_at(time) { result is some(first) and first <= time }
+    if now <= time and least <= @free_bytes_at(time) { result is some(first) and first <= time }
   }
 
   proof free_space_only_grows(self, now, now)
-  if bytes <= @free_bytes() { return now }
+  needed = max(bytes, footprint(0))
+  if needed <= @free_bytes() { return now }
   releases = @forecast()
 
-  release = try releases.first_where(each => bytes <= each.free_bytes)
+  release = try releases.first_where(each => needed <= each.free_bytes)
   max(release.at, now)
 }

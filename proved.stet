@@ -68,7 +68,7 @@ pub fn allocate_when_available(
   deadline: MonotonicTime,
   now: MonotonicTime,
 ) -> Handle? {
-  claim not fails :full
+  claim never fails :full
 
   time = try arena.available_at(bytes.size, now)
   arena.allocate(bytes, deadline, time)

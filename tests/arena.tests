@@ -228,7 +228,7 @@ test "the forecast follows allocations, extensions and frees" {
 test "a refused allocation succeeds at the time that space was promised" {
   var arena = Arena.new(2, 4)
   for deadline in [2000, 1000] { _ = arena.allocate("full", at(deadline), at(0)) }
-  expect arena.available_at(0, at(7)) == at(7)
+  expect arena.available_at(0, at(7)) == at(1024) and arena.available_at(0, at(1500)) == at(1500)
   expect arena.available_at(4, at(7)) == at(1024) and arena.available_at(4, at(1500)) == at(1500)
   expect arena.available_at(5, at(7)) == at(2048)
   expect arena.available_at(9, at(7)) is none
