@@ -66,10 +66,12 @@ These hold for every sequence of calls, as long as the calls return. `get` and `
 **Space (rules 6 and 7)**
 - A new item's segment is due at most an eighth of its lifetime after its deadline. Extending the item leaves that time alone, or sets it by the same rule, and no other call changes it while the item is readable.
 - After any call that edits the arena, no segment that's due is still in use.
-- If you only call `expire`, `free_bytes` is exactly what the forecast gave for that time, and `available_at` gives the first time at which that much is free. That the forecast ends with the whole arena free is only tested.
+- If you only call `expire`, `free_bytes` is exactly what the forecast gave for that time, and `available_at` gives the first time at which that much is free.
+- An arena has the capacity that you asked for, and no call changes it. `free_bytes` is that capacity less the segments in use, and is all of it once everything has expired.
 
 **Refusals**
-- `allocate` and `extend` fail only for the reason that they give, and with `:full` only if no segment is free. That a full arena still uses the room in its open segments is only tested.
+- `allocate` and `extend` fail only for the reason that they give, and with `:full` only if no segment was free. That a full arena still uses the room in its open segments is only tested.
+- An allocation that waits until `available_at`, with no other call in between, isn't refused with `:full`.
 
 ## What's checked on every call
 A band is never read from, or put in, a cell of the timer wheel that another band holds. The arithmetic that keeps bands apart is proved, but not that the arena only asks for such bands, so a clash would panic.

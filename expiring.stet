@@ -74,6 +74,11 @@ pub type Arena {
     if @pool.due(id) is some(due) { @now < due }
   }
 
+  // No call changes the capacity.
+  claim every pub method except [get] {
+    @has_capacity(old @pool.segment_count, old @pool.segment_size)
+  }
+
   // No call loses or alters an item. `free` and `extend` claim that of all items but their own.
   claim every pub method except [get, free, extend] {
     every any_handle: Handle { @keeps(any_handle, old self) }
@@ -93,6 +98,10 @@ pub type Arena {
 
 // Makes an arena that holds at most segment_count * segment_size bytes of items.
 pub fn Arena.new(segment_count: SegmentCount, segment_size: SegmentSize = 65_536) -> Arena {
+  claim result.has_capacity(segment_count, segment_size)
+  claim result.free_bytes() == segment_count * segment_size
+  claim result.time() == MonotonicTime.distant_past()
+
   Arena {
     pool: Pool.new(segment_count, segment_size),
     slots: Slots.new(),

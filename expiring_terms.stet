@@ -4,6 +4,12 @@ part of expiring
 // The latest time that a call which edits the arena was given.
 pub spec fn Arena.time(self) -> MonotonicTime { to_time(@now) }
 
+pub spec fn Arena.has_capacity(self, segment_count: Int, segment_size: Int) -> Bool {
+  @pool.segment_count == segment_count and @pool.segment_size == segment_size
+}
+
+pub spec fn Arena.segments_in_use(self) -> Int { @pool.count_in_use(@pool.segments.size) }
+
 // The item has this deadline, which the arena hasn't reached yet.
 pub spec fn Arena.expires_at(self, handle: Handle, deadline: MonotonicTime) -> Bool {
   @slots.deadline_of(handle) == to_tick(deadline) and @now < to_tick(deadline)

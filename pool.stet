@@ -25,11 +25,13 @@ const prefetch_distance = 8  // A merge fetches each item this many turns before
 
 pub type Pool {
   pub readonly segment_size: SegmentSize,
-  segment_count: SegmentCount,
+  pub readonly segment_count: SegmentCount,
   memory: List<u8>,
   pub readonly segments: List<Segment> = [],  // Those that have ever been used.
   unused: List<SegmentId> = [],
 }
+  claim @segments.size <= @segment_count + spare_segments
+
   // An unused segment is empty, and is listed only once.
   claim every id in @unused { Int(id) < @segments.size and @segments[Int(id)].live == 0 }
   claim @unused.all_distinct(id => id)

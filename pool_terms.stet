@@ -6,6 +6,11 @@ pub spec fn Pool.due(self, id: SegmentId) -> Tick? {
   if Int(id) < @segments.size and not @unused.has(id) { @segments[Int(id)].band_end } else { none }
 }
 
+// How many of the first `count` segments are in use.
+pub spec fn Pool.count_in_use(self, count: Int) -> Int {
+  range_list(0, count).count(index => u32.of(index) is some(id) and @due(SegmentId(id)) is not none)
+}
+
 pub spec fn Pool.member(self, id: SegmentId, slot: SlotId) -> Member? {
   (try @segments.get(Int(id))).members.get(slot)
 }

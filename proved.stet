@@ -1,5 +1,8 @@
 // Laws about the package's calls. This file is only here for its proofs, and users can't import it.
-import ./expiring { Arena, Handle, Release, items_are_in_memory, items_never_overlap, released_by }
+import ./expiring {
+  Arena, Handle, Release, free_bytes_are_the_rest, items_are_in_memory, items_never_overlap,
+  released_by,
+}
 
 // `get` returns a place, so it can't have a claim of its own.
 pub fn get_agrees_with_has(arena: Arena, handle: Handle, now: MonotonicTime) -> Bool {
@@ -59,6 +62,16 @@ pub fn the_forecast_comes_true(edit arena: Arena, time: MonotonicTime) -> List<R
   forecast = arena.forecast()
   arena.expire(time)
   forecast
+}
+
+// No segment is ever lost: once everything has expired, the whole arena is free.
+pub fn expire_everything(edit arena: Arena, segment_count: Int, segment_size: Int) {
+  proved require arena.has_capacity(segment_count, segment_size)
+  claim arena.free_bytes() == segment_count * segment_size
+
+  arena.expire(MonotonicTime.distant_future())
+  prove arena.segments_in_use() == 0
+  proof free_bytes_are_the_rest(arena, segment_count, segment_size)
 }
 
 // An allocation that waits until `available_at` is never refused for lack of space.

@@ -19,3 +19,11 @@ internal proof fn items_are_in_memory(arena: Arena, handle: Handle) {
     arena.pool.is_in_memory(handle.slot, arena.slots)
   }
 }
+
+// What's free is the capacity that was asked for, less the segments in use.
+pub proof fn free_bytes_are_the_rest(arena: Arena, segment_count: Int, segment_size: Int) {
+  require arena.has_capacity(segment_count, segment_size)
+  claim arena.free_bytes() == (segment_count - arena.segments_in_use()) * segment_size
+
+  pool.free_segments_are_the_rest(arena.pool)
+}

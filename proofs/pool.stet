@@ -22,3 +22,22 @@ pub proof fn appending_keeps_items(before: Pool, after: Pool, id: SegmentId, slo
     }
   }
 }
+
+pub proof fn free_segments_are_the_rest(pool: Pool) {
+  claim pool.free_segments() == pool.segment_count - pool.count_in_use(pool.segments.size)
+
+  unused_are_counted_once(pool, pool.segments.size)
+}
+
+proof fn unused_are_counted_once(pool: Pool, count: Size) {
+  require count <= pool.segments.size
+  claim pool.count_in_use(count) + pool.unused.count(id => Int(id) < count) == count
+
+  if count > 0 {
+    unused_are_counted_once(pool, count - 1)
+    prove pool.unused.count(id => Int(id) == count - 1) <= 1
+    prove pool.unused.count(id => Int(id) < count)
+      == pool.unused.count(id => Int(id) < count - 1)
+        + pool.unused.count(id => Int(id) == count - 1)
+  }
+}
