@@ -67,7 +67,7 @@ These hold for every sequence of calls, as long as the calls return. `get` and `
 - A new item's segment is due at most an eighth of its lifetime after its deadline. Extending the item leaves that time alone, or sets it by the same rule, and no other call changes it while the item is readable.
 - After any call that edits the arena, no segment that's due is still in use.
 - If you only call `expire`, `free_bytes` is exactly what the forecast gave for that time, and `available_at` gives the first time at which that much is free.
-- An arena has the capacity that you asked for, and no call changes it. `free_bytes` is that capacity less the segments in use, and is all of it once everything has expired.
+- An arena has the capacity that you asked for, and no call changes it. `free_bytes` is that capacity less the segments in use, and is all of it once everything has expired. It's never negative, since the spare segment is back before each call returns.
 
 **Refusals**
 - `allocate` and `extend` fail only for the reason that they give, and with `:full` only if no segment was free. That a full arena still uses the room in its open segments is only tested.
@@ -78,7 +78,7 @@ A band is never read from, or put in, a cell of the timer wheel that another ban
 
 ## What's only tested
 - Every answer, down to the forecast and which calls fail with `:full`, is that of a slow and plain arena (tests/plain.tests). So is each segment's exact count of live bytes, after every step.
-- Only a band's open segment is ever less than half full, and the spare segment is back before each call returns.
+- Only a band's open segment is ever less than half full. The claims say when segments may merge, and not that they ever do.
 - Expired slots are reused, so the table stays within about 4/3 of the most items that were alive at once.
 - An allocation that fails with `:out_of_handles` takes no space. The tests lower the limit from 2^32 slots to two.
 - Expiry takes about as long for a segment of 10,000 items as for a segment of one, which is rule 5 (test/expiry_cost.stet).

@@ -79,6 +79,11 @@ pub type Arena {
     @has_capacity(old @pool.segment_count, old @pool.segment_size)
   }
 
+  // No call keeps the spare segment, so the arena never holds more than its capacity.
+  claim every pub method except [get] {
+    if (old @pool).free_segments() >= 0 { @pool.free_segments() >= 0 }
+  }
+
   // No call loses or alters an item. `free` and `extend` claim that of all items but their own.
   claim every pub method except [get, free, extend] {
     every any_handle: Handle { @keeps(any_handle, old self) }

@@ -11,6 +11,7 @@ inline fn Arena.make_room(edit self, end: Tick, bytes: Size) -> SegmentId? {
   claim if result is some(id) { @pool.due(id) == end and @pool.can_append(id, bytes) }
   claim if result is none { @pool.free_segments() <= 0 and identical(self, old self) }
   claim @moves_only_within(old self, end)
+  claim @pool.free_segments() >= min((old @pool).free_segments(), 0)
 
   if @schedule.open_segment(end) is some(open) and @pool.can_append(open, bytes) { return open }
   @compact_or_grow(end, bytes)
@@ -22,6 +23,7 @@ fn Arena.compact_or_grow(edit self, end: Tick, bytes: Size) -> SegmentId? {
   claim if result is some(id) { @pool.due(id) == end and @pool.can_append(id, bytes) }
   claim if result is none { @pool.free_segments() <= 0 and identical(self, old self) }
   claim @moves_only_within(old self, end)
+  claim @pool.free_segments() >= min((old @pool).free_segments(), 0)
 
   // Compacting a fuller segment could copy nearly all of it for each item that's added.
   if @schedule.open_segment(end) is some(open)
@@ -40,6 +42,8 @@ fn Arena.grow_band(edit self, end: Tick) -> SegmentId {
   proved require @now < end
   claim @pool.due(result) == end and @pool.segment(result).used == 0
   claim @keeps_items(old self) and @moves_only_within(old self, end)
+  claim @pool.free_segments() == (old @pool).free_segments() - 1
+  claim @pool.keeps_other_counts(old @pool, result, result)
 
   previous = @schedule.open_segment(end)
   segment = @pool.acquire(end)
@@ -85,6 +89,7 @@ fn Arena.move_to_band(edit self, slot: SlotId, source: SegmentId, deadline: Tick
 
   claim identical(@pool.contents(slot, @slots), (old @pool).contents(slot, old @slots))
   claim every other: SlotId { (succeeds and other == slot) or @keeps_slot(other, old self) }
+  claim @pool.free_segments() >= min((old @pool).free_segments(), 0)
   claim if succeeds {
     @is_due_soon_after(slot, deadline)
   } else {
@@ -109,6 +114,10 @@ inline fn Arena.vacate(edit self, segment: SegmentId, slot: SlotId, size: Size) 
   proved require @pool.member(segment, slot)?.footprint == footprint(size)
   proved require not @pool.lives_in(segment, slot, @slots, @now)
   claim @slots.keeps_deadlines(old @slots) and @keeps_items(old self)
+  claim @pool.free_segments() >= (old @pool).free_segments()
+  claim if (old @pool).segment(segment).live <= footprint(size) {
+    @pool.free_segments() > (old @pool).free_segments()
+  }
 
   @pool.remove(segment, slot, size)
   if @pool.is_sparse(segment) { @tidy(segment) }
@@ -117,6 +126,8 @@ inline fn Arena.vacate(edit self, segment: SegmentId, slot: SlotId, size: Size) 
 fn Arena.tidy(edit self, sparse: SegmentId) {
   proved require @pool.due(sparse) is not none
   claim @slots.keeps_deadlines(old @slots) and @keeps_items(old self)
+  claim @pool.free_segments() >= (old @pool).free_segments()
+  claim if (old @pool).is_empty(sparse) { @pool.free_segments() > (old @pool).free_segments() }
 
   if @pool.is_empty(sparse) { @reclaim_empty(sparse) } else { @merge_or_reopen(sparse) }
 }
@@ -126,6 +137,7 @@ fn Arena.tidy(edit self, sparse: SegmentId) {
 fn Arena.merge_or_reopen(edit self, sparse: SegmentId) {
   proved require @pool.due(sparse) is not none
   claim @slots.keeps_deadlines(old @slots) and @keeps_items(old self)
+  claim @pool.free_segments() >= (old @pool).free_segments()
 
   end = @pool.segment(sparse).band_end
   open = @schedule.open_segment(end) else panic("the band has at least the sparse segment")
@@ -138,6 +150,7 @@ fn Arena.merge(edit self, sparse: SegmentId, open: SegmentId) {
   proved require @pool.segment(sparse).band_end == @pool.segment(open).band_end
   proved require Int(@pool.segment(sparse).live) + @pool.segment(open).live <= @pool.segment_size
   claim @slots.keeps_deadlines(old @slots) and @keeps_items(old self)
+  claim @pool.free_segments() >= (old @pool).free_segments()
 
   if not @pool.can_append(open, @pool.segment(sparse).live) {
     @pool.compact(open, edit @slots, @now)
@@ -151,6 +164,7 @@ fn Arena.merge(edit self, sparse: SegmentId, open: SegmentId) {
 fn Arena.reclaim_empty(edit self, segment: SegmentId) {
   proved require @pool.due(segment) is not none, @pool.is_empty(segment)
   claim @keeps_items(old self) and @pool.keeps_other_segments(old @pool, segment)
+  claim @pool.free_segments() == (old @pool).free_segments() + 1
 
   // Every member is counted, so a count of zero means that there are none.
   prove every slot: SlotId { @pool.member(segment, slot) is none } by {

@@ -156,6 +156,7 @@ fn Pool.append(edit self, id: SegmentId, slot: SlotId, size: Size) -> Block {
 pub fn Pool.remove(edit self, id: SegmentId, slot: SlotId, size: Size) {
   proved require @member(id, slot)?.footprint == footprint(size)
   claim @due(id) is not none and @keeps_other_members(old self, id, slot)
+  claim @segment(id).live == (old self).segment(id).live - footprint(size)
 
   @segments[Int(id)].remove(slot, footprint(size))
 }

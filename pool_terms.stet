@@ -92,7 +92,7 @@ pub spec fn Pool.keeps_other_segments(self, before: Pool, id: SegmentId) -> Bool
     }
 }
 
-spec fn Pool.keeps_other_counts(self, before: Pool, a: SegmentId, b: SegmentId) -> Bool {
+pub spec fn Pool.keeps_other_counts(self, before: Pool, a: SegmentId, b: SegmentId) -> Bool {
   every id: SegmentId {
     id == a or id == b or @segments.get(Int(id))?.live == before.segments.get(Int(id))?.live
   }
