@@ -83,6 +83,34 @@ test "generated runs get the plain arena's answers" (seed: u32) {
   pair.expect_same_items()
 }
 
+// Lifetimes of every scale crowd the timer wheel. The clock also steps back, as it does for a
+// caller that read it before waiting for a lock, and may reach the end of time.
+test "mixed lifetimes and an unsteady clock get the plain arena's answers" (seed: u32) {
+  last = 1 << 60
+  var rng = random.new(seed)
+  segment_size = [1, 2, 9, 64][rng.below(4)]
+  scales = [6, 12, 61][rng.below(3)]
+  start = [0, rng.below(last), last - (1 << (scales - 1))][rng.below(3)]
+  var pair = Pair.new([1, 3, 20, 300][rng.below(4)], segment_size, start)
+  pair.allocate(1, 1)
+  for _ in 0..300 {
+    span = rng.between(0, 1 << rng.below(scales))
+    lifetime = min(span, last - pair.now)
+    match rng.below(20) {
+      0..=9 => pair.allocate(rng.below(segment_size + 2), lifetime)
+      10..=12 => pair.free(pair.pick(edit rng, 30))
+      13..=16 => pair.extend(pair.pick(edit rng, 30), lifetime)
+      17 => pair.now = max(pair.now - span / 8, 0)
+      else => pair.now += lifetime >> rng.below(scales)
+    }
+
+    pair.expect_same_item(pair.pick(edit rng, 30))
+    pair.expect_same_forecast()
+  }
+
+  pair.expect_same_items()
+}
+
 // This is bench/service.stet's load, with a thousandth of the items in smaller segments.
 test "a busy service gets the plain arena's answers" {
   set_time_limit(120s)
