@@ -21,7 +21,7 @@ demo/main.stet also shows a merge and the forecast. Build it with `stet build de
 | Call | What it does |
 |-|-|
 | `Arena.new(segment_count, segment_size)` | Makes an arena of a fixed capacity. `segment_size` is 64 KiB by default, and is the largest that an item can be. |
-| `allocate(bytes, deadline, now)` | Stores a copy and returns its handle. Fails with `:deadline_passed`, `:too_large`, `:full` or `:out_of_handles` (at 2^32 items). |
+| `allocate(bytes, deadline, now)` | Stores a copy and returns its handle. Fails with `:deadline_passed`, `:too_large`, `:full` or `:out_of_handles` (which takes over 3 billion items). |
 | `get(handle, now)` | Returns the bytes, which you can change in place, or none if the item has expired or been freed. |
 | `has(handle, now)`, `deadline(handle, now)` | Say whether the item can be read, and until when. |
 | `free(handle, now)` | Frees the item early. Returns false if it was already gone. |
@@ -35,9 +35,9 @@ Times are `MonotonicTime`s, so a change to the wall clock expires nothing. The a
 
 ## How it works
 - **Bands.** A deadline is rounded up to the end of a time band, by at most an eighth of the item's lifetime. The item becomes unreadable at its own deadline, and its segment is reclaimed when the band ends.
-- **Merging.** Each band has one open segment, which takes new items. When frees or extensions leave another less than half full, it merges with the open one if their items fit, and otherwise becomes the open one. So every other segment is at least half full. A segment whose last item is freed comes back at once.
+- **Merging.** Each band has one open segment, which takes new items. When frees or extensions leave another less than half full, it merges with the open one if their items fit, and otherwise becomes the open one. So every other segment is at least half full. A segment whose items have all been freed comes back at once, but one with an expired item may wait for its band's end.
 - **Handles.** A handle names a slot of 16 bytes, which holds the item's deadline and address, so a read visits one slot and then the bytes. Each allocation sweeps a few slots, to find expired ones for reuse. An item takes 16 bytes more, and one more visit, if it's 64 KiB or larger, lies beyond the arena's first 4 GiB, or is due over four years after the arena's first allocation.
-- **Sizing.** Allow twice the bytes that you'll hold, counting expired items until their band ends, plus one segment for each band in use. There are about eight bands for each doubling of the lifetime, so about a hundred from a second to an hour. Outside its capacity, an arena uses one spare segment, and about 25 to 30 bytes for each item at its peak. Memory is only touched as segments are first used.
+- **Sizing.** Allow twice the bytes that you'll hold, counting expired items until their band ends, plus one segment for each band in use. There are about eight bands for each doubling of the lifetime, so about a hundred from a second to an hour. Outside its capacity, an arena uses one spare segment, and about 25 to 30 bytes for each item at its peak. An item that has gone still takes 4 to 8 bytes until its segment is compacted or reused, which can come to several times the capacity if items are only a byte or two. Memory is only touched as segments are first used.
 
 bench/main.stet times 5 million items of 100 bytes. These are typical results, with handles used in random order:
 
@@ -48,7 +48,7 @@ bench/main.stet times 5 million items of 100 bytes. These are typical results, w
 bench/service.stet times a busy service with about a million items alive: 10 million allocations, with 40 million reads, 10 million frees and 5 million extensions of random handles. It takes about 7.5 s and 590 MB, of which the segments in use are 545 MB. Nearly three quarters of that time is the reads' wait for memory: for the caller's handle, then its slot, and then its bytes. bench/unusual.stet times tiny and unusual loads.
 
 ## What's proved
-These hold for every sequence of calls, as long as the calls return. `get` and `has` are proved never to panic. That no other call panics or runs forever is only tested. The numbers are those of the rules in NOTES.md.
+These hold for every sequence of calls, as long as the calls return. `get` and `has` are proved never to panic. That no other call panics or runs forever is only tested, so a program that says `must not panic` can't use them. The numbers are those of the rules in NOTES.md.
 
 **Items (rules 1 and 2)**
 - A new item reads back as the bytes that were given, has the deadline that was asked for, and gets a handle that the arena never issued before.
@@ -66,7 +66,7 @@ These hold for every sequence of calls, as long as the calls return. `get` and `
 **Space (rules 6 and 7)**
 - A new item's segment is due at most an eighth of its lifetime after its deadline. Extending the item leaves that time alone, or sets it by the same rule, and no other call changes it while the item is readable.
 - After any call that edits the arena, no segment that's due is still in use.
-- If you only call `expire`, `free_bytes` is exactly what the forecast gave for that time, and `available_at` gives the first time at which that much is free.
+- If you only call `expire`, `free_bytes` is exactly what the forecast gave for that time, and `available_at` gives the first time at which that much is free, and at least one byte.
 - An arena has the capacity that you asked for, and no call changes it. `free_bytes` is that capacity less the segments in use, and is all of it once everything has expired. It's never negative, since the spare segment is back before each call returns.
 
 **Refusals**
@@ -83,3 +83,4 @@ A band is never read from, or put in, a cell of the timer wheel that another ban
 - An allocation that fails with `:out_of_handles` takes no space. The tests lower the limit from 2^32 slots to two.
 - Expiry takes about as long for a segment of 10,000 items as for a segment of one, which is rule 5 (test/expiry_cost.stet).
 - The built package passes two million items through an arena (test/churn.stet), and stores, compacts, merges and extends items on both sides of the 4 GiB line (test/beyond_4_gib.stet).
+- A program in another project can add the package, make every call and be released (test/importer.sh).

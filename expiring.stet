@@ -318,7 +318,7 @@ pub fn Arena.available_at(self, bytes: Int, now: MonotonicTime) -> MonotonicTime
     if now <= time and least <= @free_bytes_at(time) { result is some(first) and first <= time }
   }
 
-  proof free_space_only_grows(self, now, now)
+  proof free_space_only_grows(self, now, now)  // What was free at the last edit is still free now.
   needed = max(bytes, footprint(0))
   if needed <= @free_bytes() { return now }
   releases = @forecast()
