@@ -1,31 +1,44 @@
 # Notes
 
 ## Open questions about the spec
-- **Is an item readable at the very instant of its deadline?** We say no: it's readable while `now < deadline`.
-- **Which time bands are compatible?** We say those that end at the same instant, even if one was wide and the other narrow when their items arrived. A merge then never delays the return of any space.
-- **How empty is "mostly empty"?** We say that less than half of the segment holds items that haven't been freed.
-- **Can an item be larger than a segment?** We say no. The caller chooses the size of a segment.
-- **Must an expired item stay unreadable to a caller that passes an old time?** We say only once a call that edits the arena has reached its deadline. Until then, a read at the deadline finds nothing, and a later read with an earlier `now` finds the item. The alternative is for each read to edit the arena or read the clock.
-- **Must a handle from another arena be refused?** We say no, and it may read, change or free an item there that isn't its own. The alternative is an arena's id in each handle, which would make handles larger than eight bytes.
-- **Must a segment come back as soon as its last readable item goes?** We say no. If it has an expired item, it may stay until its band ends, and a full arena may refuse to extend that item's only neighbor. The alternative is to keep track of each segment's deadlines.
-- **May an allocation be refused for lack of handles while some have expired?** We say yes, which takes about 3/4 of 2^32 items alive at once. The alternative is to sweep up to 64 GiB in one call.
-- **Should an arena that's too large for the machine be an error?** We say no: it ends the program, as any other allocation would. The alternative is a limit that `Arena.new` checks.
+- **For a save, is an item alone in its segment if its only neighbors have expired?** We say no, as for an extension, so a full arena may refuse the save until those neighbors are dropped. The alternative is to search the segment for a readable neighbor before each refusal.
 
 ## Rules that must always hold
-1. Until its deadline, my item reads back as I wrote it, however often it has moved, unless I freed it.
+1. Until its deadline, my item reads back as I last wrote it, however often it has moved, unless I freed it.
 2. Once my item has expired or been freed, its handle never reads anything again, least of all someone else's item.
 3. A segment is reclaimed only when all its items are freed or expired.
 4. Segments merge only when their survivors fit in one, and their time bands are compatible.
 5. Expiry costs the same for a segment of ten thousand items as for a segment of one.
 6. My item's space is back soon after its deadline: the nearer the deadline was, the sooner.
 7. If I change nothing, space becomes available exactly when the forecast said.
+8. A save (`replace` or `append`) is all or nothing. Either my handle reads exactly the new bytes until the deadline that I asked for, or the save is refused and has done nothing but reclaim what was due.
+9. A save never changes another item's bytes or deadline, and never brings back one that has gone.
 
 ## Other rules
-- A `now` that's earlier than one that `allocate`, `free`, `extend` or `expire` was given counts as that later time, though `available_at` returns the caller's own `now` if the space is free already. Reads don't move the arena's time.
-- `free_bytes` and `forecast` describe the arena as the last of those four calls left it, so a forecast may list releases that are already due. They count whole segments, and not the room inside one.
+The owner has settled these:
+- An item is readable while `now < deadline`, and so not at the very instant of its deadline.
+- Time bands are compatible if they end at the same instant, even if one was wide and the other narrow when their items arrived.
+- A segment is "mostly empty", and may merge, when less than half of it holds items that haven't been freed.
+- An item can't be larger than a segment.
+- An expired item stays unreadable to a caller that passes an old time only once a call that edits the arena has reached its deadline. Until then, a read with an earlier `now` finds it.
+- A handle is eight bytes, with no arena's id and no address hint. One from another arena may read, change or free an item that isn't its own.
+- A segment that has an expired item may stay until its band ends, and a full arena may refuse to extend that item's only neighbor.
+- An allocation may be refused for lack of handles while some have expired, which takes about 3/4 of 2^32 items alive at once.
+- An arena that's too large for the machine ends the program, as any other allocation would.
+
+Saves:
+- A save keeps the item's handle and uses up no other, so it works in an arena that's out of handles.
+- A save is refused with the first of `:gone`, `:earlier_deadline`, `:too_large` and `:full` that applies.
+- A saved item stays in its band if its deadline is at or before the band's end, even if it moves. Otherwise it goes to the band that an extension would choose.
+- A save is refused with `:full` only if no segment is free, the item isn't alone in its segment, the open segment of the band where it will be has no room for a new item of that size, and it either leaves its band or doesn't fit beside its neighbors.
+- Bytes that a save gives up count as freed bytes do. Saving the same items forever doesn't make memory grow without limit.
+
+The rest:
+- A `now` that's earlier than one that `allocate`, `free`, `extend`, `replace`, `append` or `expire` was given counts as that later time, though `available_at` returns the caller's own `now` if the space is free already. Reads don't move the arena's time.
+- `free_bytes` and `forecast` describe the arena as the last of those six calls left it, so a forecast may list releases that are already due. They count whole segments, and not the room inside one.
 - An empty item is allowed, and takes one byte.
 - An item that has expired counts toward its segment's fullness until its band ends, or until a merge or a compaction comes across it and drops it.
-- The holes that frees leave are reused only once their segment is less than half full, so an allocation can fail with `:full` while there are holes.
+- An allocation reuses the holes that frees and saves leave only once their segment is less than half full, so it can fail with `:full` while there are holes.
 - Extending to the current deadline succeeds and changes nothing. Extending within the item's band, or extending an item that's alone in its segment, succeeds even in a full arena.
 - An allocation that's refused with `:out_of_handles` takes no space, and still counts toward the next sweep for expired slots.
 - A call may compact or merge segments, and so move up to a segment's worth of items.
