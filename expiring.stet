@@ -9,7 +9,7 @@
 
 pub module
 
-part placement, expiring_terms, proofs/expiring
+part placement, saves, expiring_terms, proofs/expiring
 
 import ./bands { Tick, band_end, to_tick, to_time }
 import ./pool { Pool, footprint }
@@ -44,6 +44,19 @@ pub ExtendError is Shown {
     match self {
       :gone => "the item has expired or been freed"
       :earlier_deadline => "the new deadline is earlier than the item's current one"
+      :full => AllocateError.full.text()
+    }
+  }
+}
+
+pub type SaveError = gone | earlier_deadline | too_large | full
+
+pub SaveError is Shown {
+  fn text(self) -> Text {
+    match self {
+      :gone => ExtendError.gone.text()
+      :earlier_deadline => ExtendError.earlier_deadline.text()
+      :too_large => AllocateError.too_large.text()
       :full => AllocateError.full.text()
     }
   }
@@ -84,13 +97,14 @@ pub type Arena {
     if (old @pool).free_segments() >= 0 { @pool.free_segments() >= 0 }
   }
 
-  // No call loses or alters an item. `free` and `extend` claim that of all items but their own.
-  claim every pub method except [get, free, extend] {
+  // No call loses or alters an item. `free`, `extend` and the saves claim that of all items but
+  // their own.
+  claim every pub method except [get, free, extend, replace, append] {
     every any_handle: Handle { @keeps(any_handle, old self) }
   }
 
-  // Only `extend` makes a deadline later.
-  claim every pub method except [get, extend] {
+  // Only `extend` and the saves make a deadline later.
+  claim every pub method except [get, extend, replace, append] {
     every any_handle: Handle { @slots.is_no_later(any_handle, old @slots) }
   }
 
@@ -230,6 +244,29 @@ pub fn Arena.extend(edit self, handle: Handle, deadline: MonotonicTime, now: Mon
   }
 }
 
+// Gives an item new bytes, of any size up to a segment's, and a later deadline if one is given. It
+// keeps its handle. After a failure, the item is as it was.
+pub fn Arena.replace(
+  edit self,
+  handle: Handle,
+  bytes: [u8],
+  now: MonotonicTime,
+  deadline: MonotonicTime? = none,
+) fails SaveError {
+  @save(:replace, handle, bytes, now, deadline)
+}
+
+// Adds bytes to the end of an item, and is otherwise like `replace`.
+pub fn Arena.append(
+  edit self,
+  handle: Handle,
+  bytes: [u8],
+  now: MonotonicTime,
+  deadline: MonotonicTime? = none,
+) fails SaveError {
+  @save(:append, handle, bytes, now, deadline)
+}
+
 // Reclaims the segments of every band that has ended, with the same work for each segment however
 // many items it holds.
 pub inline fn Arena.expire(edit self, now: MonotonicTime) {
@@ -259,8 +296,9 @@ pub inline fn Arena.expire(edit self, now: MonotonicTime) {
 // arena.
 pub fn Arena.free_bytes(self) -> Int { @pool.free_segments() * @pool.segment_size }
 
-// Says when the segments in use will come back if no item is allocated, freed or extended, earliest
-// first. It starts from the last call that edited the arena, so a release may already be due.
+// Says when the segments in use will come back if no item is allocated, freed, extended or saved,
+// earliest first. It starts from the last call that edited the arena, so a release may already be
+// due.
 pub fn Arena.forecast(self) -> List<Release> {
   claim every i, release in result {
     every j in 0..i { result[j].at < release.at }

@@ -141,6 +141,20 @@ pub inline fn Pool.store(edit self, id: SegmentId, slot: SlotId, bytes: [u8]) ->
   block
 }
 
+// Stores a copy of the block `front`, followed by these bytes, at the end of a segment.
+pub inline fn Pool.store_joined(
+  edit self,
+  id: SegmentId,
+  slot: SlotId,
+  front: Block,
+  bytes: [u8],
+) -> Block {
+  block = @append(id, slot, front.size + bytes.size)
+  @memory.copy_items(front.address, block.address, front.size)
+  @bytes(block)[front.size..].copy_from(bytes)
+  block
+}
+
 // Reserves a block at the end of a segment. The caller has to fill it.
 fn Pool.append(edit self, id: SegmentId, slot: SlotId, size: Size) -> Block {
   require @can_append(id, footprint(size))

@@ -1,0 +1,115 @@
+import expiring { Arena, Handle }
+
+// Seen from time 0, the deadlines 1000, 2000 and 4000 are in bands that end at 1024, 2048 and 4096.
+fn at(micros: Int) -> MonotonicTime { MonotonicTime.distant_past() + micros * 1us }
+
+fn Arena.text(self, handle: Handle, now: Int = 0) -> Text? {
+  (try @get(handle, at(now))).utf8_lossy()
+}
+
+fn Arena.item(edit self, text: Str, deadline: Int = 1000) -> ignorable Handle {
+  @allocate(text, at(deadline), at(0))
+}
+
+// Returns each release's time and bytes.
+fn Arena.releases(self) -> List<(Int, Int)> {
+  @forecast().map(release => (Int((release.at - at(0)).micros()), release.bytes))
+}
+
+test "an item can be saved again until its deadline" {
+  var arena = Arena.new(4, 32)
+  a = arena.item("name=Ann")
+  arena.append(a, "&age=30", at(0))
+  expect arena.text(a) == "name=Ann&age=30" and arena.deadline(a, at(0)) == at(1000)
+  arena.replace(a, "", at(0))
+  expect arena.text(a) == ""
+  arena.append(a, "x", at(999))
+  expect arena.text(a, 999) == "x"
+  expect arena.replace(a, "y", at(1000), at(2000)) fails :gone
+  expect arena.append(a, "y", at(0), at(each(999, 2000))) fails :gone
+}
+
+test "a save gives the first reason to refuse it, and leaves the item as it was" {
+  var arena = Arena.new(4, 8)
+  a = arena.item("abcde")
+  expect arena.append(a, "fghi", at(0), at(999)) fails :earlier_deadline
+  expect arena.append(a, "fghi", at(0), at(2000)) fails :too_large
+  expect arena.text(a) == "abcde" and arena.deadline(a, at(0)) == at(1000)
+  arena.append(a, "fgh", at(0))
+  expect arena.text(a) == "abcdefgh"
+
+  arena.free(a, at(0))
+  b = arena.item("new")
+  expect arena.replace(a, each("1", "123456789"), at(0)) fails :gone
+  expect arena.text(b) == "new"
+}
+
+test "a saved item changes band only if it would outlive its own" {
+  var arena = Arena.new(4, 16)
+  a = arena.item("aaaa")
+  b = arena.item("bbbb")
+  arena.append(a, "cc", at(500), at(2000))
+  expect arena.free_bytes() == 32 and arena.releases() == [(1024, 16), (2048, 16)]
+  arena.replace(b, "bbbbbb", at(900))
+  expect arena.text(b, 900) == "bbbbbb" and arena.releases() == [(1024, 16), (2048, 16)]
+  expect arena.text(a, 1999) == "aaaacc" and arena.text(a, 2000) is none
+}
+
+test "segments merge as their items shrink" {
+  var arena = Arena.new(4, 16)
+  handles = List.filled_by(4, _ => arena.item("12345678"))
+  expect arena.free_bytes() == 32
+  for i, handle in handles { arena.replace(handle, "#{i}", at(0)) }
+  expect arena.free_bytes() == 48 and arena.releases() == [(1024, 16)]
+  for i, handle in handles { expect arena.text(handle) == "#{i}" }
+}
+
+test "a refused save succeeds at the time that space was promised" {
+  var arena = Arena.new(2, 8)
+  a = arena.item("aaaa", 4000)
+  b = arena.item("bbbb", 4000)
+  arena.item("cccccccc")
+  expect arena.append(a, "1", at(0)) fails :full
+  expect arena.available_at(5, at(0)) == at(1024)
+  arena.append(a, "1", at(1024))
+  expect arena.releases() == [(4096, 16)]
+  expect arena.text(a) == "aaaa1" and arena.text(b) == "bbbb"
+}
+
+test "a refused save still reclaims what's due" {
+  var arena = Arena.new(2, 4)
+  a = arena.item("aaaa", 4000)
+  arena.item("bbbb")
+  expect arena.append(a, "1", at(1024)) fails :too_large
+  expect arena.free_bytes() == 4
+}
+
+test "an append finds the item's bytes after making room has moved them" {
+  var arena = Arena.new(2, 16)
+  padding = arena.item("0123456789")
+  a = arena.item("abc")
+  b = arena.item("xyz")
+  arena.free(padding, at(0))
+  arena.append(a, "defghij", at(0))
+  expect arena.text(a) == "abcdefghij" and arena.text(b) == "xyz" and arena.free_bytes() == 16
+}
+
+test "an item can grow past 64 KiB, shrink again, and last until the end of time" {
+  var arena = Arena.new(3, 100_000)
+  contents = List.filled_by(65_536, i => u8.wrap(i / 3))
+  a = arena.allocate(contents[..65_535], at(1000), at(0))
+  if each(false, true) { arena.item("neighbor") }
+  arena.append(a, contents[65_535..], at(0))
+  expect arena.get(a, at(0)) is some(bytes) and bytes == contents
+
+  arena.replace(a, "small", at(0))
+  arena.append(a, "", at(0), MonotonicTime.distant_future())
+  expect arena.text(a, 1 << 59) == "small"
+}
+
+test "an append keeps the item's bytes as it takes the arena past 8 MiB" {
+  var arena = Arena.new(13, 1 << 20)
+  handles = List.filled_by(12, i => arena.item("{i}"))
+  for i, handle in handles { arena.append(handle, "!", at(0), at(2000 << i)) }
+  for i, handle in handles { expect arena.text(handle) == "{i}!" }
+}
