@@ -61,6 +61,13 @@ pub fn Pool.can_hold(self, id: SegmentId, bytes: Size) -> Bool {
   @segment(id).live + bytes <= @segment_size
 }
 
+// Whether an item could have this size where it is. Only a segment's last block can grow.
+pub fn Pool.can_resize(self, id: SegmentId, block: Block, size: Size) -> Bool {
+  offset = block.address - @start(id)
+  is_last = offset + footprint(block.size) == @segment(id).used
+  size <= if is_last { @segment_size - offset } else { footprint(block.size) }
+}
+
 pub fn Pool.is_empty(self, id: SegmentId) -> Bool { @segment(id).live == 0 }
 
 pub fn Pool.is_sparse(self, id: SegmentId) -> Bool { 2 * Int(@segment(id).live) < @segment_size }
@@ -153,6 +160,22 @@ pub inline fn Pool.store_joined(
   @memory.copy_items(front.address, block.address, front.size)
   @bytes(block)[front.size..].copy_from(bytes)
   block
+}
+
+// Writes these bytes after the first `kept` of an item's, in place of the rest, and returns its
+// resized block.
+pub inline fn Pool.rewrite(
+  edit self,
+  id: SegmentId,
+  slot: SlotId,
+  block: Block,
+  kept: Size,
+  bytes: [u8],
+) -> Block {
+  resized = Block { address: block.address, size: u32(kept + bytes.size) }
+  @segments[Int(id)].resize(slot, footprint(block.size), footprint(resized.size))
+  @bytes(resized)[kept..].copy_from(bytes)
+  resized
 }
 
 // Reserves a block at the end of a segment. The caller has to fill it.

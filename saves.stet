@@ -19,16 +19,41 @@ inline fn Arena.save(
   until: Tick = if deadline is some(time) { to_tick(time) } else { current }
   if until < current { fail :earlier_deadline }
 
-  kept: Size = if kind is :append { @slots.block(handle.slot).size } else { 0 }
+  block = @slots.block(handle.slot)
+  kept: Size = if kind is :append { block.size } else { 0 }
   if kept + bytes.size > @pool.segment_size { fail :too_large }
 
-  @save_elsewhere(handle.slot, kept, bytes, until)
+  source = @pool.segment_of(block)
+  if until <= @pool.segment(source).band_end
+      and @pool.can_resize(source, block, kept + bytes.size) {
+    @save_in_place(handle.slot, source, kept, bytes, until)
+  } else {
+    @save_elsewhere(handle.slot, source, kept, bytes, until)
+  }
+}
+
+// Writes the new version over the old one.
+inline fn Arena.save_in_place(
+  edit self,
+  slot: SlotId,
+  segment: SegmentId,
+  kept: Size,
+  bytes: [u8],
+  deadline: Tick,
+) {
+  @slots.set(slot, deadline, @pool.rewrite(segment, slot, @slots.block(slot), kept, bytes))
+  if @pool.is_sparse(segment) { @tidy(segment) }
 }
 
 // Puts the new version where a new item of its size would go.
-fn Arena.save_elsewhere(edit self, slot: SlotId, kept: Size, bytes: [u8], deadline: Tick)
-    fails SaveError {
-  source = @pool.segment_of(@slots.block(slot))
+fn Arena.save_elsewhere(
+  edit self,
+  slot: SlotId,
+  source: SegmentId,
+  kept: Size,
+  bytes: [u8],
+  deadline: Tick,
+) fails SaveError {
   source_end = @pool.segment(source).band_end
   end = if deadline <= source_end { source_end } else { band_end(deadline, @now) }
   target = @make_room(end, footprint(kept + bytes.size)) else fail :full

@@ -77,6 +77,14 @@ pub inline fn Segment.remove(edit self, slot: SlotId, footprint: Size) {
   @live -= u32(footprint)
 }
 
+// Changes an item's footprint. One that shrinks leaves a hole, and one that grows has to be last.
+pub inline fn Segment.resize(edit self, slot: SlotId, footprint: Size, new_footprint: Size) {
+  spec member = @members.get(slot) else Member { arrival: 0, offset: 0, footprint }
+  @members = proof_only(@members.with_entry(slot, Member { ..member, footprint: new_footprint }))
+  @used += u32(max(new_footprint - footprint, 0))
+  @live = u32(@live + new_footprint - footprint)
+}
+
 // Drops every item, without visiting them or giving back the memory of the arrivals.
 pub fn Segment.drop_items(edit self) {
   claim never frees

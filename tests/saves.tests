@@ -113,3 +113,31 @@ test "an append keeps the item's bytes as it takes the arena past 8 MiB" {
   for i, handle in handles { arena.append(handle, "!", at(0), at(2000 << i)) }
   for i, handle in handles { expect arena.text(handle) == "{i}!" }
 }
+
+test "a full arena takes a save that's no larger, within the item's band" {
+  var arena = Arena.new(1, 8)
+  a = arena.item("aaaa")
+  b = arena.item("bbbb")
+  text = each("", "1", "1234")
+  arena.replace(a, text, at(0), at(1024))
+  arena.append(a, "", at(0))
+  expect arena.text(a, 1023) == text and arena.text(b) == "bbbb"
+}
+
+test "a segment's last item grows into the room after it, and no further" {
+  var arena = Arena.new(1, 8)
+  a = arena.item("aaaa")
+  b = arena.item("b")
+  arena.append(b, "12", at(0))
+  c = arena.item("c")
+  expect arena.append(each(a, b, c), "3", at(0)) fails :full
+  expect arena.text(a) == "aaaa" and arena.text(b) == "b12" and arena.text(c) == "c"
+}
+
+test "the bytes that a save gives up are reused once the segment is less than half full" {
+  var arena = Arena.new(1, 8)
+  a = arena.item("aaaaaaaa")
+  arena.replace(a, "123", at(0))
+  b = arena.item("bbbbb")
+  expect arena.text(a) == "123" and arena.text(b) == "bbbbb"
+}
