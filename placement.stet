@@ -145,20 +145,21 @@ fn Arena.merge_or_reopen(edit self, sparse: SegmentId) {
   if @pool.can_merge(sparse, open) { @merge(sparse, open) } else { @schedule.reopen(end, sparse) }
 }
 
-fn Arena.merge(edit self, sparse: SegmentId, open: SegmentId) {
-  proved require @pool.due(sparse) is not none, @pool.due(open) is not none, sparse != open
-  proved require @pool.segment(sparse).band_end == @pool.segment(open).band_end
-  proved require Int(@pool.segment(sparse).live) + @pool.segment(open).live <= @pool.segment_size
+// Moves a segment's items to another of its band, and reclaims it.
+fn Arena.merge(edit self, source: SegmentId, target: SegmentId) {
+  proved require @pool.due(source) is not none, @pool.due(target) is not none, source != target
+  proved require @pool.segment(source).band_end == @pool.segment(target).band_end
+  proved require Int(@pool.segment(source).live) + @pool.segment(target).live <= @pool.segment_size
   claim @slots.keeps_deadlines(old @slots) and @keeps_items(old self)
   claim @pool.free_segments() >= (old @pool).free_segments()
 
-  if not @pool.can_append(open, @pool.segment(sparse).live) {
-    @pool.compact(open, edit @slots, @now)
+  if not @pool.can_append(target, @pool.segment(source).live) {
+    @pool.compact(target, edit @slots, @now)
   }
 
-  @pool.merge(sparse, open, edit @slots, @now)
-  @reclaim_empty(sparse)
-  if @pool.is_empty(open) { @reclaim_empty(open) }  // Every item turned out to have expired.
+  @pool.merge(source, target, edit @slots, @now)
+  @reclaim_empty(source)
+  if @pool.is_empty(target) { @reclaim_empty(target) }  // Every item turned out to have expired.
 }
 
 fn Arena.reclaim_empty(edit self, segment: SegmentId) {

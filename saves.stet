@@ -45,7 +45,8 @@ inline fn Arena.save_in_place(
   if @pool.is_sparse(segment) { @tidy(segment) }
 }
 
-// Puts the new version where a new item of its size would go.
+// Puts the new version where a new item of its size would go. If there's no such place, it takes
+// the spare segment, provided that its own can be emptied in exchange.
 fn Arena.save_elsewhere(
   edit self,
   slot: SlotId,
@@ -56,9 +57,42 @@ fn Arena.save_elsewhere(
 ) fails SaveError {
   source_end = @pool.segment(source).band_end
   end = if deadline <= source_end { source_end } else { band_end(deadline, @now) }
-  target = @make_room(end, footprint(kept + bytes.size)) else fail :full
+  needed = footprint(kept + bytes.size)
+  target = @make_room(end, needed) else {
+    neighbors = @pool.segment(source).live - footprint(@slots.block(slot).size)
+    if neighbors > 0 {
+      if end != source_end or neighbors + needed > @pool.segment_size { fail :full }
+      return @save_with_neighbors(slot, source, kept, bytes, deadline)
+    }
+
+    // An item that's alone can take the spare segment, since it leaves its own empty.
+    @grow_band(end)
+  }
+
   @store_again(target, slot, kept, bytes, deadline)
   if @pool.is_sparse(source) { @tidy(source) }
+}
+
+// Puts the new version in the spare segment, and has its neighbors follow it, without their holes.
+// The segment that they leave becomes the spare.
+fn Arena.save_with_neighbors(
+  edit self,
+  slot: SlotId,
+  source: SegmentId,
+  kept: Size,
+  bytes: [u8],
+  deadline: Tick,
+) {
+  end = @pool.segment(source).band_end
+  open = @schedule.open_segment(end) else panic("the band has at least the item's segment")
+  target = @grow_band(end)
+  @store_again(target, slot, kept, bytes, deadline)
+  @merge(source, target)
+
+  // The band hasn't gained a segment, so it mustn't lose the room that it had for new items.
+  if open != source and @pool.segment(open).used < @pool.segment(target).used {
+    @schedule.reopen(end, open)
+  }
 }
 
 // Puts the new version at the end of a segment, which may be the item's own, and leaves a hole

@@ -141,3 +141,67 @@ test "the bytes that a save gives up are reused once the segment is less than ha
   b = arena.item("bbbbb")
   expect arena.text(a) == "123" and arena.text(b) == "bbbbb"
 }
+
+test "a full arena takes a save that fits beside the item's neighbors, within its band" {
+  var arena = Arena.new(1, 16)
+  a = arena.item("aaaaaa")
+  b = arena.item("bbbbbb")
+  c = arena.item("cccc")
+  arena.replace(a, "123456", at(0))
+  expect arena.append(a, "7", at(0)) fails :full
+  expect arena.text(a) == "123456" and arena.text(b) == "bbbbbb"
+
+  arena.free(c, at(0))
+  arena.append(a, "7890", at(0), at(1024))
+  expect arena.replace(a, "x", at(0), at(2000)) fails :full
+  expect arena.text(a) == "1234567890" and arena.deadline(a, at(0)) == at(1024)
+  expect arena.text(b) == "bbbbbb" and arena.deadline(b, at(0)) == at(1000)
+}
+
+test "a full arena takes any save of an item that's alone in its segment" {
+  var arena = Arena.new(1, 16)
+  a = arena.item("0123456789")
+  arena.append(a, "abcdef", at(0), at(4000))
+  expect arena.text(a) == "0123456789abcdef"
+  expect arena.free_bytes() == 0 and arena.releases() == [(4096, 16)]
+}
+
+test "an item that's alone can grow over the hole in front of it" {
+  var arena = Arena.new(1, 8)
+  padding = arena.item("123")
+  a = arena.item("abcde")
+  arena.free(padding, at(0))
+  arena.append(a, "fgh", at(0))
+  expect arena.text(a) == "abcdefgh" and arena.releases() == [(1024, 8)]
+}
+
+test "a full arena takes a save that fits in the open segment of the band where it will be" {
+  var arena = Arena.new(2, 8)
+  deadline = each(1000, 4000)
+  a = arena.item("aaaa")
+  b = arena.item("bbbb")
+  c = arena.item("cc", deadline)
+  expect arena.append(a, "123", at(0), at(deadline)) fails :full
+  arena.append(a, "12", at(0), at(deadline))
+  expect arena.text(a) == "aaaa12" and arena.text(b) == "bbbb" and arena.text(c) == "cc"
+}
+
+test "a save that squeezes in beside its neighbors doesn't strand the open segment's room" {
+  var arena = Arena.new(2, 8)
+  a = arena.item("aaa")
+  b = arena.item("bbb")
+  arena.item("ccccc")
+  arena.append(a, "12", at(0))
+  d = arena.item("ddd")
+  expect arena.text(a) == "aaa12" and arena.text(b) == "bbb" and arena.text(d) == "ddd"
+}
+
+test "a save that squeezes in beside an expired neighbor doesn't bring it back" {
+  var arena = Arena.new(1, 8)
+  a = arena.item("aaa", 1020)
+  b = arena.item("bbb", 970)
+  arena.append(a, "12", at(1000))
+  expect arena.text(a) == "aaa12" and arena.text(b) is none
+  arena.append(a, "345", at(1000))
+  expect arena.text(a) == "aaa12345"
+}
