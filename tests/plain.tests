@@ -1,12 +1,13 @@
 // A slow and plain arena, which says what every answer has to be, down to the forecast and the
 // calls that fail with :full. It shares no code with the package. Times are in microseconds, and an
 // item is known by its number.
-import expiring { AllocateError, ExtendError }
+import expiring { AllocateError, ExtendError, SaveError }
 
 // The deadline of a freed item is 0.
 data Item { bytes: List<u8>, deadline: Int }
 
-data Segment { items: List<Int> = [], used: Int = 0 }
+// `last` is the item that ends where the unused room begins, unless there's a hole there.
+data Segment { items: List<Int> = [], used: Int = 0, last: Int? = none }
 
 // The last segment is the open one.
 data Band { segments: List<Segment> = [] }
@@ -42,7 +43,7 @@ pub fn PlainArena.allocate(edit self, bytes: [u8], deadline: Int, now: Int) -> I
   end = @band_end(deadline)
   index = @make_room(end, max(bytes.size, 1), may_overdraw: false) else fail :full
   @items.push(Item { bytes, deadline })
-  @append(end, index, @items.size - 1)
+  @place(end, index, @items.size - 1)
   @items.size - 1
 }
 
@@ -66,11 +67,45 @@ pub fn PlainArena.extend(edit self, item: Int, deadline: Int, now: Int) fails Ex
     new_end = @band_end(deadline)
     is_alone = @band(end).segments[index].items.size == 1
     target = @make_room(new_end, @footprint(item), may_overdraw: is_alone) else fail :full
-    @append(new_end, target, item)
+    @place(new_end, target, item)
     @vacate(end, index, item)
   }
 
   @items[item].deadline = deadline
+}
+
+pub fn PlainArena.replace(edit self, item: Int, bytes: [u8], now: Int, new_deadline: Int?)
+    fails SaveError {
+  @expire(now)
+  deadline = new_deadline else @items[item].deadline
+  if @items[item].deadline <= @now { fail :gone }
+  if deadline < @items[item].deadline { fail :earlier_deadline }
+  if bytes.size > @segment_size { fail :too_large }
+
+  (end, index) = @find(item)
+  own = copy @band(end).segments[index]
+  needed = max(bytes.size, 1)
+  growth = needed - @footprint(item)
+  if deadline <= end
+      and (growth <= 0 or (own.last == item and own.used + growth <= @segment_size)) {
+    @items[item] = Item { bytes, deadline }
+    @band(end).segments[index].used += max(growth, 0)
+    if growth < 0 and own.last == item { @band(end).segments[index].last = none }
+    return @tidy(end, index)
+  }
+
+  new_end = if deadline <= end { end } else { @band_end(deadline) }
+  if @make_room(new_end, needed, may_overdraw: own.items.size == 1) is some(target) {
+    return @tidy(end, @move(item, Item { bytes, deadline }, new_end, target))
+  }
+
+  if deadline > end or @live(own) + growth > @segment_size { fail :full }
+  @move_with_neighbors(item, Item { bytes, deadline }, end)
+}
+
+pub fn PlainArena.append(edit self, item: Int, bytes: [u8], now: Int, new_deadline: Int?)
+    fails SaveError {
+  @replace(item, @items[item].bytes + bytes, now, new_deadline)
 }
 
 pub fn PlainArena.free_bytes(self) -> Int {
@@ -111,16 +146,40 @@ fn PlainArena.find(self, item: Int) -> (Int, Int) {
   panic("a readable item is in a segment")
 }
 
-fn PlainArena.append(edit self, end: Int, index: Int, item: Int) {
+fn PlainArena.place(edit self, end: Int, index: Int, item: Int) {
   bytes = @footprint(item)
   edit segment = @band(end).segments[index]
   segment.items.push(item)
   segment.used += bytes
+  segment.last = item
+}
+
+// Puts an item's new version in a segment, and returns the index of the one that it left.
+fn PlainArena.move(edit self, item: Int, take version: Item, end: Int, target: Int) -> Int {
+  (source_end, source) = @find(item)
+  @band(source_end).segments[source].items.retain(other => other != item)
+  @items[item] = version
+  @place(end, target, item)
+  source
+}
+
+fn PlainArena.move_with_neighbors(edit self, item: Int, take version: Item, end: Int) {
+  open = copy (@band(end).segments.last() else panic("the item is in this band"))
+  target =
+    @make_room(end, max(version.bytes.size, 1), may_overdraw: true) else panic("it may overdraw")
+  @merge(end, @move(item, version, end, target), target)
+
+  // Of the item's segment and the one that was open, the one with more room is open now.
+  (_, index) = @find(item)
+  edit segments = @band(end).segments
+  if segments.find(open) is some(previous) and open.used < segments[index].used {
+    segments.swap(previous, segments.size - 1)
+  }
 }
 
 fn PlainArena.survivors(self, segment: Segment) -> Segment {
   items = segment.items.filter(item => @now < @items[item].deadline)
-  Segment { items, used: items.sum(item => @footprint(item)) }
+  Segment { items, used: items.sum(item => @footprint(item)), last: items.last() }
 }
 
 fn PlainArena.make_room(edit self, end: Int, bytes: Int, may_overdraw: Bool) -> Int? {
@@ -145,20 +204,34 @@ fn PlainArena.make_room(edit self, end: Int, bytes: Int, may_overdraw: Bool) -> 
 
 fn PlainArena.vacate(edit self, end: Int, index: Int, item: Int) {
   @band(end).segments[index].items.retain(other => other != item)
+  @tidy(end, index)
+}
+
+fn PlainArena.tidy(edit self, end: Int, index: Int) {
   last = @band(end).segments.size - 1
   segment = copy @band(end).segments[index]
   if segment.items.is_empty() { return @remove(end, index) }
   if index == last or not @is_sparse(segment) { return }
 
-  var open = copy @band(end).segments[last]
+  open = copy @band(end).segments[last]
   if @live(segment) + @live(open) > @segment_size { return @band(end).segments.swap(index, last) }
 
-  if open.used + @live(segment) > @segment_size { open = @survivors(open) }
-  moved = @survivors(segment)
-  merged = Segment { items: open.items + moved.items, used: open.used + moved.used }
-  @band(end).segments[last] = merged
-  @remove(end, index)
-  if merged.items.is_empty() { @remove(end, last - 1) }
+  @merge(end, index, last)
+  if @band(end).segments[last - 1].items.is_empty() { @remove(end, last - 1) }
+}
+
+fn PlainArena.merge(edit self, end: Int, source: Int, target: Int) {
+  leaving = copy @band(end).segments[source]
+  var staying = copy @band(end).segments[target]
+  if staying.used + @live(leaving) > @segment_size { staying = @survivors(staying) }
+  moved = @survivors(leaving)
+  @band(end).segments[target] = Segment {
+    items: staying.items + moved.items,
+    used: staying.used + moved.used,
+    last: moved.last else staying.last,
+  }
+
+  @remove(end, source)
 }
 
 // The last segment that isn't open fills the gap.

@@ -1,5 +1,5 @@
 // Gives the arena and the plain one the same calls, and compares every answer.
-import expiring { Arena, Handle }
+import expiring { Arena, Handle, SaveError }
 import random
 import ./plain { PlainArena }
 
@@ -40,6 +40,24 @@ fn Pair.extend(edit self, item: Int, lifetime: Int) {
   @arena.extend(@handles[item], at(@now + lifetime), at(@now))
 }
 
+// Replaces or appends to an item, with or without a new deadline.
+fn Pair.save(edit self, edit rng: random.Rng, item: Int, size: Int, lifetime: Int) {
+  is_append = rng.below(2) == 0
+  bytes = rng.bytes(if is_append { size / 3 } else { size })
+  deadline: Int? = if rng.below(3) == 0 { @now + lifetime } else { none }
+  var expected: SaveError? = none, actual: SaveError? = none
+  if is_append {
+    @plain.append(item, bytes, @now, deadline) catch error { expected = error }
+    @arena.append(@handles[item], bytes, at(@now), deadline.map(at)) catch error { actual = error }
+  } else {
+    @plain.replace(item, bytes, @now, deadline) catch error { expected = error }
+    @arena.replace(@handles[item], bytes, at(@now), deadline.map(at)) catch error { actual = error }
+  }
+
+  expect actual == expected
+  @expect_same_item(item)
+}
+
 fn Pair.expect_same_item(self, item: Int) {
   expect @arena.get(@handles[item], at(@now))?.list() == @plain.get(item, @now)
 }
@@ -67,6 +85,7 @@ test "generated runs get the plain arena's answers" (seed: u32) {
   spread = [10, 100, 500][rng.below(3)]
   var pair = Pair.new([1, 4, 50][rng.below(3)], segment_size, rng.below(1 << rng.below(60)))
   pair.allocate(1, unit)
+  saves_per_step = rng.below(3)
   for _ in 0..400 {
     lifetime = (500 - rng.below(spread)) * unit
     match rng.below(20) {
@@ -74,6 +93,12 @@ test "generated runs get the plain arena's answers" (seed: u32) {
       10..=15 => pair.free(pair.pick(edit rng, 60))
       16..=18 => pair.extend(pair.pick(edit rng, 60), lifetime + rng.below(60) * unit)
       else => pair.now += rng.below(spread) * unit
+    }
+
+    for _ in 0..saves_per_step {
+      item = pair.pick(edit rng, 60)
+      size = rng.below(largest + 1)
+      pair.save(edit rng, item, size, lifetime + 30 * unit)
     }
 
     pair.expect_same_item(pair.pick(edit rng, 60))
@@ -93,9 +118,16 @@ test "mixed lifetimes and an unsteady clock get the plain arena's answers" (seed
   start = [0, rng.below(last), last - (1 << (scales - 1))][rng.below(3)]
   var pair = Pair.new([1, 3, 20, 300][rng.below(4)], segment_size, start)
   pair.allocate(1, 1)
+  saves_per_step = rng.below(3)
   for _ in 0..300 {
     span = rng.between(0, 1 << rng.below(scales))
     lifetime = min(span, last - pair.now)
+    for _ in 0..saves_per_step {
+      item = pair.pick(edit rng, 30)
+      size = rng.below(segment_size + 2)
+      pair.save(edit rng, item, size, lifetime)
+    }
+
     match rng.below(20) {
       0..=9 => pair.allocate(rng.below(segment_size + 2), lifetime)
       10..=12 => pair.free(pair.pick(edit rng, 30))
