@@ -8,6 +8,7 @@ type Step =
   | allocate(size: u8, lifetime: u16)
   | free(pick: u8)
   | extend(pick: u8, lifetime: u16)
+  | save(kind: SaveKind, pick: u8, size: u8, lifetime: u16?)
   | wait(u16)
 
 // An item's space has to be back by `due`, which is an eighth of its lifetime after its deadline.
@@ -37,6 +38,9 @@ fn Trial.run(edit self, step: Step) {
     :allocate(size, lifetime) => @allocate(Int(size) % (@segment_size + 2), lifetime)
     :free(pick) => if @picked(pick) is some(index) { @free(index) }
     :extend(pick, lifetime) => if @picked(pick) is some(index) { @extend(index, lifetime) }
+    :save(kind, pick, size, lifetime) => if @picked(pick) is some(index) {
+      @save(kind, index, Int(size) % (@segment_size + 2), lifetime.map(micros => @now + micros))
+    }
     :wait(micros) => {
       @now += micros
       @expect_same_items()  // Reads are right even before the arena has caught up.
@@ -100,6 +104,55 @@ fn Trial.extend(edit self, index: Int, lifetime: Int) {
   item.due = max(item.due, deadline + lifetime / 8)
 }
 
+fn Trial.save(edit self, kind: SaveKind, index: Int, size: Int, new_deadline: Int?) {
+  item = copy @items[index]
+  before = copy @arena
+  bytes = List.filled_by(size, i => u8.wrap(item.bytes.sum(byte => Int(byte)) + 101 + i))
+  saved = if kind is :append { item.bytes + bytes } else { bytes }
+  deadline = new_deadline else item.deadline
+  var refusal: SaveError? = none
+  @arena.save(kind, item.handle, bytes, at(@now), new_deadline.map(at)) catch error {
+    refusal = error
+  }
+
+  if not item.is_readable(@now) {
+    expect refusal == :gone
+  } else if deadline < item.deadline {
+    expect refusal == :earlier_deadline
+  } else if saved.size > @segment_size {
+    expect refusal == :too_large
+  } else if not has_room_to_save(before, item.handle, saved.size, deadline) {
+    expect refusal == :full
+  } else {
+    expect refusal is none
+    expect segment_of(@arena, item.handle).band_end
+      == band_after_save(before, item.handle, deadline)
+    @plain.replace(index, saved, @now, new_deadline)
+    due = max(item.due, deadline + (deadline - @now) / 8)
+    @items[index] = Item { handle: item.handle, bytes: saved, deadline, due }
+  }
+}
+
+fn segment_of(arena: Arena, handle: Handle) -> read segment.Segment {
+  arena.pool.segment(arena.pool.segment_of(arena.slots.block(handle.slot)))
+}
+
+fn band_after_save(arena: Arena, handle: Handle, deadline: Int) -> Tick {
+  end = segment_of(arena, handle).band_end
+  if deadline <= end { end } else { band_end(deadline, arena.now) }
+}
+
+// The four cases in which a save has to find room.
+fn has_room_to_save(take arena: Arena, handle: Handle, size: Int, deadline: Int) -> Bool {
+  neighbors = segment_of(arena, handle).live - max(arena.slots.block(handle.slot).size, 1)
+  stays_in_band = deadline <= segment_of(arena, handle).band_end
+  end = band_after_save(arena, handle, deadline)
+  arena.free_bytes() > 0
+    or (stays_in_band and neighbors + max(size, 1) <= arena.pool.segment_size)
+    or neighbors == 0
+    or arena.make_room(end, max(size, 1)) is not none
+}
+
 fn Trial.expect_same_items(self) {
   for item in @items {
     if not item.is_readable(@now) {
@@ -142,6 +195,7 @@ fn Trial.expect_sound_segments(self) {
     lingering = expired_items.filter(item => segment.band_end <= item.due)
     expect readable <= segment.live <= readable + lingering.sum(item => max(item.bytes.size, 1))
     expect next_offset <= segment.used <= @segment_size
+    expect segment.arrivals.size <= segment.used
     expect 2 * segment.live >= @segment_size or @arena.schedule.open_segment(segment.band_end) == id
   }
 
@@ -199,6 +253,22 @@ test "an arena agrees with a plain list through long, busy runs" {
   for _ in 0..1000 { trial.run(busy_step(edit rng, spread)) }
 }
 
+fn busy_save(edit rng: random.Rng) -> Step {
+  size = u8(if rng.below(8) == 0 { rng.below(34) } else { rng.below(9) })
+  lifetime: u16? = if rng.below(4) == 0 { u16(450 + rng.below(110)) } else { none }
+  :save(SaveKind.all[rng.below(2)], u8(rng.below(20)), size, lifetime)
+}
+
+test "an arena agrees with a plain list through long, busy runs with saves" {
+  set_time_limit(120s)
+  var rng = random.new(each(1..=2)), trial = Trial.new(each(1, 3, 6, 40), 32, 0)
+  spread = each(10, 100, 500)
+  for _ in 0..500 {
+    trial.run(busy_step(edit rng, spread))
+    trial.run(busy_save(edit rng))
+  }
+}
+
 fn arena_with_two_handles() -> Arena {
   Arena { pool: Pool.new(4, 8), slots: Slots.new(limit: 2), schedule: Schedule.new() }
 }
@@ -225,6 +295,15 @@ test "an arena that's out of handles can still extend an item, and reuse a freed
   third = arena.allocate("c", at(1000), at(0))
   expect arena.get(first, at(0)) is none and arena.get(third, at(0))?.utf8() == "c"
   expect arena.allocate("d", at(1000), at(0)) fails :out_of_handles
+}
+
+test "saves use up no handles" {
+  var arena = arena_with_two_handles()
+  first = arena.allocate("a", at(1000), at(0))
+  for deadline in [1000, 2000, 4000] { arena.append(first, "a", at(0), at(deadline)) }
+  second = arena.allocate("b", at(4000), at(0))
+  arena.replace(first, "replaced", at(0))
+  expect arena.get(first, at(0))?.utf8() == "replaced" and arena.get(second, at(0))?.utf8() == "b"
 }
 
 test "allocations that are out of handles still sweep, so expired slots come back" {

@@ -1,4 +1,5 @@
 import expiring { Arena, Handle }
+import random
 
 // Seen from time 0, the deadlines 1000, 2000 and 4000 are in bands that end at 1024, 2048 and 4096.
 fn at(micros: Int) -> MonotonicTime { MonotonicTime.distant_past() + micros * 1us }
@@ -204,4 +205,17 @@ test "a save that squeezes in beside an expired neighbor doesn't bring it back" 
   expect arena.text(a) == "aaa12" and arena.text(b) is none
   arena.append(a, "345", at(1000))
   expect arena.text(a) == "aaa12345"
+}
+
+test "an arena of twice the bytes held, plus a segment for the band, refuses no save" (seed: u32) {
+  most_held = 160
+  var rng = random.new(seed), arena = Arena.new(2 * most_held / 32 + 1, 32)
+  var sizes = List.filled(12, 1)
+  handles = sizes.map(_ => arena.item("x"))
+  for _ in 0..500 {
+    index = rng.below(handles.size)
+    sizes[index] = min(rng.between(1, 32), most_held - sizes.sum() + sizes[index])
+    arena.replace(handles[index], rng.bytes(sizes[index]), at(0))
+    expect arena.releases() is [(1024, in_use)] and in_use <= 2 * sizes.sum() + 32
+  }
 }
