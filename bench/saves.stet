@@ -1,0 +1,90 @@
+// Times saves of forms in random order, beside what they replace: allocating the new version and
+// freeing the old one. The arena always has segments free.
+import expiring { Arena, Handle }
+import random
+
+const form_count = 50_000
+const save_count = 1_000_000
+const batch_size = 25_000
+const smallest = 100
+const largest = 4096
+const start = MonotonicTime.distant_past()
+
+table Load   | label: Str {
+  any_size   | "replace, with any size"
+  growing    | "replace, with a little more"
+  postponing | "replace, with a later deadline"
+  appending  | "append a little"
+}
+
+// The form's new version is `size` bytes, of which an append keeps the first `kept`.
+data Save { form: Int, kept: Int, size: Int }
+
+// A form that outgrows the largest size starts again.
+fn plan(load: Load, take sizes: List<Int>) -> List<Save> {
+  var rng = random.new(2)
+  List.filled_by(save_count, _ => {
+    form = rng.below(form_count)
+    grown = sizes[form] + rng.between(10, 200)
+    kept = if load is :appending and grown <= largest { sizes[form] } else { 0 }
+    sizes[form] = match load {
+      :any_size | :postponing => rng.between(smallest, largest)
+      :growing | :appending => if grown <= largest { grown } else { smallest }
+    }
+
+    Save { form, kept, size: sizes[form] }
+  })
+}
+
+type Service {
+  arena: Arena,
+  forms: List<Handle>,
+  now: MonotonicTime = start,
+  elapsed: Duration = 0s,
+}
+
+fn Service.new(sizes: [Int], contents: [u8]) -> Service {
+  var arena = Arena.new(8192)
+  forms = sizes.map(size => arena.allocate(contents[..size], start + 1h, start))
+  Service { arena, forms }
+}
+
+fn Service.run(edit self, load: Load, saves: [Save], contents: [u8], uses_saves: Bool) {
+  before = Clock.monotonic()
+  for save in saves {
+    @now += 1ms
+    deadline = (if load is :postponing { @now } else { start }) + 1h
+    form = copy @forms[save.form]
+    if not uses_saves {
+      @forms[save.form] = @arena.allocate(contents[..save.size], deadline, @now)
+      @arena.free(form, @now)
+    } else if save.kept > 0 {
+      @arena.append(form, contents[save.kept..save.size], @now, deadline)
+    } else {
+      @arena.replace(form, contents[..save.size], @now, deadline)
+    }
+  }
+
+  @elapsed += Clock.monotonic() - before
+}
+
+fn Service.report(self) -> Text { "{@elapsed.micros() * 1000 / save_count} ns".pad_start(20) }
+
+fn main() {
+  var rng = random.new(1)
+  sizes = List.filled_by(form_count, _ => rng.between(smallest, largest))
+  contents = rng.bytes(largest)
+  Console.print("save".pad_start(52) + "allocate and free".pad_start(20))
+  for load in Load.all {
+    saves = plan(load, copy sizes)
+
+    // The two take turns, so that a busy machine slows both alike.
+    var saving = Service.new(sizes, contents), allocating = Service.new(sizes, contents)
+    for batch in saves.chunks(batch_size) {
+      saving.run(load, batch, contents, uses_saves: true)
+      allocating.run(load, batch, contents, uses_saves: false)
+    }
+
+    Console.print(load.label.pad_end(32) + saving.report() + allocating.report())
+  }
+}
