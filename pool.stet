@@ -22,6 +22,7 @@ const huge_page = 2 << 20
 
 const cache_line = 64
 const prefetch_distance = 8  // A merge fetches each item this many turns before it copies it.
+const prefetch_limit = 4096  // The processor keeps ahead of a longer copy by itself.
 
 pub type Pool {
   pub readonly segment_size: SegmentSize,
@@ -157,8 +158,12 @@ pub inline fn Pool.store_joined(
   bytes: [u8],
 ) -> Block {
   block = @append(id, slot, front.size + bytes.size)
+  @prefetch_range(block.address, block.size)
   @memory.copy_items(front.address, block.address, front.size)
   @bytes(block)[front.size..].copy_from(bytes)
+
+  // The next save is likely to go here.
+  @prefetch_range(block.address + block.size, block.size / 2)
   block
 }
 
@@ -174,6 +179,7 @@ pub inline fn Pool.rewrite(
 ) -> Block {
   resized = Block { address: block.address, size: u32(kept + bytes.size) }
   @segments[Int(id)].resize(slot, footprint(block.size), footprint(resized.size))
+  @prefetch_range(block.address + kept, bytes.size)
   @bytes(resized)[kept..].copy_from(bytes)
   resized
 }
@@ -287,6 +293,12 @@ fn Pool.move_survivors(
 // Starts to fetch a block's first lines. The processor fetches the rest once it sees the copy.
 pub inline fn Pool.prefetch(self, block: Block) {
   for line in 0..8 { @memory.prefetch(block.address + line * cache_line) }
+}
+
+// Starts to fetch the memory that a save is about to write. A save can't know where that is until
+// it has read the item's slot, so it has less time to hide the wait than an allocation does.
+inline fn Pool.prefetch_range(self, address: Int, size: Size) {
+  for offset in 0..min(size, prefetch_limit) by cache_line { @memory.prefetch(address + offset) }
 }
 
 // Moves the arrivals that are still in the segment to the end of the list, in order, and returns

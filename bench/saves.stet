@@ -10,11 +10,13 @@ const smallest = 100
 const largest = 4096
 const start = MonotonicTime.distant_past()
 
-table Load   | label: Str {
-  any_size   | "replace, with any size"
-  growing    | "replace, with a little more"
-  postponing | "replace, with a later deadline"
-  appending  | "append a little"
+// To allocate the new version, a caller that has only the added bytes has to read the old one.
+table Load        | appends: Bool | label: Str {
+  any_size        | false         | "replace, with any size"
+  growing         | false         | "replace, with a little more"
+  postponing      | false         | "replace, with a later deadline"
+  appending       | true          | "append a little"
+  appending_known | true          | "the same, with no need to read"
 }
 
 // The form's new version is `size` bytes, of which an append keeps the first `kept`.
@@ -26,10 +28,10 @@ fn plan(load: Load, take sizes: List<Int>) -> List<Save> {
   List.filled_by(save_count, _ => {
     form = rng.below(form_count)
     grown = sizes[form] + rng.between(10, 200)
-    kept = if load is :appending and grown <= largest { sizes[form] } else { 0 }
+    kept = if load.appends and grown <= largest { sizes[form] } else { 0 }
     sizes[form] = match load {
       :any_size | :postponing => rng.between(smallest, largest)
-      :growing | :appending => if grown <= largest { grown } else { smallest }
+      :growing | :appending | :appending_known => if grown <= largest { grown } else { smallest }
     }
 
     Save { form, kept, size: sizes[form] }
@@ -50,12 +52,19 @@ fn Service.new(sizes: [Int], contents: [u8]) -> Service {
 }
 
 fn Service.run(edit self, load: Load, saves: [Save], contents: [u8], uses_saves: Bool) {
+  var joined = List<u8>()
   before = Clock.monotonic()
   for save in saves {
     @now += 1ms
     deadline = (if load is :postponing { @now } else { start }) + 1h
     form = copy @forms[save.form]
-    if not uses_saves {
+    if not uses_saves and load is :appending and save.kept > 0 {
+      joined.clear()
+      joined.extend(@arena.get(form, @now) else panic("a form was lost"))
+      joined.extend(contents[save.kept..save.size])
+      @forms[save.form] = @arena.allocate(joined, deadline, @now)
+      @arena.free(form, @now)
+    } else if not uses_saves {
       @forms[save.form] = @arena.allocate(contents[..save.size], deadline, @now)
       @arena.free(form, @now)
     } else if save.kept > 0 {
