@@ -1,5 +1,5 @@
-// Checks items that lie beyond an arena's first 4 GiB, as they're stored, compacted, merged and
-// extended across that line in both directions. Few of the pages are ever touched.
+// Checks items that lie beyond an arena's first 4 GiB, as they're stored, compacted, merged,
+// extended and saved across that line in both directions. Few of the pages are ever touched.
 import expiring { Arena, Handle }
 
 const segment_size = 64 << 20
@@ -31,6 +31,13 @@ fn Trial.store_padding(edit self, size: Int, band: Int) -> Handle {
 fn Trial.free(edit self, handle: Handle) {
   @arena.free(handle, now)
   @items.retain(item => item.handle != handle)
+}
+
+fn Trial.append(edit self, handle: Handle, bytes: [u8], band: Int) {
+  @arena.append(handle, bytes, now, deadline_in(band))
+  for edit item in @items {
+    if item.handle == handle { item.bytes.extend(bytes) }
+  }
 }
 
 fn Trial.check(self, step: Str, free_segments: Int) {
@@ -74,7 +81,16 @@ fn main() {
   trial.free(high_padding)
   trial.check("merge downward", free_segments: 2)
 
-  trial.arena.expire(deadline_in(high_band + 2))
+  trial.append(low[2], " and more", high_band + 2)
+  trial.check("save upward", free_segments: 2)
+
+  trial.append(low[2], List.filled(segment_size - "low 2 and more".size - 1, u8(7)), high_band + 2)
+  trial.check("save in place beyond the line", free_segments: 2)
+
+  trial.append(low[2], "!", high_band + 3)
+  trial.check("save a whole segment downward", free_segments: 2)
+
+  trial.arena.expire(deadline_in(high_band + 4))
   if trial.items.any(item => trial.arena.has(item.handle, now)) { panic("an item didn't expire") }
   trial.items.clear()
   trial.check("expire", free_segments: segment_count)
