@@ -253,6 +253,20 @@ pub fn Arena.replace(
   now: MonotonicTime,
   deadline: MonotonicTime? = none,
 ) fails SaveError {
+  claim if (old self).save_refusal(handle, bytes.size, now, deadline) is some(reason) {
+    fails error and error == reason
+  } else {
+    succeeds or fails :full
+  }
+
+  claim if fails :full {
+    @is_too_full_to_save(handle, bytes.size, deadline) and (old self).free_bytes_at(@time()) <= 0
+  }
+
+  claim if succeeds { @has_saved(handle, bytes, deadline, old self) }
+  claim @changes_only(if succeeds { handle } else { none }, old self)
+  claim @now == max(old @now, to_tick(now))
+
   @save(:replace, handle, bytes, now, deadline)
 }
 
@@ -264,6 +278,22 @@ pub fn Arena.append(
   now: MonotonicTime,
   deadline: MonotonicTime? = none,
 ) fails SaveError {
+  spec saved = (old self).contents(handle) + bytes
+
+  claim if (old self).save_refusal(handle, saved.size, now, deadline) is some(reason) {
+    fails error and error == reason
+  } else {
+    succeeds or fails :full
+  }
+
+  claim if fails :full {
+    @is_too_full_to_save(handle, saved.size, deadline) and (old self).free_bytes_at(@time()) <= 0
+  }
+
+  claim if succeeds { @has_saved(handle, saved, deadline, old self) }
+  claim @changes_only(if succeeds { handle } else { none }, old self)
+  claim @now == max(old @now, to_tick(now))
+
   @save(:append, handle, bytes, now, deadline)
 }
 

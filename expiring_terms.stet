@@ -48,6 +48,68 @@ pub spec fn Arena.returns_space_soon_after(self, handle: Handle, deadline: Monot
   @is_due_soon_after(handle.slot, to_tick(deadline))
 }
 
+// The first reason, other than a lack of room, to refuse a save that gives an item this size.
+pub spec fn Arena.save_refusal(
+  self,
+  handle: Handle,
+  size: Int,
+  now: MonotonicTime,
+  deadline: MonotonicTime?,
+) -> SaveError? {
+  current = @slots.deadline_of(handle) else 0
+  if current <= max(@now, to_tick(now)) { return :gone }
+  if deadline is some(time) and to_tick(time) < current { return :earlier_deadline }
+  if size > @pool.segment_size { :too_large } else { none }
+}
+
+// The deadline that a save asks for, which is the item's own if it gives none.
+spec fn Arena.deadline_asked(self, handle: Handle, deadline: MonotonicTime?) -> Tick {
+  if deadline is some(time) {
+    to_tick(time)
+  } else {
+    Tick.of(@slots.deadline_of(handle) else 0) else 0
+  }
+}
+
+// Since `before`, the item has been given just these bytes, and the deadline that was asked for,
+// and is in the band for that deadline.
+pub spec fn Arena.has_saved(
+  self,
+  handle: Handle,
+  bytes: [u8],
+  deadline: MonotonicTime?,
+  before: Arena,
+) -> Bool {
+  until = before.deadline_asked(handle, deadline)
+  identical(@contents(handle), bytes)
+    and @slots.deadline_of(handle) == until
+    and @now < until
+    and @band_of(handle.slot)
+      == if before.band_of(handle.slot) is some(end) and until <= end {
+        end
+      } else {
+        band_end(until, @now)
+      }
+}
+
+// No segment is free, and the item's own segment is no help.
+pub spec fn Arena.is_too_full_to_save(
+  self,
+  handle: Handle,
+  size: Int,
+  deadline: MonotonicTime?,
+) -> Bool {
+  @free_bytes() <= 0 and not @has_room_to_save(handle.slot, size, @deadline_asked(handle, deadline))
+}
+
+// Since `before`, no handle has been issued, and no item but this one has changed or come back.
+pub spec fn Arena.changes_only(self, handle: Handle?, before: Arena) -> Bool {
+  every other: Handle {
+    @slots.has_issued(other) == before.slots.has_issued(other)
+      and (other == handle or (@keeps(other, before) and @slots.is_no_later(other, before.slots)))
+  }
+}
+
 // How much will be free at this time, by the schedule. `forecast` claims to report this, and
 // `expire` claims that it comes true.
 pub spec fn Arena.free_bytes_at(self, time: MonotonicTime) -> Int {
@@ -102,4 +164,38 @@ spec fn Arena.keeps_slot(self, slot: SlotId, before: Arena) -> Bool {
 // The item's segment is due at most an eighth of its remaining lifetime after this deadline.
 spec fn Arena.is_due_soon_after(self, slot: SlotId, deadline: Tick) -> Bool {
   @pool.due(@pool.home(slot, @slots)) is some(due) and due <= deadline + (deadline - @now) / 8
+}
+
+// Since `before`, the item has been given this deadline, and these bytes after its first `kept`. No
+// other readable item has changed.
+spec fn Arena.has_new_version(
+  self,
+  slot: SlotId,
+  kept: Size,
+  bytes: [u8],
+  deadline: Tick,
+  before: Arena,
+) -> Bool {
+  @slots.changes_one_deadline(before.slots, slot, deadline)
+    and identical(
+      @pool.contents(slot, @slots),
+      before.pool.contents(slot, before.slots).first_items(kept) + bytes,
+    )
+    and every other: SlotId { other == slot or @keeps_slot(other, before) }
+}
+
+// When an item's band ends.
+spec fn Arena.band_of(self, slot: SlotId) -> Tick? { @pool.due(@pool.home(slot, @slots)) }
+
+// The end of the band that a save with this deadline leaves a readable item in.
+spec fn Arena.band_after_save(self, slot: SlotId, deadline: Tick) -> Tick {
+  end = @band_of(slot) else 0
+  if max(end, @now) < deadline { band_end(deadline, @now) } else { end }
+}
+
+// The cases in which a save needs no free segment.
+spec fn Arena.has_room_to_save(self, slot: SlotId, size: Int, deadline: Tick) -> Bool {
+  end = @band_after_save(slot, deadline)
+  neighbors = @pool.live(@pool.home(slot, @slots)) - pool.footprint_of(slot, @slots)
+  neighbors == 0 or (@band_of(slot) == end and neighbors + max(size, 1) <= @pool.segment_size)
 }

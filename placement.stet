@@ -151,7 +151,10 @@ fn Arena.merge(edit self, source: SegmentId, target: SegmentId) {
   proved require @pool.segment(source).band_end == @pool.segment(target).band_end
   proved require Int(@pool.segment(source).live) + @pool.segment(target).live <= @pool.segment_size
   claim @slots.keeps_deadlines(old @slots) and @keeps_items(old self)
-  claim @pool.free_segments() >= (old @pool).free_segments()
+  claim @pool.free_segments() > (old @pool).free_segments()
+  claim every id: SegmentId {
+    id == source or id == target or @pool.due(id) == (old @pool).due(id)
+  }
 
   if not @pool.can_append(target, @pool.segment(source).live) {
     @pool.compact(target, edit @slots, @now)

@@ -157,6 +157,13 @@ pub inline fn Pool.store_joined(
   front: Block,
   bytes: [u8],
 ) -> Block {
+  proved require @due(id) is not none, @can_append(id, footprint(front.size + bytes.size))
+  claim result.size == front.size + bytes.size and @has_appended(old self, id, slot, result)
+  claim identical(@bytes_of(result), (old self).bytes_of(front) + bytes)
+  claim @keeps_bytes_outside(old self, id, (old self).used(id), @used(id))
+  claim @keeps_other_counts(old self, id, id)
+  claim @segment(id).live == (old self).segment(id).live + footprint(result.size)
+
   block = @append(id, slot, front.size + bytes.size)
   @prefetch_range(block.address, block.size)
   @memory.copy_items(front.address, block.address, front.size)
@@ -177,6 +184,17 @@ pub inline fn Pool.rewrite(
   kept: Size,
   bytes: [u8],
 ) -> Block {
+  spec offset = offset_at(block.address, old @segment_size)
+
+  proved require @has_block(id, slot, block), kept <= block.size
+  proved require @can_resize(id, block, kept + bytes.size)
+  claim result.size == kept + bytes.size and @has_block(id, slot, result)
+  claim result.address == block.address
+  claim identical(@bytes_of(result), (old self).bytes_of(block).first_items(kept) + bytes)
+  claim @keeps_other_members(old self, id, slot)
+  claim @keeps_bytes_outside(old self, id, offset, offset + result.size)
+
+  proof address_is_in_segment(block.address, id, @segment_size)
   resized = Block { address: block.address, size: u32(kept + bytes.size) }
   @segments[Int(id)].resize(slot, footprint(block.size), footprint(resized.size))
   @prefetch_range(block.address + kept, bytes.size)
@@ -200,6 +218,7 @@ pub fn Pool.remove(edit self, id: SegmentId, slot: SlotId, size: Size) {
   proved require @member(id, slot)?.footprint == footprint(size)
   claim @due(id) is not none and @keeps_other_members(old self, id, slot)
   claim @segment(id).live == (old self).segment(id).live - footprint(size)
+  claim @keeps_other_counts(old self, id, id)
 
   @segments[Int(id)].remove(slot, footprint(size))
 }

@@ -31,6 +31,18 @@ pub spec fn Pool.contents(self, slot: SlotId, slots: Slots) -> [u8] {
   bytes_at(@memory, slots.address_at(Int(slot)), slots.size_at(Int(slot)))
 }
 
+pub spec fn Pool.bytes_of(self, block: Block) -> [u8] {
+  bytes_at(@memory, block.address, block.size)
+}
+
+// The segment keeps this block for the slot.
+pub spec fn Pool.has_block(self, id: SegmentId, slot: SlotId, block: Block) -> Bool {
+  segment_at(block.address, @segment_size) == id
+    and @member(id, slot) is some(member)
+    and member.offset == offset_at(block.address, @segment_size)
+    and member.footprint == max(block.size, 1)
+}
+
 // The item may have moved, but it has the same bytes, and its space is due back at the same time.
 pub spec fn Pool.keeps_item(
   self,
@@ -148,6 +160,8 @@ spec fn bytes_at(memory: [u8], address: Int, size: Int) -> [u8] {
 
   if 0 <= address <= address + size <= memory.size { memory[address..address + size] } else { [] }
 }
+
+pub spec fn Pool.live(self, id: SegmentId) -> Int { @segments.get(Int(id))?.live else 0 }
 
 spec fn Pool.used(self, id: SegmentId) -> Int { @segments.get(Int(id))?.used else 0 }
 

@@ -12,6 +12,23 @@ inline fn Arena.save(
   now: MonotonicTime,
   deadline: MonotonicTime?,
 ) fails SaveError {
+  spec saved = if kind is :append { (old self).contents(handle) + bytes } else { bytes }
+
+  claim if (old self).save_refusal(handle, saved.size, now, deadline) is some(reason) {
+    fails error and error == reason
+  } else {
+    succeeds or fails :full
+  }
+
+  claim if fails :full {
+    @is_too_full_to_save(handle, saved.size, deadline) and (old self).free_bytes_at(@time()) <= 0
+  }
+
+  claim if succeeds { @has_saved(handle, saved, deadline, old self) }
+  claim @changes_only(if succeeds { handle } else { none }, old self)
+  claim @now == max(old @now, to_tick(now))
+  claim @pool.free_segments() >= min((old @pool).free_segments(), 0)
+
   @expire(now)
   if not @has(handle, now) { fail :gone }
 
@@ -19,6 +36,7 @@ inline fn Arena.save(
   until: Tick = if deadline is some(time) { to_tick(time) } else { current }
   if until < current { fail :earlier_deadline }
 
+  proof pool.contents_fill_the_block(@pool, handle.slot, @slots)
   block = @slots.block(handle.slot)
   kept: Size = if kind is :append { block.size } else { 0 }
   if kept + bytes.size > @pool.segment_size { fail :too_large }
@@ -41,7 +59,16 @@ inline fn Arena.save_in_place(
   bytes: [u8],
   deadline: Tick,
 ) {
-  @slots.set(slot, deadline, @pool.rewrite(segment, slot, @slots.block(slot), kept, bytes))
+  proved require @pool.lives_in(segment, slot, @slots, @now), kept <= @slots.size_at(Int(slot))
+  proved require @pool.due(segment) is some(end) and @now < deadline <= end
+  proved require @pool.can_resize(segment, @slots.block(slot), kept + bytes.size)
+  claim @has_new_version(slot, kept, bytes, deadline, old self)
+  claim @band_of(slot) == (old self).band_of(slot)
+  claim @pool.free_segments() >= (old @pool).free_segments()
+
+  block = @pool.rewrite(segment, slot, @slots.block(slot), kept, bytes)
+  proof pool.rewriting_keeps_other_items(old @pool, @pool, segment, slot, block, @slots)
+  @slots.set(slot, deadline, block)
   if @pool.is_sparse(segment) { @tidy(segment) }
 }
 
@@ -55,6 +82,20 @@ fn Arena.save_elsewhere(
   bytes: [u8],
   deadline: Tick,
 ) fails SaveError {
+  proved require @pool.lives_in(source, slot, @slots, @now), kept <= @slots.size_at(Int(slot))
+  proved require @now < deadline, kept + bytes.size <= @pool.segment_size
+  claim if succeeds {
+    @has_new_version(slot, kept, bytes, deadline, old self)
+      and @band_of(slot) == (old self).band_after_save(slot, deadline)
+  } else {
+    fails :full
+      and identical(self, old self)
+      and @pool.free_segments() <= 0
+      and not @has_room_to_save(slot, kept + bytes.size, deadline)
+  }
+
+  claim @pool.free_segments() >= min((old @pool).free_segments(), 0)
+
   source_end = @pool.segment(source).band_end
   end = if deadline <= source_end { source_end } else { band_end(deadline, @now) }
   needed = footprint(kept + bytes.size)
@@ -69,8 +110,10 @@ fn Arena.save_elsewhere(
     @grow_band(end)
   }
 
-  @store_again(target, slot, kept, bytes, deadline)
-  if @pool.is_sparse(source) { @tidy(source) }
+  proof pool.contents_fill_the_block(old @pool, slot, old @slots)
+  proof pool.contents_fill_the_block(@pool, slot, @slots)
+  left = @store_again(target, slot, kept, bytes, deadline)
+  if @pool.is_sparse(left) { @tidy(left) }
 }
 
 // Puts the new version in the spare segment, and has its neighbors follow it, without their holes.
@@ -83,11 +126,20 @@ fn Arena.save_with_neighbors(
   bytes: [u8],
   deadline: Tick,
 ) {
+  proved require @pool.lives_in(source, slot, @slots, @now), kept <= @slots.size_at(Int(slot))
+  proved require @pool.due(source) is some(due) and @now < deadline <= due
+  proved require kept + bytes.size <= @pool.segment_size
+  proved require @pool.live(source) - pool.footprint_of(slot, @slots) + max(kept + bytes.size, 1)
+    <= @pool.segment_size
+  claim @has_new_version(slot, kept, bytes, deadline, old self)
+  claim @band_of(slot) == (old self).band_of(slot)
+  claim @pool.free_segments() >= (old @pool).free_segments()
+
   end = @pool.segment(source).band_end
   open = @schedule.open_segment(end) else panic("the band has at least the item's segment")
   target = @grow_band(end)
-  @store_again(target, slot, kept, bytes, deadline)
-  @merge(source, target)
+  left = @store_again(target, slot, kept, bytes, deadline)
+  @merge(left, target)
 
   // The band hasn't gained a segment, so it mustn't lose the room that it had for new items.
   if open != source and @pool.segment(open).used < @pool.segment(target).used {
@@ -96,7 +148,7 @@ fn Arena.save_with_neighbors(
 }
 
 // Puts the new version at the end of a segment, which may be the item's own, and leaves a hole
-// where the old one was.
+// where the old one was. Returns the segment that has the hole.
 inline fn Arena.store_again(
   edit self,
   target: SegmentId,
@@ -104,9 +156,25 @@ inline fn Arena.store_again(
   kept: Size,
   bytes: [u8],
   deadline: Tick,
-) {
-  block = @slots.block(slot)  // Making room may have moved it.
-  @pool.remove(@pool.segment_of(block), slot, block.size)
-  front = Block { address: block.address, size: u32(kept) }
-  @slots.set(slot, deadline, @pool.store_joined(target, slot, front, bytes))
+) -> SegmentId {
+  proved require @slots.has_item(slot, @now), kept <= @slots.size_at(Int(slot))
+  proved require @pool.due(target) is some(end) and @now < deadline <= end
+  proved require @pool.can_append(target, footprint(kept + bytes.size))
+  claim @has_new_version(slot, kept, bytes, deadline, old self)
+  claim result == (old @pool).home(slot, old @slots) and @pool.home(slot, @slots) == target
+  claim @pool.uses_same_segments(old @pool)
+  claim if result != target {
+    @pool.live(result) == (old @pool).live(result) - pool.footprint_of(slot, old @slots)
+      and @pool.live(target) == (old @pool).live(target) + max(kept + bytes.size, 1)
+  }
+
+  previous = @slots.block(slot)  // Making room may have moved it.
+  source = @pool.segment_of(previous)
+  front = Block { ..previous, size: u32(kept) }
+  proof pool.front_starts_the_contents(@pool, slot, @slots, front)
+  @pool.remove(source, slot, previous.size)
+  block = @pool.store_joined(target, slot, front, bytes)
+  proof pool.appending_keeps_items(old @pool, @pool, target, @slots)
+  @slots.set(slot, deadline, block)
+  source
 }

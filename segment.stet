@@ -20,6 +20,9 @@ pub type Segment {
   // The count is never too low.
   claim total_footprint(@members) <= @live <= @used
 
+  // However often items are saved again, the list of arrivals is bounded by the segment's size.
+  claim @arrivals.size <= @used
+
   // Members lie in the used part, in the order that they arrived, and never overlap.
   claim every slot: SlotId {
     if @members.get(slot) is some(member) {
@@ -79,7 +82,17 @@ pub inline fn Segment.remove(edit self, slot: SlotId, footprint: Size) {
 
 // Changes an item's footprint. One that shrinks leaves a hole, and one that grows has to be last.
 pub inline fn Segment.resize(edit self, slot: SlotId, footprint: Size, new_footprint: Size) {
-  spec member = @members.get(slot) else Member { arrival: 0, offset: 0, footprint }
+  spec member = (old @members).get(slot) else Member { arrival: 0, offset: 0, footprint }
+
+  proved require @has_member(slot, member.offset, footprint), new_footprint > 0
+  proved require new_footprint <= footprint or member.offset + footprint == @used
+  claim @has_member(slot, member.offset, new_footprint)
+  claim @used == max(old @used, member.offset + new_footprint)
+  claim @live == old @live + new_footprint - footprint
+  claim every other: SlotId {
+    other == slot or @members.get(other) == (old @members).get(other)
+  }
+
   @members = proof_only(@members.with_entry(slot, Member { ..member, footprint: new_footprint }))
   @used += u32(max(new_footprint - footprint, 0))
   @live = u32(@live + new_footprint - footprint)

@@ -23,6 +23,40 @@ pub proof fn appending_keeps_items(before: Pool, after: Pool, id: SegmentId, slo
   }
 }
 
+// A write that's inside one item's block can't touch another item.
+pub proof fn rewriting_keeps_other_items(
+  before: Pool,
+  after: Pool,
+  id: SegmentId,
+  slot: SlotId,
+  block: Block,
+  slots: Slots,
+) {
+  spec offset = offset_at(block.address, after.segment_size)
+
+  require after.segment_size == before.segment_size
+  require after.has_block(id, slot, block), after.keeps_other_members(before, id, slot)
+  require after.keeps_bytes_outside(before, id, offset, offset + block.size)
+
+  claim every other: SlotId {
+    if other != slot and before.holds(other, slots) {
+      identical(after.contents(other, slots), before.contents(other, slots))
+    }
+  }
+}
+
+pub proof fn contents_fill_the_block(pool: Pool, slot: SlotId, slots: Slots) {
+  claim if pool.holds(slot, slots) { pool.contents(slot, slots).size == slots.size_at(Int(slot)) }
+}
+
+pub proof fn front_starts_the_contents(pool: Pool, slot: SlotId, slots: Slots, front: Block) {
+  require pool.holds(slot, slots)
+  require front.address == slots.address_at(Int(slot)), front.size <= slots.size_at(Int(slot))
+  claim identical(pool.bytes_of(front), pool.contents(slot, slots).first_items(front.size))
+
+  contents_fill_the_block(pool, slot, slots)
+}
+
 pub proof fn free_segments_are_the_rest(pool: Pool) {
   claim pool.free_segments() == pool.segment_count - pool.count_in_use(pool.segments.size)
 
