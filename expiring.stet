@@ -264,6 +264,7 @@ pub fn Arena.replace(
   }
 
   claim if succeeds { @has_saved(handle, bytes, deadline, old self) }
+  claim if fails { identical(self, (old self).expired(now)) }
   claim @changes_only(if succeeds { handle } else { none }, old self)
   claim @now == max(old @now, to_tick(now))
 
@@ -291,6 +292,7 @@ pub fn Arena.append(
   }
 
   claim if succeeds { @has_saved(handle, saved, deadline, old self) }
+  claim if fails { identical(self, (old self).expired(now)) }
   claim @changes_only(if succeeds { handle } else { none }, old self)
   claim @now == max(old @now, to_tick(now))
 

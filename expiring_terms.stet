@@ -92,7 +92,7 @@ pub spec fn Arena.has_saved(
       }
 }
 
-// No segment is free, and the item's own segment is no help.
+// No segment is free, and neither the item's own segment nor an open one is any help.
 pub spec fn Arena.is_too_full_to_save(
   self,
   handle: Handle,
@@ -100,6 +100,13 @@ pub spec fn Arena.is_too_full_to_save(
   deadline: MonotonicTime?,
 ) -> Bool {
   @free_bytes() <= 0 and not @has_room_to_save(handle.slot, size, @deadline_asked(handle, deadline))
+}
+
+// What the arena would be after `expire`.
+pub spec fn Arena.expired(self, now: MonotonicTime) -> Arena {
+  var after = self
+  after.expire(now)
+  after
 }
 
 // Since `before`, no handle has been issued, and no item but this one has changed or come back.
@@ -197,5 +204,15 @@ spec fn Arena.band_after_save(self, slot: SlotId, deadline: Tick) -> Tick {
 spec fn Arena.has_room_to_save(self, slot: SlotId, size: Int, deadline: Tick) -> Bool {
   end = @band_after_save(slot, deadline)
   neighbors = @pool.live(@pool.home(slot, @slots)) - pool.footprint_of(slot, @slots)
-  neighbors == 0 or (@band_of(slot) == end and neighbors + max(size, 1) <= @pool.segment_size)
+  neighbors == 0
+    or (@band_of(slot) == end and neighbors + max(size, 1) <= @pool.segment_size)
+    or @has_open_room(end, max(size, 1))
+}
+
+// The band's open segment would take a new item with this footprint.
+spec fn Arena.has_open_room(self, end: Tick, bytes: Int) -> Bool {
+  open = @schedule.listed(end).last() else return false
+  books = @pool.segments.get(Int(open)) else return false
+  taken = if 2 * Int(books.live) < @pool.segment_size { books.live } else { books.used }
+  taken + bytes <= @pool.segment_size
 }

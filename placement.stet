@@ -10,6 +10,7 @@ inline fn Arena.make_room(edit self, end: Tick, bytes: Size) -> SegmentId? {
   claim @slots.keeps_deadlines(old @slots) and @keeps_items(old self)
   claim if result is some(id) { @pool.due(id) == end and @pool.can_append(id, bytes) }
   claim if result is none { @pool.free_segments() <= 0 and identical(self, old self) }
+  claim if result is none { not @has_open_room(end, bytes) }
   claim @moves_only_within(old self, end)
   claim @pool.free_segments() >= min((old @pool).free_segments(), 0)
 
@@ -19,9 +20,11 @@ inline fn Arena.make_room(edit self, end: Tick, bytes: Size) -> SegmentId? {
 
 fn Arena.compact_or_grow(edit self, end: Tick, bytes: Size) -> SegmentId? {
   proved require @now < end, bytes <= @pool.segment_size
+  proved require if @schedule.listed(end).last() is some(open) { not @pool.can_append(open, bytes) }
   claim @slots.keeps_deadlines(old @slots) and @keeps_items(old self)
   claim if result is some(id) { @pool.due(id) == end and @pool.can_append(id, bytes) }
   claim if result is none { @pool.free_segments() <= 0 and identical(self, old self) }
+  claim if result is none { not @has_open_room(end, bytes) }
   claim @moves_only_within(old self, end)
   claim @pool.free_segments() >= min((old @pool).free_segments(), 0)
 

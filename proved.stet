@@ -1,7 +1,7 @@
 // Laws about the package's calls. This file is only here for its proofs, and users can't import it.
 import ./expiring {
-  Arena, Handle, Release, free_bytes_are_the_rest, items_are_in_memory, items_never_overlap,
-  released_by,
+  Arena, Handle, Release, free_bytes_are_the_rest, items_are_in_memory, items_fit_their_segments,
+  items_never_overlap, released_by,
 }
 
 // `get` returns a place, so it can't have a claim of its own.
@@ -85,4 +85,90 @@ pub fn allocate_when_available(
 
   time = try arena.available_at(bytes.size, now)
   arena.allocate(bytes, deadline, time)
+}
+
+// What a save means to a caller: at any later time, the handle reads exactly the new bytes if the
+// deadline hasn't come, and nothing if it has.
+pub fn replace_and_read(
+  edit arena: Arena,
+  handle: Handle,
+  bytes: [u8],
+  now: MonotonicTime,
+  deadline: MonotonicTime?,
+  later: MonotonicTime,
+) -> List<u8>? {
+  claim if succeeds {
+    (deadline else (old arena).deadline(handle, now)) is some(until)
+      and if later < until { result is some(found) and found == bytes } else { result is none }
+  }
+
+  arena.replace(handle, bytes, now, deadline)
+  arena.get(handle, later)?.list()
+}
+
+pub fn append_adds_to_the_end(
+  edit arena: Arena,
+  handle: Handle,
+  bytes: [u8],
+  now: MonotonicTime,
+  deadline: MonotonicTime?,
+) {
+  claim if (old arena).get(handle, now) is some(before) {
+    arena.get(handle, now) is some(after)
+      and after == if succeeds { before + bytes } else { before }
+  } else {
+    fails :gone and not arena.has(handle, now)
+  }
+
+  arena.append(handle, bytes, now, deadline)
+}
+
+// However full the arena is, a save that's no larger and stays in its band is never refused.
+pub fn shrink(
+  edit arena: Arena,
+  handle: Handle,
+  bytes: [u8],
+  now: MonotonicTime,
+  deadline: MonotonicTime,
+) {
+  proved require arena.deadline(handle, now) is some(current) and current <= deadline
+  proved require arena.due(handle) is some(band_end) and deadline <= band_end
+  proved require bytes.size <= arena.contents(handle).size
+  claim succeeds and arena.due(handle) == (old arena).due(handle)
+
+  proof items_fit_their_segments(arena, handle)
+  arena.replace(handle, bytes, now, deadline) catch error {
+    proof items_fit_their_segments(arena, handle)
+    fail error
+  }
+}
+
+// A save leaves its item's space due when it was, or soon after the new deadline.
+pub fn postpone(
+  edit arena: Arena,
+  handle: Handle,
+  bytes: [u8],
+  now: MonotonicTime,
+  deadline: MonotonicTime,
+) {
+  claim if succeeds {
+    arena.due(handle) == (old arena).due(handle) or arena.returns_space_soon_after(handle, deadline)
+  }
+
+  arena.replace(handle, bytes, now, deadline)
+}
+
+// A save that waits until `available_at` is never refused for lack of space.
+pub fn save_when_available(
+  edit arena: Arena,
+  handle: Handle,
+  bytes: [u8],
+  now: MonotonicTime,
+  deadline: MonotonicTime?,
+) {
+  claim never fails :full
+
+  if arena.available_at(bytes.size, now) is some(time) {
+    arena.replace(handle, bytes, time, deadline)
+  }
 }

@@ -25,6 +25,7 @@ inline fn Arena.save(
   }
 
   claim if succeeds { @has_saved(handle, saved, deadline, old self) }
+  claim if fails { identical(self, (old self).expired(now)) }
   claim @changes_only(if succeeds { handle } else { none }, old self)
   claim @now == max(old @now, to_tick(now))
   claim @pool.free_segments() >= min((old @pool).free_segments(), 0)

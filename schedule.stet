@@ -77,6 +77,7 @@ pub fn Schedule.segments(self, end: Tick) -> [SegmentId] {
 
 pub fn Schedule.open_segment(self, end: Tick) -> SegmentId? {
   claim if result is some(id) { @due.get(id) == end }
+  claim result == @listed(end).last()
   claim @has_cell_for(end)
 
   try @segments(end).last()

@@ -20,6 +20,15 @@ internal proof fn items_are_in_memory(arena: Arena, handle: Handle) {
   }
 }
 
+internal proof fn items_fit_their_segments(arena: Arena, handle: Handle) {
+  claim if arena.slots.has_item(handle.slot, arena.now) {
+    arena.contents(handle).size == arena.slots.size_at(Int(handle.slot))
+      and arena.contents(handle).size <= arena.pool.segment_size
+  }
+
+  pool.contents_fill_the_block(arena.pool, handle.slot, arena.slots)
+}
+
 // What's free is the capacity that was asked for, less the segments in use.
 pub proof fn free_bytes_are_the_rest(arena: Arena, segment_count: Int, segment_size: Int) {
   require arena.has_capacity(segment_count, segment_size)

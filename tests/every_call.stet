@@ -14,6 +14,18 @@ fn renew(edit arena: Arena, form: Handle, now: MonotonicTime) {
   arena.extend(form, now + 1h, now)
 }
 
+fn save_again(edit arena: Arena, form: Handle, bytes: [u8], now: MonotonicTime) {
+  claim if succeeds { arena.get(form, now) is some(stored) and stored == bytes }
+
+  arena.replace(form, bytes, now)
+}
+
+fn add_field(edit arena: Arena, form: Handle, field: [u8], now: MonotonicTime) {
+  claim if succeeds { arena.expires_at(form, now + 20m) }
+
+  arena.append(form, field, now, now + 20m)
+}
+
 fn submit(edit arena: Arena, form: Handle, now: MonotonicTime) -> Bool {
   claim if result { not arena.has(form, now) }
 
@@ -24,6 +36,10 @@ fn main() {
   var arena = Arena.new(segment_count: 1, segment_size: 8)
   now = Clock.monotonic()
   form = save(edit arena, "name=Ann", now)
+  save_again(edit arena, form, "name=", now)
+  add_field(edit arena, form, "Cyd", now)
+  if arena.get(form, now)?.utf8() != "name=Cyd" { panic("the saves read back wrongly") }
+
   renew(edit arena, form, now)
   if arena.deadline(form, now) != now + 1h { panic("the deadline is wrong") }
 
