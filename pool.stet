@@ -282,6 +282,7 @@ fn Pool.move_survivors(
       waiting.get(survivors[k]) == before.members.get(survivors[k])
     }
 
+    // Other segments, and every item's bytes and deadline, stay as they were.
     invariant @keeps_other_counts(old self, source, target)
     invariant @uses_same_segments(old self) and slots.keeps_deadlines(old slots)
     invariant every other: SlotId {
@@ -293,6 +294,7 @@ fn Pool.move_survivors(
       every k in i..survivors.size { @used(source) <= @offset(survivors[k], old slots) }
     }
 
+    // Nothing goes back into the source, and only the slots that have had their turn have changed.
     invariant source == target or @is_empty(source)
     invariant every k in i..survivors.size { slots.is_same_at(Int(survivors[k]), old slots) }
     invariant every other: SlotId {

@@ -136,7 +136,6 @@ pub fn shrink(
   proved require bytes.size <= arena.contents(handle).size
   claim succeeds and arena.due(handle) == (old arena).due(handle)
 
-  proof items_fit_their_segments(arena, handle)
   arena.replace(handle, bytes, now, deadline) catch error {
     proof items_fit_their_segments(arena, handle)
     fail error

@@ -11,6 +11,7 @@ proof fn free_space_only_grows(arena: Arena, earlier: MonotonicTime, later: Mono
 internal proof fn items_never_overlap(arena: Arena, a: Handle, b: Handle) {
   claim arena.are_apart(a, b)
 
+  // The pool holds every readable item.
   pool.held_blocks_are_apart(arena.pool, a.slot, b.slot, arena.slots)
 }
 
@@ -25,8 +26,6 @@ internal proof fn items_fit_their_segments(arena: Arena, handle: Handle) {
     arena.contents(handle).size == arena.slots.size_at(Int(handle.slot))
       and arena.contents(handle).size <= arena.pool.segment_size
   }
-
-  pool.contents_fill_the_block(arena.pool, handle.slot, arena.slots)
 }
 
 // What's free is the capacity that was asked for, less the segments in use.

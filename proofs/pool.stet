@@ -53,8 +53,6 @@ pub proof fn front_starts_the_contents(pool: Pool, slot: SlotId, slots: Slots, f
   require pool.holds(slot, slots)
   require front.address == slots.address_at(Int(slot)), front.size <= slots.size_at(Int(slot))
   claim identical(pool.bytes_of(front), pool.contents(slot, slots).first_items(front.size))
-
-  contents_fill_the_block(pool, slot, slots)
 }
 
 pub proof fn free_segments_are_the_rest(pool: Pool) {
