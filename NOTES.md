@@ -2,6 +2,7 @@
 
 ## Open questions about the spec
 - **For a save, is an item alone in its segment if its only neighbors have expired?** We say no, as for an extension, so a full arena may refuse the save until those neighbors are dropped. The alternative is to search the segment for a readable neighbor before each refusal.
+- **Does the time that an append has to beat include reading the old version?** We say yes, since a caller needs it to make the new one, and a caller that already holds the new one can use `replace`. Without that read, an append takes about a quarter longer than allocating and freeing. The alternative is to leave a quarter of its size unused after each item that grows. In a trial that beat even the shorter time by 10 to 20%, but it spends capacity.
 
 ## Rules that must always hold
 1. Until its deadline, my item reads back as I last wrote it, however often it has moved, unless I freed it.

@@ -1,5 +1,5 @@
 # expiring
-An allocator for bytes whose expiry is known when they're stored, such as a service's unfinished forms. Items that expire at about the same time share a segment, and a segment is reclaimed whole, without visiting its items. You can free an item early or extend its deadline, and its handle follows it wherever it moves.
+An allocator for bytes whose expiry is known when they're stored, such as a service's unfinished forms. Items that expire at about the same time share a segment, and a segment is reclaimed whole, without visiting its items. You can free an item early, extend its deadline or save it again with new bytes, and its handle follows it wherever it moves.
 
 Add it to a project with `stet add PATH/TO/THIS/FOLDER local/expiring`, and then:
 
@@ -10,8 +10,12 @@ fn main() {
   var arena = Arena.new(segment_count: 1024)  // 64 MiB, in segments of 64 KiB.
   now = Clock.monotonic()
   form = arena.allocate("name=Ann", now + 10m, now)
+  arena.append(form, "&age=30", now)  // The deadline stays.
+  Console.print(arena.get(form, now)?.utf8_lossy() else "gone")  // name=Ann&age=30
+
+  arena.replace(form, "name=Anna", now, deadline: now + 20m)
   arena.extend(form, now + 1h, now)
-  Console.print(arena.get(form, now + 59m)?.utf8_lossy() else "gone")  // name=Ann
+  Console.print(arena.get(form, now + 59m)?.utf8_lossy() else "gone")  // name=Anna
   Console.print(arena.get(form, now + 1h)?.utf8_lossy() else "gone")  // gone
 }
 ```
@@ -26,7 +30,9 @@ demo/main.stet also shows a merge and the forecast. Build it with `stet build de
 | `has(handle, now)`, `deadline(handle, now)` | Say whether the item can be read, and until when. |
 | `free(handle, now)` | Frees the item early. Returns false if it was already gone. |
 | `extend(handle, deadline, now)` | Postpones the deadline. Fails with `:gone`, `:earlier_deadline` or `:full`, and then the item is as it was. |
-| `expire(now)` | Reclaims the segments that are due. `allocate`, `free` and `extend` do this first, so you don't need a timer. |
+| `replace(handle, bytes, now, deadline)` | Gives the item new bytes, of any size up to a segment's, under the same handle. Leave out `deadline` to keep the current one. Fails with the first of `:gone`, `:earlier_deadline`, `:too_large` and `:full` that applies, and then the item is as it was. |
+| `append(handle, bytes, now, deadline)` | Adds bytes to the item's end, and is otherwise like `replace`. These two calls are the *saves*. |
+| `expire(now)` | Reclaims the segments that are due. `allocate`, `free`, `extend` and the saves do this first, so you don't need a timer. |
 | `free_bytes()` | Returns the total size of the unused segments. |
 | `forecast()` | Lists when segments will come back if you change nothing, and how much will be free then. |
 | `available_at(bytes, now)` | Returns when that much will be free, and at least the one byte that an empty item takes. That's a time to retry after `:full`. |
@@ -35,9 +41,10 @@ Times are `MonotonicTime`s, so a change to the wall clock expires nothing. The a
 
 ## How it works
 - **Bands.** A deadline is rounded up to the end of a time band, by at most an eighth of the item's lifetime. The item becomes unreadable at its own deadline, and its segment is reclaimed when the band ends.
-- **Merging.** Each band has one open segment, which takes new items. When frees or extensions leave another less than half full, it merges with the open one if their items fit, and otherwise becomes the open one. So every other segment is at least half full. A segment whose items have all been freed comes back at once, but one with an expired item may wait for its band's end.
+- **Merging.** Each band has one open segment, which takes new items. When frees, extensions or saves leave another less than half full, it merges with the open one if their items fit, and otherwise becomes the open one. So every other segment is at least half full. A segment whose items have all been freed comes back at once, but one with an expired item may wait for its band's end.
+- **Saves.** An item stays in its band unless its deadline passes the band's end, and then it goes where an extension would put it. Within its band, it's written in place if it's no larger, or is last in its segment and has room. Otherwise it goes where a new item would. The bytes that it gives up count as freed. With no segment free, a save still succeeds if the item stays in its band and fits beside its neighbors, if it's alone in its segment, or if the open segment of the band where it will be has room. An expired neighbor may count against the first two, and growing among neighbors in a full arena copies them all.
 - **Handles.** A handle names a slot of 16 bytes, which holds the item's deadline and address, so a read visits one slot and then the bytes. Each allocation sweeps a few slots, to find expired ones for reuse. An item takes 16 bytes more, and one more visit, if it's 64 KiB or larger, lies beyond the arena's first 4 GiB, or is due over four years after the arena's first allocation.
-- **Sizing.** Allow twice the bytes that you'll hold, counting expired items until their band ends, plus one segment for each band in use. There are about eight bands for each doubling of the lifetime, so about a hundred from a second to an hour. Outside its capacity, an arena uses one spare segment, and about 25 to 30 bytes for each item at its peak. An item that has gone still takes 4 to 8 bytes until its segment is compacted or reused, which can come to several times the capacity if items are only a byte or two. Memory is only touched as segments are first used.
+- **Sizing.** Allow twice the bytes that you'll hold, at the items' present sizes and counting expired items until their band ends, plus one segment for each band in use. There are about eight bands for each doubling of the lifetime, so about a hundred from a second to an hour. Outside its capacity, an arena uses one spare segment, and about 25 to 30 bytes for each item at its peak. An item that has gone still takes 4 to 8 bytes until its segment is compacted or reused, which can come to several times the capacity if items are only a byte or two. Memory is only touched as segments are first used.
 - **One pause.** The one call that takes an arena past 8 MiB pauses, for 3 to 5 ms as measured, while the arena copies its memory to huge pages. An arena whose segments are larger than 2 MiB skips that.
 
 bench/main.stet times 5 million items of 100 bytes. These are typical results, with handles used in random order:
@@ -48,16 +55,33 @@ bench/main.stet times 5 million items of 100 bytes. These are typical results, w
 
 bench/service.stet times a busy service with about a million items alive: 10 million allocations, with 40 million reads, 10 million frees and 5 million extensions of random handles. It takes about 7.5 s and 590 MB, of which the segments in use are 545 MB. Nearly three quarters of that time is the reads' wait for memory: for the caller's handle, then its slot, and then its bytes. bench/unusual.stet times tiny and unusual loads.
 
+bench/saves.stet times a million saves of 50,000 forms of 100 bytes to 4 KiB, in random order and with segments free:
+
+| | The save | Allocating the new version and freeing the old |
+|-|-|-|
+| `replace`, with any size | 900 ns | 970 ns |
+| `replace`, with any size and a later deadline | 860 ns | 920 ns |
+| `replace`, with 10 to 200 bytes more | 940 ns | 930 ns |
+| `append` 10 to 200 bytes | 1,240 ns | 1,450 ns, with reading the old version to make the new one |
+
+Both ways spend most of their time waiting for memory, and a `replace` that grows makes the same copies as the two calls do. An `append` that moves its item also has to read it, so it's slower than allocating a new version that you already hold (1,000 ns). If you hold one, use `replace`.
+
 ## What's proved
 These hold for every sequence of calls, as long as the calls return. `get` and `has` are proved never to panic. That no other call panics or runs forever is only tested, so a program that says `must not panic` can't use them. The numbers are those of the rules in NOTES.md.
 
 **Items (rules 1 and 2)**
 - A new item reads back as the bytes that were given, has the deadline that was asked for, and gets a handle that the arena never issued before.
-- Until its deadline, an item keeps its bytes and its deadline through every call, even one that fails, and through every move, merge and compaction. Only freeing it loses it, and a successful `extend` of it changes its deadline and not its bytes.
+- Until its deadline, an item keeps its bytes and its deadline through every call, even one that fails, and through every move, merge and compaction. Only freeing it loses it, a successful `extend` of it changes its deadline and not its bytes, and a successful save of it does what's below.
 - Readable items never overlap, so writing to one through `get` changes no other.
 - `get` finds an item exactly while the time is before its deadline.
 - Once an item has been freed, or a call that edits the arena has reached its deadline, no call brings it back, even with an earlier `now`.
 - A slot that's listed for reuse holds no item, and is listed once.
+
+**Saves (rules 8 and 9)**
+- After a save, the handle reads exactly the new bytes until the deadline that was asked for, or until its old one if none was. The item's band is the same if that deadline is within it, and otherwise is the band for that deadline.
+- A refused save leaves the whole arena just as `expire` would have.
+- A save issues no handle, changes no other item's bytes, deadline or band, and brings back no item that has gone.
+- A segment's list of items never has more entries than the segment has bytes, however often they're saved. That the arena's memory as a whole doesn't grow is only tested.
 
 **Segments (rules 3 and 4)**
 - A segment is reclaimed only when it has no readable item. Each readable item is in a segment that's in use and isn't due before the item's deadline.
@@ -65,23 +89,24 @@ These hold for every sequence of calls, as long as the calls return. `get` and `
 - Two segments merge only if their bands end together and their survivors fit in one. Nothing is appended past a segment's end.
 
 **Space (rules 6 and 7)**
-- A new item's segment is due at most an eighth of its lifetime after its deadline. Extending the item leaves that time alone, or sets it by the same rule, and no other call changes it while the item is readable.
+- A new item's segment is due at most an eighth of its lifetime after its deadline. Extending or saving the item leaves that time alone, or sets it by the same rule, and no other call changes it while the item is readable.
 - After any call that edits the arena, no segment that's due is still in use.
 - If you only call `expire`, `free_bytes` is exactly what the forecast gave for that time, and `available_at` gives the first time at which that much is free, and at least one byte.
 - An arena has the capacity that you asked for, and no call changes it. `free_bytes` is that capacity less the segments in use, and is all of it once everything has expired. It's never negative, since the spare segment is back before each call returns.
 
 **Refusals**
-- `allocate` and `extend` fail only for the reason that they give, and with `:full` only if no segment was free. That a full arena still uses the room in its open segments is only tested.
-- An allocation that waits until `available_at`, with no other call in between, isn't refused with `:full`.
+- `allocate` and `extend` fail only for the reason that they give, and with `:full` only if no segment was free. That they still use the room in a full arena's open segments is only tested.
+- A save is refused with the first of `:gone`, `:earlier_deadline` and `:too_large` that applies. Otherwise it succeeds if a segment is free, or in any of the three cases above. "Fits" and "alone" there go by the segment's count of live bytes, so they rest on the test that it's never too high. A save that's no larger and stays in its band succeeds whatever the count is.
+- An allocation or a save that waits until `available_at`, with no other call in between, isn't refused with `:full`.
 
 ## What's checked on every call
 A band is never read from, or put in, a cell of the timer wheel that another band holds. The arithmetic that keeps bands apart is proved, but not that the arena only asks for such bands, so a clash would panic.
 
 ## What's only tested
 - Every answer, down to the forecast and which calls fail with `:full`, is that of a slow and plain arena (tests/plain.tests). So is each segment's exact count of live bytes, after every step.
-- Only a band's open segment is ever less than half full. The claims say when segments may merge, and not that they ever do.
+- Only a band's open segment is ever less than half full, which the advice on sizing rests on. The claims say when segments may merge, and not that they ever do.
 - Expired slots are reused, so the table stays within about 4/3 of the most items that were alive at once.
 - An allocation that fails with `:out_of_handles` takes no space. The tests lower the limit from 2^32 slots to two.
 - Expiry takes about as long for a segment of 10,000 items as for a segment of one, which is rule 5 (test/expiry_cost.stet).
-- The built package passes two million items through an arena (test/churn.stet), and stores, compacts, merges and extends items on both sides of the 4 GiB line (test/beyond_4_gib.stet).
+- The built package passes two million items through an arena (test/churn.stet), saves two items a million times without using more memory (test/endless_saves.stet), and stores, compacts, merges, extends and saves items on both sides of the 4 GiB line (test/beyond_4_gib.stet).
 - A program in another project can add the package, make every call and be released (test/importer.sh).

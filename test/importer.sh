@@ -13,7 +13,7 @@ stet add "$package" local/expiring
 
 sed -n '/^```stet$/,/^```$/p' "$package/README.md" | grep -v '^```' > src/main.stet
 stet release
-test "$(out/main)" = "$(printf 'name=Ann\ngone')"
+test "$(out/main)" = "$(printf 'name=Ann&age=30\nname=Anna\ngone')"
 
 sed 's|^import expiring|import local/expiring|' "$package/tests/every_call.stet" > src/main.stet
 stet release
