@@ -1,11 +1,10 @@
 # Notes
 
 ## Open questions about the spec
-- **For a save, is an item alone in its segment if its only neighbors have expired?** We say no, as for an extension, so a full arena may refuse the save until those neighbors are dropped. The alternative is to search the segment for a readable neighbor before each refusal.
-- **Does the time that an append has to beat include reading the old version?** We say yes, since a caller needs it to make the new one, and a caller that already holds the new one can use `replace`. Without that read, an append takes about a quarter longer than allocating and freeing. The alternative is to leave a quarter of its size unused after each item that grows. In a trial that beat even the shorter time by 10 to 20%, but it spends capacity.
+None.
 
 ## Rules that must always hold
-1. Until its deadline, my item reads back as I last wrote it, however often it has moved, unless I freed it.
+1. Until its deadline, my item reads back as I last wrote it, however often it has moved, unless I freed it or cleared the arena.
 2. Once my item has expired or been freed, its handle never reads anything again, least of all someone else's item.
 3. A segment is reclaimed only when all its items are freed or expired.
 4. Segments merge only when their survivors fit in one, and their time bands are compatible.
@@ -14,6 +13,8 @@
 7. If I change nothing, space becomes available exactly when the forecast said.
 8. A save (`replace` or `append`) is all or nothing. Either my handle reads exactly the new bytes until the deadline that I asked for, or the save is refused and has done nothing but reclaim what was due.
 9. A save never changes another item's bytes or deadline, and never brings back one that has gone.
+10. Right after a clear, no item can be read, and the whole capacity is free. Every item counts as freed, so rule 2 holds for it.
+11. Clearing takes about as long for segments of ten thousand items as for segments of one.
 
 ## Other rules
 The owner has settled these:
@@ -33,10 +34,17 @@ Saves:
 - A saved item stays in its band if its deadline is at or before the band's end, even if it moves. Otherwise it goes to the band that an extension would choose.
 - A save is refused with `:full` only if no segment is free, the item isn't alone in its segment, the open segment of the band where it will be has no room for a new item of that size, and it either leaves its band or doesn't fit beside its neighbors.
 - Bytes that a save gives up count as freed bytes do. Saving the same items forever doesn't make memory grow without limit.
+- An expired neighbor may keep an item from being alone in its segment, so a full arena may refuse the save until that neighbor is dropped. The owner has settled this.
+- The time that an append has to beat is that of reading the old version, allocating the new one and freeing the old. No spare room is left after an item. The owner has settled this too.
+
+Clearing:
+- A clear can't fail. The arena keeps its capacity, its segment size and its time, and new items get the same room, bands and forecast as in a new arena at that time.
+- A clear makes every slot available at once, so an arena that was out of handles can allocate again.
+- Filling and clearing forever doesn't make memory grow, except as rule 2 demands: a slot of 16 bytes is retired once it has held 2^32 items, whether they were freed, expired or cleared. A clear needn't give memory back to the system.
 
 The rest:
 - A `now` that's earlier than one that `allocate`, `free`, `extend`, `replace`, `append` or `expire` was given counts as that later time, though `available_at` returns the caller's own `now` if the space is free already. Reads don't move the arena's time.
-- `free_bytes` and `forecast` describe the arena as the last of those six calls left it, so a forecast may list releases that are already due. They count whole segments, and not the room inside one.
+- `free_bytes` and `forecast` describe the arena as the last of those six calls, or `clear`, left it, so a forecast may list releases that are already due. They count whole segments, and not the room inside one.
 - An empty item is allowed, and takes one byte.
 - An item that has expired counts toward its segment's fullness until its band ends, or until a merge or a compaction comes across it and drops it.
 - An allocation reuses the holes that frees and saves leave only once their segment is less than half full, so it can fail with `:full` while there are holes.
