@@ -2,6 +2,9 @@
 //
 // A slot's own deadline decides whether its item can be read. So nothing has to visit a slot when
 // it expires. Each new item pays for sweeping a few slots, which finds the expired ones for reuse.
+//
+// Clearing visits no slot either. It makes them all dormant, and new items wake them in order. A
+// dormant slot has no item, whatever it says, but it keeps its generation.
 import ./bands { Tick }
 
 pub type SlotId = distinct u32
@@ -51,9 +54,10 @@ pub type Slots {
   next_to_sweep: Size = 0,
   adds_until_sweep: Int = sweep_period,
   limit: SlotCount = max_slots,
-}
+  awake: Size = 0,  // The slots from this index on are dormant.
+} where awake <= entries.size
   // A slot on the vacant list holds no item, and is listed only once.
-  claim every id in @vacant { Int(id) < @entries.size and @entries[Int(id)].packed == 0 }
+  claim every id in @vacant { Int(id) < @awake and @entries[Int(id)].packed == 0 }
   claim @vacant.all_distinct(id => id)
 
   // A slot that's marked as wide has its WideSlot.
@@ -67,15 +71,19 @@ pub fn Slots.new(limit: SlotCount = max_slots) -> Slots {
 }
 
 pub inline fn Slots.is_live(self, handle: Handle, now: Tick) -> Bool {
+  proved require @epoch <= now
   claim result == (@deadline_of(handle) is some(deadline) and now < deadline)
 
-  slot = @entries.get(Int(handle.slot)) else return false
-  slot.generation == handle.generation and now < @deadline(handle.slot)
+  if @is_dormant(handle.slot) { return false }
+  @entries[Int(handle.slot)].generation == handle.generation and now < @deadline(handle.slot)
 }
+
+fn Slots.is_dormant(self, id: SlotId) -> Bool { Int(id) >= @awake }
 
 pub fn Slots.prefetch(self, id: SlotId) { @entries.prefetch(Int(id)) }
 
 pub inline fn Slots.deadline(self, id: SlotId) -> Int {
+  require not @is_dormant(id)
   claim result == @deadline_at(Int(id))
 
   slot = @entries[Int(id)]
@@ -128,7 +136,7 @@ fn Slots.set_wide(edit self, id: SlotId, deadline: Tick, block: Block) {
 }
 
 // Returns a handle for a new item, which finds nothing until the caller has called `set`. Returns
-// none if the table is at its limit and no slot is vacant.
+// none if the table is at its limit and no slot is vacant or dormant.
 pub inline fn Slots.add(edit self, now: Tick) -> Handle? {
   claim if result is some(handle) {
     @deadline_of(handle) is not none and not (old self).has_issued(handle)
@@ -150,7 +158,7 @@ pub inline fn Slots.add(edit self, now: Tick) -> Handle? {
   @adds_until_sweep -= 1
   if @adds_until_sweep == 0 { @sweep(now) }
 
-  while @vacant.pop() is some(id) {
+  while (@vacant.pop() else @wake()) is some(id) {
     edit slot = @entries[Int(id)]
     if slot.generation == last_generation { continue }
     slot.generation += 1
@@ -161,7 +169,18 @@ pub inline fn Slots.add(edit self, now: Tick) -> Handle? {
   index = u32(@entries.size)
   if index == 0 { @epoch = now }
   @entries.push(Slot { packed: 0, generation: 0, address: 0 })
+  @awake = @entries.size
   Handle { slot: SlotId(index), generation: 0 }
+}
+
+// Wakes the first dormant slot, and wipes what it said before the table was cleared.
+inline fn Slots.wake(edit self) -> SlotId? {
+  if @awake == @entries.size { return none }
+
+  id = SlotId(u32(@awake))
+  @entries[@awake].packed = 0
+  @awake += 1
+  id
 }
 
 // Frees the expired slots in the next stretch of the table.
@@ -170,7 +189,7 @@ fn Slots.sweep(edit self, now: Tick) {
   claim @keeps_live_slots(old self, now)
 
   start = @next_to_sweep
-  end = min(start + sweep_length, @entries.size)
+  end = min(start + sweep_length, @awake)
 
   // Which slots have expired can't be predicted, so they're gathered without a branch.
   var expired = [u32(0); sweep_length], count = 0
@@ -192,7 +211,7 @@ fn Slots.sweep(edit self, now: Tick) {
     @free(SlotId(index))
   }
 
-  @next_to_sweep = if end == @entries.size { 0 } else { end }
+  @next_to_sweep = if end == @awake { 0 } else { end }
   @adds_until_sweep = sweep_period
 }
 
@@ -206,12 +225,26 @@ pub fn Slots.free(edit self, id: SlotId) {
   @vacant.push(id)
 }
 
+// Frees every item, without visiting its slot.
+pub fn Slots.clear(edit self) {
+  claim @has_same_handles(old self)
+  claim every index: Int { @deadline_at(index) <= @epoch }
+  claim never frees
+
+  @vacant.clear()
+  @awake = 0
+  @next_to_sweep = 0
+  @adds_until_sweep = sweep_period
+}
+
 // The slot has an item that can be read at this time.
 pub spec fn Slots.has_item(self, id: SlotId, now: Tick) -> Bool { now < @deadline_at(Int(id)) }
 
-pub spec fn Slots.is_at_limit(self) -> Bool { @entries.size >= @limit and @vacant.is_empty() }
+pub spec fn Slots.is_at_limit(self) -> Bool {
+  @awake == @entries.size and @entries.size >= @limit and @vacant.is_empty()
+}
 
-pub spec fn Slots.is_vacant(self, id: SlotId) -> Bool { @vacant.has(id) }
+pub spec fn Slots.is_vacant(self, id: SlotId) -> Bool { @vacant.has(id) or @is_dormant(id) }
 
 pub spec fn Slots.address_at(self, index: Int) -> Int {
   opaque
@@ -230,7 +263,9 @@ pub spec fn Slots.size_at(self, index: Int) -> Int {
 
 pub spec fn Slots.deadline_at(self, index: Int) -> Int {
   slot = @entries.get(index) else return 0
-  if slot.packed == wide_mark {
+  if index >= @awake {
+    @epoch
+  } else if slot.packed == wide_mark {
     @wide.get(index)?.deadline else 0
   } else {
     @epoch + slot.packed / size_limit

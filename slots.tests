@@ -40,6 +40,7 @@ test "a slot is retired before its generation can wrap around" {
   var slots = Slots {
     entries: [Slot { packed: 0, generation: last_generation - 1, address: 0 }],
     vacant: [SlotId(0)],
+    awake: 1,
   }
 
   last = slots.issue(10)
@@ -69,6 +70,50 @@ test "the sweep finds wide slots too" {
   var slots = Slots.new()
   for turn in 0..1000 { _ = slots.issue((turn + 1) * span_limit, turn * span_limit) }
   expect slots.entries.size <= 2 * sweep_period
+}
+
+test "a cleared handle stays dead as its slot sleeps, wakes and is cleared again" {
+  var slots = Slots.new(), cleared = List<Handle>()
+  deadline = each(10, span_limit)
+  for count in [200, 3, 0, 70, 300] {
+    handles = List.filled_by(count, _ => slots.issue(deadline))
+    expect handles.all(handle => slots.is_live(handle, 0))
+    expect not cleared.any(handle => slots.is_live(handle, 0))
+    slots.clear()
+    cleared.extend(handles)
+  }
+
+  expect slots.entries.size == 300
+}
+
+test "a slot that was vacant or expired at a clear is given out only once" {
+  var slots = Slots.new()
+  for i, handle in List.filled_by(1000, _ => slots.issue(10)) {
+    if i % 3 == 0 { slots.free(handle.slot) }
+  }
+
+  slots.clear()
+  fresh = List.filled_by(1500, _ => slots.issue(30, now: 20))
+  expect fresh.all(handle => slots.is_live(handle, 20)) and slots.entries.size == 1500
+}
+
+test "after a clear, slots are swept and reused just as in a new table" {
+  var cleared = Slots.new(), fresh = Slots.new()
+  for _ in 0..1000 { _ = cleared.issue(10) }
+  cleared.clear()
+  for now in 0..2000 {
+    expect cleared.issue(now + 100, now).slot == fresh.issue(now + 100, now).slot
+  }
+}
+
+test "a slot that's cleared in its last generation is retired, and its item stays gone" {
+  var slots = Slots { entries: [Slot { packed: 0, generation: last_generation - 1, address: 0 }] }
+  last = slots.issue(each(10, span_limit))
+  expect last.generation == last_generation
+  for _ in 0..2 {
+    slots.clear()
+    expect slots.issue(10).slot == SlotId(1) and not slots.is_live(last, 0)
+  }
 }
 
 expect Slots.new().limit == 1 << 32
