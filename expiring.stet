@@ -97,9 +97,9 @@ pub type Arena {
     if (old @pool).free_segments() >= 0 { @pool.free_segments() >= 0 }
   }
 
-  // No call loses or alters an item. `free`, `extend` and the saves claim that of all items but
-  // their own.
-  claim every pub method except [get, free, extend, replace, append] {
+  // No call but `clear` loses or alters an item. `free`, `extend` and the saves claim that of all
+  // items but their own.
+  claim every pub method except [get, free, extend, replace, append, clear] {
     every any_handle: Handle { @keeps(any_handle, old self) }
   }
 
@@ -322,6 +322,16 @@ pub inline fn Arena.expire(edit self, now: MonotonicTime) {
   }
 
   proof schedule.nothing_is_due_yet(@schedule, @now)
+}
+
+// Frees every item, with the same work for each segment however many items it holds. The arena
+// keeps its capacity, its time and its memory.
+pub fn Arena.clear(edit self) {
+  @slots.clear()
+
+  // Every band has ended by the end of time.
+  end_of_time = to_tick(MonotonicTime.distant_future())
+  reclaim_ended(edit @pool, edit @schedule, proof_only(@slots), end_of_time)
 }
 
 // Returns the total size of the segments that were unused after the last call that edited the

@@ -306,6 +306,15 @@ test "saves use up no handles" {
   expect arena.get(first, at(0))?.utf8() == "replaced" and arena.get(second, at(0))?.utf8() == "b"
 }
 
+test "a clear gives back every slot at once" {
+  var arena = arena_with_two_handles()
+  for _ in 0..3 {
+    for _ in 0..2 { _ = arena.allocate("a", at(1000), at(0)) }
+    expect arena.allocate("a", at(1000), at(0)) fails :out_of_handles
+    arena.clear()
+  }
+}
+
 test "allocations that are out of handles still sweep, so expired slots come back" {
   var arena = arena_with_two_handles(), refusals = 0
   for _ in 0..2 { _ = arena.allocate("a", at(1000), at(0)) }
