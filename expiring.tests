@@ -10,6 +10,7 @@ type Step =
   | extend(pick: u8, lifetime: u16)
   | save(kind: SaveKind, pick: u8, size: u8, lifetime: u16?)
   | wait(u16)
+  | clear
 
 // An item's space has to be back by `due`, which is an eighth of its lifetime after its deadline.
 type Item { handle: Handle, bytes: List<u8>, deadline: Int, due: Int, is_freed: Bool = false }
@@ -47,6 +48,7 @@ fn Trial.run(edit self, step: Step) {
       @arena.expire(at(@now))
       @plain.expire(@now)
     }
+    :clear => @clear()
   }
 
   @expect_same_items()
@@ -131,6 +133,12 @@ fn Trial.save(edit self, kind: SaveKind, index: Int, size: Int, new_deadline: In
     due = max(item.due, deadline + (deadline - @now) / 8)
     @items[index] = Item { handle: item.handle, bytes: saved, deadline, due }
   }
+}
+
+fn Trial.clear(edit self) {
+  @arena.clear()
+  @plain.clear()
+  for edit item in @items { item.is_freed = true }
 }
 
 fn segment_of(arena: Arena, handle: Handle) -> read segment.Segment {
@@ -231,7 +239,10 @@ fn Trial.expect_true_forecast(self) {
 
 test "an arena agrees with a plain list" (start: u32, steps: List<Step>) {
   var trial = Trial.new(4, 8, start)
-  for step in steps { trial.run(step) }
+  skips_clears = each(false, true)  // They're frequent enough to keep the arena nearly empty.
+  for step in steps {
+    if not (skips_clears and step is :clear) { trial.run(step) }
+  }
 }
 
 // Generated steps seldom put many items in one band, so these have lifetimes that are close.

@@ -108,6 +108,12 @@ pub fn PlainArena.append(edit self, item: Int, bytes: [u8], now: Int, new_deadli
   @replace(item, @items[item].bytes + bytes, now, new_deadline)
 }
 
+// Frees every item, and starts afresh at the same time.
+pub fn PlainArena.clear(edit self) {
+  for edit item in @items { item.deadline = 0 }
+  @bands = Map()
+}
+
 pub fn PlainArena.free_bytes(self) -> Int {
   (@segment_count - @bands.values().sum(band => band.segments.size)) * @segment_size
 }

@@ -58,6 +58,11 @@ fn Pair.save(edit self, edit rng: random.Rng, item: Int, size: Int, lifetime: In
   @expect_same_item(item)
 }
 
+fn Pair.clear(edit self) {
+  @arena.clear()
+  @plain.clear()
+}
+
 fn Pair.expect_same_item(self, item: Int) {
   expect @arena.get(@handles[item], at(@now))?.list() == @plain.get(item, @now)
 }
@@ -141,6 +146,40 @@ test "mixed lifetimes and an unsteady clock get the plain arena's answers" (seed
   }
 
   pair.expect_same_items()
+}
+
+// Long and short rounds are mixed, so that some slots sleep through several clears.
+test "runs between clears get the plain arena's answers" (seed: u32) {
+  var rng = random.new(seed)
+  segment_size = [1, 9, 64][rng.below(3)]
+  unit = 1 << [0, 0, 45][rng.below(3)]
+  spread = [10, 100, 500][rng.below(3)]
+  var pair = Pair.new([1, 4, 50][rng.below(3)], segment_size, rng.below(1 << rng.below(60)))
+  pair.allocate(1, unit)
+  for _ in 0..5 {
+    for _ in 0..[0, 3, 40, 250][rng.below(4)] {
+      item = pair.pick(edit rng, 60)
+      size = rng.below(2 + segment_size / 3)
+      lifetime = (500 - rng.below(spread)) * unit
+      match rng.below(20) {
+        0..=9 => pair.allocate(size, lifetime)
+        10..=13 => pair.free(item)
+        14..=15 => pair.extend(item, lifetime + 30 * unit)
+        16..=18 => pair.save(edit rng, item, size, lifetime + 30 * unit)
+        else => pair.now += rng.below(spread) * unit
+      }
+
+      pair.expect_same_forecast()
+    }
+
+    pair.expect_same_items()
+    pair.clear()
+    pair.expect_same_items()
+    pair.expect_same_forecast()
+
+    // Only a clock that steps back can show that the arena has kept its time.
+    pair.now = max(pair.now - rng.below(spread) * unit, 0)
+  }
 }
 
 // This is bench/service.stet's load, with a thousandth of the items in smaller segments.
