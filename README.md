@@ -107,6 +107,6 @@ A band is never read from, or put in, a cell of the timer wheel that another ban
 - Only a band's open segment is ever less than half full, which the advice on sizing rests on. The claims say when segments may merge, and not that they ever do.
 - Expired slots are reused, so the table stays within about 4/3 of the most items that were alive at once.
 - An allocation that fails with `:out_of_handles` takes no space. The tests lower the limit from 2^32 slots to two.
-- Expiry takes about as long for a segment of 10,000 items as for a segment of one, which is rule 5 (test/expiry_cost.stet).
+- Expiry takes about as long for a segment of 10,000 items as for a segment of one, which is rule 5 (test/reclaim_cost.stet).
 - The built package passes two million items through an arena (test/churn.stet), saves two items a million times without using more memory (test/endless_saves.stet), and stores, compacts, merges, extends and saves items on both sides of the 4 GiB line (test/beyond_4_gib.stet).
 - A program in another project can add the package, make every call and be released (test/importer.sh).
