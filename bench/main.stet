@@ -14,10 +14,10 @@ fn report<E>(label: Str, count: Int, work: fn() fails E) fails E {
 }
 
 // Allocates items whose lifetimes range from a minute to an hour.
-fn fill(edit arena: Arena, now: MonotonicTime) -> List<Handle> {
+fn fill(edit arena: Arena, now: MonotonicTime, count: Int = item_count) -> List<Handle> {
   var rng = random.new(1)
   bytes = List.filled(item_size, u8(1))
-  List.filled_by(item_count, _ => arena.allocate(bytes, now + 1m + rng.below(3540) * 1s, now))
+  List.filled_by(count, _ => arena.allocate(bytes, now + 1m + rng.below(3540) * 1s, now))
 }
 
 fn time_calls() {
@@ -62,7 +62,19 @@ fn time_expiry(items_per_segment: Int) {
   if not arena.forecast().is_empty() { panic("a segment wasn't reclaimed") }
 }
 
+// Empties an arena of a million items, in one call and then one by one.
+fn time_clear() {
+  count = 1_000_000
+  var arena = Arena.new(4000), handles = fill(edit arena, start, count)
+  report("clear a million items", 1, () => arena.clear())
+  report("allocate, after a clear", count, () => { handles = fill(edit arena, start, count) })
+  report("free those, in order", count, () => {
+    for handle in handles { arena.free(handle, start) }
+  })
+}
+
 fn main() {
   time_calls()
+  time_clear()
   for items_per_segment in [1, 100, 10_000] { time_expiry(items_per_segment) }
 }
