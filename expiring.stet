@@ -327,11 +327,25 @@ pub inline fn Arena.expire(edit self, now: MonotonicTime) {
 // Frees every item, with the same work for each segment however many items it holds. The arena
 // keeps its capacity, its time and its memory.
 pub fn Arena.clear(edit self) {
+  claim every handle: Handle {
+    every now: MonotonicTime { not @has(handle, now) }
+  }
+
+  claim every handle: Handle { @is_gone(handle) == (old @slots).has_issued(handle) }
+  claim @segments_in_use() == 0 and @free_bytes() == @pool.segment_count * @pool.segment_size
+  claim every time: MonotonicTime { @free_bytes_at(time) == @free_bytes() }
+  claim @now == old @now
+
   @slots.clear()
 
   // Every band has ended by the end of time.
   end_of_time = to_tick(MonotonicTime.distant_future())
   reclaim_ended(edit @pool, edit @schedule, proof_only(@slots), end_of_time)
+  prove @segments_in_use() == 0
+  proof pool.free_segments_are_the_rest(@pool)
+  prove every time: Tick { @schedule.count_due(time) == 0 } by {
+    schedule.nothing_is_due_yet(@schedule, time)
+  }
 }
 
 // Returns the total size of the segments that were unused after the last call that edited the

@@ -404,7 +404,8 @@ pub inline fn Pool.move_item(
   deadline: Tick,
   edit slots: Slots,
 ) {
-  proved require not slots.is_vacant(slot), @due(target) is some(end) and deadline <= end
+  proved require not slots.is_vacant(slot)
+  proved require @due(target) is some(end) and slots.epoch <= deadline <= end
   proved require @used(target) + footprint_of(slot, slots) <= @segment_size
   claim slots.changes_one_deadline(old slots, slot, deadline)
     and slots.keeps_other_slots(old slots, slot)

@@ -142,6 +142,20 @@ pub fn shrink(
   }
 }
 
+// Nor is one that's no larger and gives no deadline.
+pub fn shrink_without_postponing(
+  edit arena: Arena,
+  handle: Handle,
+  bytes: [u8],
+  now: MonotonicTime,
+) {
+  proved require arena.has(handle, now), bytes.size <= arena.contents(handle).size
+  claim succeeds
+
+  proof items_fit_their_segments(arena, handle)
+  arena.replace(handle, bytes, now)
+}
+
 // A save leaves its item's space due when it was, or soon after the new deadline.
 pub fn postpone(
   edit arena: Arena,
@@ -170,4 +184,33 @@ pub fn save_when_available(
   if arena.available_at(bytes.size, now) is some(time) {
     arena.replace(handle, bytes, time, deadline)
   }
+}
+
+// What a clear means to a caller: nothing can be read, and all the space is there at once.
+pub fn clear_leaves_nothing(edit arena: Arena, segment_count: Size, segment_size: Size) {
+  proved require arena.has_capacity(segment_count, segment_size)
+  claim every handle: Handle {
+    every now: MonotonicTime { arena.get(handle, now) is none }
+  }
+
+  claim arena.free_bytes() == segment_count * segment_size
+  claim arena.forecast().is_empty()
+
+  arena.clear()
+}
+
+// After a clear there's room for any item, and no earlier handle can read it.
+pub fn clear_and_allocate(
+  edit arena: Arena,
+  bytes: [u8],
+  deadline: MonotonicTime,
+  now: MonotonicTime,
+) -> Handle {
+  claim never fails :full
+  claim every earlier: Handle {
+    if (old arena).has(earlier, now) or (old arena).is_gone(earlier) { not arena.has(earlier, now) }
+  }
+
+  arena.clear()
+  arena.allocate(bytes, deadline, now)
 }

@@ -60,8 +60,10 @@ pub type Slots {
   claim every id in @vacant { Int(id) < @awake and @entries[Int(id)].packed == 0 }
   claim @vacant.all_distinct(id => id)
 
-  // A slot that's marked as wide has its WideSlot.
-  claim every index, slot in @entries { slot.packed != wide_mark or index < @wide.size }
+  // A slot that's marked as wide has its WideSlot, whose deadline isn't before the epoch.
+  claim every index, slot in @entries {
+    slot.packed != wide_mark or (index < @wide.size and @epoch <= @wide[index].deadline)
+  }
 
 // Only tests pass a limit, since a table of 2^32 slots takes 64 GiB.
 pub fn Slots.new(limit: SlotCount = max_slots) -> Slots {
@@ -106,7 +108,7 @@ pub inline fn Slots.block(self, id: SlotId) -> Block {
 
 // Records an item's deadline, and where it is.
 pub inline fn Slots.set(edit self, id: SlotId, deadline: Tick, block: Block) {
-  proved require not @is_vacant(id)
+  proved require not @is_vacant(id), @epoch <= deadline
   claim @changes_one_deadline(old self, id, deadline)
   claim @address_at(Int(id)) == block.address and @size_at(Int(id)) == block.size
   claim @keeps_other_slots(old self, id)
@@ -122,7 +124,7 @@ pub inline fn Slots.set(edit self, id: SlotId, deadline: Tick, block: Block) {
 }
 
 fn Slots.set_wide(edit self, id: SlotId, deadline: Tick, block: Block) {
-  proved require not @is_vacant(id)
+  proved require not @is_vacant(id), @epoch <= deadline
 
   @wide.grow_to(Int(id) + 1, WideSlot { deadline: 0, address_high: 0, size: 0 })
   @wide[Int(id)] = WideSlot {
@@ -159,6 +161,9 @@ pub inline fn Slots.add(edit self, now: Tick) -> Handle? {
   if @adds_until_sweep == 0 { @sweep(now) }
 
   while (@vacant.pop() else @wake()) is some(id) {
+    invariant @frees_only_expired(old self, now)
+    invariant if @epoch <= now { @keeps_live_slots(old self, now) }
+
     edit slot = @entries[Int(id)]
     if slot.generation == last_generation { continue }
     slot.generation += 1

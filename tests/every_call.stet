@@ -32,6 +32,12 @@ fn submit(edit arena: Arena, form: Handle, now: MonotonicTime) -> Bool {
   arena.free(form, now)
 }
 
+fn drop_drafts(edit arena: Arena, now: MonotonicTime) {
+  claim every form: Handle { not arena.has(form, now) }
+
+  arena.clear()
+}
+
 fn main() {
   var arena = Arena.new(segment_count: 1, segment_size: 8)
   now = Clock.monotonic()
@@ -50,4 +56,8 @@ fn main() {
 
   if not submit(edit arena, form, now + 30m) { panic("the item was lost") }
   if arena.has(form, now + 30m) or arena.free_bytes() != 8 { panic("the item wasn't freed") }
+
+  draft = save(edit arena, "name=Di", now + 30m)
+  drop_drafts(edit arena, now + 30m)
+  if arena.has(draft, now + 30m) or arena.free_bytes() != 8 { panic("the arena wasn't cleared") }
 }
