@@ -175,6 +175,7 @@ fn Arena.reclaim_empty(edit self, segment: SegmentId) {
 
   // Every member is counted, so a count of zero means that there are none.
   prove every slot: SlotId { @pool.member(segment, slot) is none } by {
+    // A member would add at least a byte to the count.
     counts_its_member(@pool.segments[Int(segment)], slot)
   }
 

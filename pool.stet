@@ -297,6 +297,8 @@ fn Pool.move_survivors(
     // Nothing goes back into the source, and only the slots that have had their turn have changed.
     invariant source == target or @is_empty(source)
     invariant every k in i..survivors.size { slots.is_same_at(Int(survivors[k]), old slots) }
+
+    // The items of other segments stay where they are.
     invariant every other: SlotId {
       @home(other, old slots) == source or slots.is_same_at(Int(other), old slots)
     }

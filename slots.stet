@@ -161,6 +161,7 @@ pub inline fn Slots.add(edit self, now: Tick) -> Handle? {
   if @adds_until_sweep == 0 { @sweep(now) }
 
   while (@vacant.pop() else @wake()) is some(id) {
+    // A dormant slot already counts as vacant, so waking it changes no deadline.
     invariant @frees_only_expired(old self, now)
     invariant if @epoch <= now { @keeps_live_slots(old self, now) }
 
@@ -211,6 +212,7 @@ fn Slots.sweep(edit self, now: Tick) {
   }
 
   for done, index in expired[..count] {
+    // Those that are left aren't vacant yet, so none is listed twice.
     invariant every i in done..count { @epoch < @deadline_at(expired[i]) <= now }
 
     @free(SlotId(index))
