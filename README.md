@@ -39,6 +39,8 @@ demo/main.stet also shows a merge and the forecast. Build it with `stet build de
 
 Times are `MonotonicTime`s, so a change to the wall clock expires nothing. The arena has no clock of its own, and doesn't remember the time of a read, so pass each call the current time. Use a handle only with the arena that it came from. An arena is a plain value with one owner, and has no lock.
 
+If your service restarts a timeout at each save, a full arena may refuse a save only because the new deadline needs room in another band. So after `:full`, if the form is no larger than the version that's stored, `replace` it again with the same `now` and without the new deadline. That always works. The form keeps its old deadline, which a later save or `extend` can postpone once there's room. In one overloaded arena, a quarter of the refused saves were of this kind.
+
 ## How it works
 - **Bands.** A deadline is rounded up to the end of a time band, by at most an eighth of the item's lifetime. The item becomes unreadable at its own deadline, and its segment is reclaimed when the band ends.
 - **Merging.** Each band has one open segment, which takes new items. When frees, extensions or saves leave another less than half full, it merges with the open one if their items fit, and otherwise becomes the open one. So every other segment is at least half full. A segment whose items have all been freed comes back at once, but one with an expired item may wait for its band's end.
@@ -96,7 +98,7 @@ These hold for every sequence of calls, as long as the calls return. `get` and `
 
 **Refusals**
 - `allocate` and `extend` fail only for the reason that they give, and with `:full` only if no segment was free. That they still use the room in a full arena's open segments is only tested.
-- A save is refused with the first of `:gone`, `:earlier_deadline` and `:too_large` that applies. Otherwise it succeeds if a segment is free, or in any of the three cases above. "Fits" and "alone" there go by the segment's count of live bytes, so they rest on the test that it's never too high. A save that's no larger and stays in its band succeeds whatever the count is.
+- A save is refused with the first of `:gone`, `:earlier_deadline` and `:too_large` that applies. Otherwise it succeeds if a segment is free, or in any of the three cases above. "Fits" and "alone" there go by the segment's count of live bytes, so they rest on the test that it's never too high. A save that's no larger, and gives no deadline or one within its band, succeeds whatever the count is.
 - An allocation or a save that waits until `available_at`, with no other call in between, isn't refused with `:full`.
 
 ## What's checked on every call

@@ -125,6 +125,16 @@ test "a full arena takes a save that's no larger, within the item's band" {
   expect arena.text(a, 1023) == text and arena.text(b) == "bbbb"
 }
 
+test "a save that's no larger, and is refused for its new deadline, succeeds without it" {
+  var arena = Arena.new(1, 8)
+  a = arena.item("aaaa")
+  arena.item("bbbb")
+  text = each("", "1", "1234")
+  expect arena.replace(a, text, at(999), at(2000)) fails :full
+  arena.replace(a, text, at(999))
+  expect arena.text(a, 999) == text and arena.deadline(a, at(999)) == at(1000)
+}
+
 test "a segment's last item grows into the room after it, and no further" {
   var arena = Arena.new(1, 8)
   a = arena.item("aaaa")
