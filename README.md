@@ -33,6 +33,7 @@ demo/main.stet also shows a merge and the forecast. Build it with `stet build de
 | `replace(handle, bytes, now, deadline)` | Gives the item new bytes, of any size up to a segment's, under the same handle. Leave out `deadline` to keep the current one. Fails with the first of `:gone`, `:earlier_deadline`, `:too_large` and `:full` that applies, and then the item is as it was. |
 | `append(handle, bytes, now, deadline)` | Adds bytes to the item's end, and is otherwise like `replace`. These two calls are the *saves*. |
 | `expire(now)` | Reclaims the segments that are due. `allocate`, `free`, `extend` and the saves do this first, so you don't need a timer. |
+| `clear()` | Frees every item, so that the whole capacity is free at once and the forecast is empty. It can't fail. The arena keeps its time and its memory, and new items get the room that they would in a new arena. |
 | `free_bytes()` | Returns the total size of the unused segments. |
 | `forecast()` | Lists when segments will come back if you change nothing, and how much will be free then. |
 | `available_at(bytes, now)` | Returns when that much will be free, and at least the one byte that an empty item takes. That's a time to retry after `:full`. |
@@ -46,6 +47,7 @@ If your service restarts a timeout at each save, a full arena may refuse a save 
 - **Merging.** Each band has one open segment, which takes new items. When frees, extensions or saves leave another less than half full, it merges with the open one if their items fit, and otherwise becomes the open one. So every other segment is at least half full. A segment whose items have all been freed comes back at once, but one with an expired item may wait for its band's end.
 - **Saves.** An item stays in its band unless its deadline passes the band's end, and then it goes where an extension would put it. Within its band, it's written in place if it's no larger, or is last in its segment and has room. Otherwise it goes where a new item would. The bytes that it gives up count as freed. With no segment free, a save still succeeds if the item stays in its band and fits beside its neighbors, if it's alone in its segment, or if the open segment of the band where it will be has room. An expired neighbor may count against the first two, and growing among neighbors in a full arena copies them all.
 - **Handles.** A handle names a slot of 16 bytes, which holds the item's deadline and address, so a read visits one slot and then the bytes. Each allocation sweeps a few slots, to find expired ones for reuse. An item takes 16 bytes more, and one more visit, if it's 64 KiB or larger, lies beyond the arena's first 4 GiB, or is due over four years after the arena's first allocation.
+- **Clearing.** A clear reclaims each segment as expiry does, and visits no item or slot. It marks the whole table of slots as dormant, and new items wake them one at a time, so an old handle never reads a new item.
 - **Sizing.** Allow twice the bytes that you'll hold, at the items' present sizes and counting expired items until their band ends, plus one segment for each band in use. There are about eight bands for each doubling of the lifetime, so about a hundred from a second to an hour. Outside its capacity, an arena uses one spare segment, and about 25 to 30 bytes for each item at its peak. An item that has gone or moved still takes 4 to 8 bytes until its segment is compacted or reused, which can come to several times the capacity if items are only a byte or two. Memory is only touched as segments are first used.
 - **One pause.** The one call that takes an arena past 8 MiB pauses, for 3 to 5 ms as measured, while the arena copies its memory to huge pages. An arena whose segments are larger than 2 MiB skips that.
 
@@ -54,6 +56,8 @@ bench/main.stet times 5 million items of 100 bytes. These are typical results, w
 | allocate | get | extend | free, with its merges | forecast | expire, for a segment of 1 to 10,000 items |
 |-|-|-|-|-|-|
 | 45 ns | 35 ns | 250 ns | 90 ns | 450 ns | 5 to 15 ns |
+
+It also times `clear`, which takes 10 to 20 µs for a million items of 100 bytes, in about 1,550 segments. Freeing them one by one, in order, takes about 20 ms.
 
 bench/service.stet times a busy service with about a million items alive: 10 million allocations, with 40 million reads, 10 million frees and 5 million extensions of random handles. It takes about 7.5 s and 590 MB, of which the segments in use are 545 MB. Nearly three quarters of that time is the reads' wait for memory: for the caller's handle, then its slot, and then its bytes. bench/unusual.stet times tiny and unusual loads.
 
@@ -73,10 +77,10 @@ These hold for every sequence of calls, as long as the calls return. `get` and `
 
 **Items (rules 1 and 2)**
 - A new item reads back as the bytes that were given, has the deadline that was asked for, and gets a handle that the arena never issued before.
-- Until its deadline, an item keeps its bytes and its deadline through every call, even one that fails, and through every move, merge and compaction. Only freeing it loses it, a successful `extend` of it changes its deadline and not its bytes, and a successful save of it does what's below.
+- Until its deadline, an item keeps its bytes and its deadline through every call, even one that fails, and through every move, merge and compaction. Only freeing it or clearing the arena loses it, a successful `extend` of it changes its deadline and not its bytes, and a successful save of it does what's below.
 - Readable items never overlap, so writing to one through `get` changes no other.
 - `get` finds an item exactly while the time is before its deadline.
-- Once an item has been freed, or a call that edits the arena has reached its deadline, no call brings it back, even with an earlier `now`.
+- Once an item has been freed or cleared, or a call that edits the arena has reached its deadline, no call brings it back, even with an earlier `now`.
 - A slot that's listed for reuse holds no item, and is listed once.
 
 **Saves (rules 8 and 9)**
@@ -84,6 +88,10 @@ These hold for every sequence of calls, as long as the calls return. `get` and `
 - A refused save leaves the whole arena just as `expire` would have.
 - A save issues no handle, changes no other item's bytes, deadline or band, and brings back no item that has gone.
 - A segment's list of items never has more entries than the segment has bytes, however often they're saved. That the arena's memory as a whole doesn't grow is only tested.
+
+**Clearing (rule 10)**
+- Right after a clear, no handle reads anything at any time, the whole capacity is free, and the forecast is empty. The arena's capacity, segment size and time are as they were.
+- The next allocation isn't refused with `:full`.
 
 **Segments (rules 3 and 4)**
 - A segment is reclaimed only when it has no readable item. Each readable item is in a segment that's in use and isn't due before the item's deadline.
@@ -105,10 +113,10 @@ These hold for every sequence of calls, as long as the calls return. `get` and `
 A band is never read from, or put in, a cell of the timer wheel that another band holds. The arithmetic that keeps bands apart is proved, but not that the arena only asks for such bands, so a clash would panic.
 
 ## What's only tested
-- Every answer, down to the forecast and which calls fail with `:full`, is that of a slow and plain arena (tests/plain.tests). So is each segment's exact count of live bytes, after every step.
+- Every answer, down to the forecast and which calls fail with `:full`, is that of a slow and plain arena (tests/plain.tests). So is each segment's exact count of live bytes, after every step. The plain arena starts afresh at a clear, so this also tests that new items then get a new arena's room, bands and forecast.
 - Only a band's open segment is ever less than half full, which the advice on sizing rests on. The claims say when segments may merge, and not that they ever do.
 - Expired slots are reused, so the table stays within about 4/3 of the most items that were alive at once.
-- An allocation that fails with `:out_of_handles` takes no space. The tests lower the limit from 2^32 slots to two.
-- Expiry takes about as long for a segment of 10,000 items as for a segment of one, which is rule 5 (test/reclaim_cost.stet).
-- The built package passes two million items through an arena (test/churn.stet), saves two items a million times without using more memory (test/endless_saves.stet), and stores, compacts, merges, extends and saves items on both sides of the 4 GiB line (test/beyond_4_gib.stet).
+- An allocation that fails with `:out_of_handles` takes no space, and a clear gives back every slot at once. The tests lower the limit from 2^32 slots to two.
+- Expiry and clearing each take about as long for a segment of 10,000 items as for a segment of one, which are rules 5 and 11 (test/reclaim_cost.stet).
+- The built package passes two million items through an arena (test/churn.stet), saves two items a million times without using more memory (test/endless_saves.stet), fills and clears an arena a hundred thousand times without using more (test/endless_clears.stet), and stores, compacts, merges, extends and saves items on both sides of the 4 GiB line (test/beyond_4_gib.stet).
 - A program in another project can add the package, make every call and be released (test/importer.sh).
