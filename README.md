@@ -73,15 +73,14 @@ bench/saves.stet times a million saves of 50,000 forms of 100 bytes to 4 KiB, in
 Both ways spend most of their time waiting for memory, and a `replace` that grows makes the same copies as the two calls do. An `append` that moves its item also has to read it, so it's slower than allocating a new version that you already hold (1,000 ns). If you hold one, use `replace`.
 
 ## What's proved
-These hold for every sequence of calls, as long as the calls return. `get` and `has` are proved never to panic. That no other call panics or runs forever is only tested, so a program that says `must not panic` can't use them. The numbers are those of the rules in NOTES.md.
+These hold for every sequence of calls, as long as the calls return. `get` and `has` are proved never to panic. That no other call panics or runs forever is only tested. A module that says `must not panic` can't use the arena, not even `get` or `has`. The numbers are those of the rules in NOTES.md.
 
 **Items (rules 1 and 2)**
 - A new item reads back as the bytes that were given, has the deadline that was asked for, and gets a handle that the arena never issued before.
-- Until its deadline, an item keeps its bytes and its deadline through every call, even one that fails, and through every move, merge and compaction. Only freeing it or clearing the arena loses it, a successful `extend` of it changes its deadline and not its bytes, and a successful save of it does what's below.
+- Until its deadline, an item keeps its bytes and its deadline through every call, even one that fails, and through every move, merge and compaction. It's lost only if you free it or clear the arena. It changes only if you write to it through `get`, save it, or extend it, which changes just its deadline.
 - Readable items never overlap, so writing to one through `get` changes no other.
-- `get` finds an item exactly while the time is before its deadline.
-- Once an item has been freed or cleared, or a call that edits the arena has reached its deadline, no call brings it back, even with an earlier `now`.
-- A slot that's listed for reuse holds no item, and is listed once.
+- An item is gone for good once it's freed or cleared, or a call that edits the arena is given a `now` at or after its deadline. No call brings it back, even with an earlier `now`.
+- Until then, `get` finds it exactly when the `now` that you pass is before its deadline.
 
 **Saves (rules 8 and 9)**
 - After a save, the handle reads exactly the new bytes until the deadline that was asked for, or until its old one if none was. The item's band is the same if that deadline is within it, and otherwise is the band for that deadline.
@@ -95,19 +94,23 @@ These hold for every sequence of calls, as long as the calls return. `get` and `
 
 **Segments (rules 3 and 4)**
 - A segment is reclaimed only when it has no readable item. Each readable item is in a segment that's in use and isn't due before the item's deadline.
-- A segment's count of live bytes is never less than its readable items take. That it's never too high is only tested.
+- A segment's count of live bytes includes all its readable items, and may include expired ones. That it includes nothing else is only tested.
 - Two segments merge only if their bands end together and their survivors fit in one. Nothing is appended past a segment's end.
 
 **Space (rules 6 and 7)**
 - A new item's segment is due at most an eighth of its lifetime after its deadline. Extending or saving the item leaves that time alone, or sets it by the same rule, and no other call changes it while the item is readable.
 - After any call that edits the arena, no segment that's due is still in use.
-- If you only call `expire`, `free_bytes` is exactly what the forecast gave for that time, and `available_at` gives the first time at which that much is free, and at least one byte.
-- An arena has the capacity that you asked for, and no call changes it. `free_bytes` is that capacity less the segments in use, and is all of it once everything has expired. It's never negative, since the spare segment is back before each call returns.
+- If you only call `expire`, `free_bytes` is exactly what the forecast gave for that time.
+- `available_at` gives the first time, from `now` on, at which the forecast has the bytes that you ask for. Asking for none counts as asking for one.
+- An arena has the capacity that you asked for, and no call changes it. `free_bytes` is that capacity less the segments in use, and is all of it once everything has expired. It's never negative.
 
 **Refusals**
-- `allocate` and `extend` fail only for the reason that they give, and with `:full` only if no segment was free. That they still use the room in a full arena's open segments is only tested.
-- A save is refused with the first of `:gone`, `:earlier_deadline` and `:too_large` that applies. Otherwise it succeeds if a segment is free, or in any of the three cases above. "Fits" and "alone" there go by the segment's count of live bytes, so they rest on the test that it's never too high. A save that's no larger, and gives no deadline or one within its band, succeeds whatever the count is.
-- An allocation or a save that waits until `available_at`, with no other call in between, isn't refused with `:full`.
+- `allocate` and `extend` fail only for the reason that they give, and with `:full` only if no segment was free. That they ever succeed with no segment free is only tested.
+- `:out_of_handles` comes only when the table of slots is at its limit. That the limit allows billions of items isn't proved.
+- A save is refused with the first of `:gone`, `:earlier_deadline` and `:too_large` that applies. Its only other refusal is `:full`.
+- A save isn't refused with `:full` if a segment is free, or if the item gets no larger and stays in its band, as it does when you give no deadline.
+- Nor is it if the item is alone in its segment, stays in its band and fits beside its neighbors, or fits in the open segment of the band where it will be. These three go by the arena's own counts of a segment's bytes. That those counts aren't too high is only tested.
+- An allocation or a save that waits until `available_at`, with no other call in between, isn't refused with `:full`. The item's deadline may have passed by then, though.
 
 ## What's checked on every call
 A band is never read from, or put in, a cell of the timer wheel that another band holds. The arithmetic that keeps bands apart is proved, but not that the arena only asks for such bands, so a clash would panic.
