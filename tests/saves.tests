@@ -229,3 +229,16 @@ test "an arena of twice the bytes held, plus a segment for the band, refuses no 
     expect arena.releases() is [(1024, in_use)] and in_use <= 2 * sizes.sum() + 32
   }
 }
+
+test "a save that's given a deadline and then the time, as an allocation is, loses no item" {
+  now = at(0)
+  var arena = Arena.new(16)
+  a = arena.allocate("ann", now + 10m, now)
+  b = arena.allocate("bob", now + 15m, now)
+  arena.replace(a, "anna", now + 20m, now)
+  expect arena.deadline(a, now) == now + 20m
+  arena.append(a, "!", now + 30m, now)
+  expect arena.get(a, now + 30m - 1us)?.utf8() == "anna!" and not arena.has(a, now + 30m)
+  expect arena.get(b, now + 15m - 1us)?.utf8() == "bob" and not arena.has(b, now + 15m)
+  _ = arena.allocate("c", now + 10m, now)
+}
