@@ -1,0 +1,47 @@
+#!/bin/sh
+# A deadline and the current time have one type, and a caller who swaps them loses items. So this
+# checks that every call takes them in one order, and that a save has no room for them in the other.
+set -eu
+
+package=$PWD
+project=$(mktemp -d)
+trap 'rm -rf "$project"' EXIT
+status=0
+
+# No function that callers can reach, even from a claim, takes another time after `now`.
+cat expiring.stet expiring_terms.stet placement.stet saves.stet proofs/expiring.stet \
+  | tr -d '\n' | grep -o 'fn [A-Za-z_.]*([^)]*now: MonotonicTime[^)]*)' > "$project/signatures"
+if grep 'now: MonotonicTime.*MonotonicTime' "$project/signatures"; then
+  echo "those take another time after now"
+  status=1
+fi
+
+cd "$project"
+stet new . tool empty > /dev/null
+stet add "$package" local/expiring > /dev/null
+
+compiles() {
+  cat > src/main.stet <<END
+import local/expiring { Arena }
+
+fn main() {
+  var arena = Arena.new(16)
+  now = Clock.monotonic()
+  form = arena.allocate("ann", now + 10m, now)
+  arena.$1(form, "anna", $2)
+}
+END
+  stet check > check.log 2>&1
+}
+
+for save in replace append; do
+  compiles $save now || { cat check.log; status=1; }
+  for times in 'now, now + 20m' 'now, deadline: now + 20m' 'now: now, deadline: now + 20m'; do
+    if compiles $save "$times"; then
+      echo "$save compiles with: $times"
+      status=1
+    fi
+  done
+done
+
+exit $status
