@@ -11,10 +11,11 @@ None.
 5. Expiry costs the same for a segment of ten thousand items as for a segment of one.
 6. My item's space is back soon after its deadline: the nearer the deadline was, the sooner.
 7. If I change nothing, space becomes available exactly when the forecast said.
-8. A save (`replace` or `append`) is all or nothing. Either my handle reads exactly the new bytes until the deadline that I asked for, or the save is refused and has done nothing but reclaim what was due.
+8. A save (`replace`, `append`, `replace_until` or `append_until`) is all or nothing. Either my handle reads exactly the new bytes until the deadline that I asked for, or the save is refused and has done nothing but reclaim what was due.
 9. A save never changes another item's bytes or deadline, and never brings back one that has gone.
 10. Right after a clear, no item can be read, and the whole capacity is free. Every item counts as freed, so rule 2 holds for it.
 11. Clearing takes about as long for segments of ten thousand items as for segments of one.
+12. Whenever a call takes both times, I give the deadline first.
 
 ## Other rules
 The owner has settled these:
@@ -43,8 +44,8 @@ Clearing:
 - Filling and clearing forever doesn't make memory grow, except as rule 2 demands: a slot of 16 bytes is retired once it has held 2^32 items, whether they were freed, expired or cleared. A clear needn't give memory back to the system.
 
 The rest:
-- A `now` that's earlier than one that `allocate`, `free`, `extend`, `replace`, `append` or `expire` was given counts as that later time, though `available_at` returns the caller's own `now` if the space is free already. Reads don't move the arena's time.
-- `free_bytes` and `forecast` describe the arena as the last of those six calls, or `clear`, left it, so a forecast may list releases that are already due. They count whole segments, and not the room inside one.
+- A `now` that's earlier than one that `allocate`, `free`, `extend`, a save or `expire` was given counts as that later time, though `available_at` returns the caller's own `now` if the space is free already. Reads don't move the arena's time.
+- `free_bytes` and `forecast` describe the arena as the last of those calls, or `clear`, left it, so a forecast may list releases that are already due. They count whole segments, and not the room inside one.
 - An empty item is allowed, and takes one byte.
 - An item that has expired counts toward its segment's fullness until its band ends, or until a merge or a compaction comes across it and drops it.
 - An allocation reuses the holes that frees and saves leave only once their segment is less than half full, so it can fail with `:full` while there are holes.

@@ -13,7 +13,7 @@ fn main() {
   arena.append(form, "&age=30", now)  // The deadline stays.
   Console.print(arena.get(form, now)?.utf8_lossy() else "gone")  // name=Ann&age=30
 
-  arena.replace(form, "name=Anna", now, deadline: now + 20m)
+  arena.replace_until(form, "name=Anna", now + 20m, now)
   arena.extend(form, now + 1h, now)
   Console.print(arena.get(form, now + 59m)?.utf8_lossy() else "gone")  // name=Anna
   Console.print(arena.get(form, now + 1h)?.utf8_lossy() else "gone")  // gone
@@ -30,8 +30,9 @@ demo/main.stet also shows a merge and the forecast. Build it with `stet build de
 | `has(handle, now)`, `deadline(handle, now)` | Say whether the item can be read, and until when. |
 | `free(handle, now)` | Frees the item early. Returns false if it was already gone. |
 | `extend(handle, deadline, now)` | Postpones the deadline. Fails with `:gone`, `:earlier_deadline` or `:full`, and then the item is as it was. |
-| `replace(handle, bytes, now, deadline)` | Gives the item new bytes, of any size up to a segment's, under the same handle. Leave out `deadline` to keep the current one. Fails with the first of `:gone`, `:earlier_deadline`, `:too_large` and `:full` that applies, and then the item is as it was. |
-| `append(handle, bytes, now, deadline)` | Adds bytes to the item's end, and is otherwise like `replace`. These two calls are the *saves*. |
+| `replace(handle, bytes, now)` | Gives the item new bytes, of any size up to a segment's, under the same handle and deadline. Fails with the first of `:gone`, `:too_large` and `:full` that applies, and then the item is as it was. |
+| `append(handle, bytes, now)` | Adds bytes to the item's end, and is otherwise like `replace`. |
+| `replace_until(handle, bytes, deadline, now)`, `append_until(handle, bytes, deadline, now)` | Do the same, and postpone the deadline too. They can also fail with `:earlier_deadline`, which comes right after `:gone`. These four calls are the *saves*. |
 | `expire(now)` | Reclaims the segments that are due. `allocate`, `free`, `extend` and the saves do this first, so you don't need a timer. |
 | `clear()` | Frees every item, so that the whole capacity is free at once and the forecast is empty. It can't fail. The arena keeps its time and its memory, and new items get the room that they would in a new arena. |
 | `free_bytes()` | Returns the total size of the unused segments. |
@@ -39,6 +40,8 @@ demo/main.stet also shows a merge and the forecast. Build it with `stet build de
 | `available_at(bytes, now)` | Returns when that much will be free, and at least the one byte that an empty item takes. That's a time to retry after `:full`. |
 
 Times are `MonotonicTime`s, so a change to the wall clock expires nothing. The arena has no clock of its own, and doesn't remember the time of a read, so pass each call the current time. Use a handle only with the arena that it came from. An arena is a plain value with one owner, and has no lock.
+
+**A call that takes both times takes the deadline first, and `now` is always last.** A `now` that's in the future expires every item that's due by then, for good, if the call edits the arena, and even if it fails. The arena's time never goes back, so it also refuses any deadline up to that time. A `clear` doesn't undo that. The compiler can't tell the two times apart, so take care not to swap them, or to give a deadline as the only time of a `replace` or an `append`.
 
 If your service restarts a timeout at each save, a full arena may refuse a save only because the new deadline needs room in another band. So after `:full`, if the form is no larger than the version that's stored, `replace` it again with the same `now` and without the new deadline. That always works. The form keeps its old deadline, which a later save or `extend` can postpone once there's room. In one overloaded arena, a quarter of the refused saves were of this kind.
 

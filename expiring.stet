@@ -5,7 +5,7 @@
 //
 // The arena has no clock, so calls take the current time as `now`. Each call that edits the arena
 // first reclaims what's due, even if it then fails. A `now` that's earlier than one that such a
-// call was given counts as that later time.
+// call was given counts as that later time. A call that also takes a deadline takes that first.
 
 pub module
 
@@ -99,12 +99,21 @@ pub type Arena {
 
   // No call but `clear` loses or alters an item. `free`, `extend` and the saves claim that of all
   // items but their own.
-  claim every pub method except [get, free, extend, replace, append, clear] {
+  claim every pub method except [
+    get,
+    free,
+    extend,
+    replace,
+    replace_until,
+    append,
+    append_until,
+    clear,
+  ] {
     every any_handle: Handle { @keeps(any_handle, old self) }
   }
 
   // Only `extend` and the saves make a deadline later.
-  claim every pub method except [get, extend, replace, append] {
+  claim every pub method except [get, extend, replace, replace_until, append, append_until] {
     every any_handle: Handle { @slots.is_no_later(any_handle, old @slots) }
   }
 
@@ -244,16 +253,36 @@ pub fn Arena.extend(edit self, handle: Handle, deadline: MonotonicTime, now: Mon
   }
 }
 
-// Gives an item new bytes, of any size up to a segment's, and a later deadline if one is given. It
-// keeps its handle. After a failure, the item is as it was.
-pub fn Arena.replace(
+// Gives an item new bytes, of any size up to a segment's. It keeps its handle and its deadline.
+// After a failure, the item is as it was.
+pub fn Arena.replace(edit self, handle: Handle, bytes: [u8], now: MonotonicTime) fails SaveError {
+  claim if (old self).reason_to_refuse(handle, bytes.size, none, now) is some(reason) {
+    fails error and error == reason
+  } else {
+    succeeds or fails :full
+  }
+
+  claim if fails :full {
+    @is_too_full_to_save(handle, bytes.size, none) and (old self).free_bytes_at(@time()) <= 0
+  }
+
+  claim if succeeds { @has_saved(handle, bytes, none, old self) }
+  claim if fails { identical(self, (old self).expired(now)) }
+  claim @changes_only(if succeeds { handle } else { none }, old self)
+  claim @now == max(old @now, to_tick(now))
+
+  @save(:replace, handle, bytes, none, now)
+}
+
+// Does what `replace` does, and postpones the item's deadline too.
+pub fn Arena.replace_until(
   edit self,
   handle: Handle,
   bytes: [u8],
+  deadline: MonotonicTime,
   now: MonotonicTime,
-  deadline: MonotonicTime? = none,
 ) fails SaveError {
-  claim if (old self).save_refusal(handle, bytes.size, now, deadline) is some(reason) {
+  claim if (old self).reason_to_refuse(handle, bytes.size, deadline, now) is some(reason) {
     fails error and error == reason
   } else {
     succeeds or fails :full
@@ -268,20 +297,42 @@ pub fn Arena.replace(
   claim @changes_only(if succeeds { handle } else { none }, old self)
   claim @now == max(old @now, to_tick(now))
 
-  @save(:replace, handle, bytes, now, deadline)
+  @save(:replace, handle, bytes, deadline, now)
 }
 
 // Adds bytes to the end of an item, and is otherwise like `replace`.
-pub fn Arena.append(
+pub fn Arena.append(edit self, handle: Handle, bytes: [u8], now: MonotonicTime) fails SaveError {
+  spec saved = (old self).contents(handle) + bytes
+
+  claim if (old self).reason_to_refuse(handle, saved.size, none, now) is some(reason) {
+    fails error and error == reason
+  } else {
+    succeeds or fails :full
+  }
+
+  claim if fails :full {
+    @is_too_full_to_save(handle, saved.size, none) and (old self).free_bytes_at(@time()) <= 0
+  }
+
+  claim if succeeds { @has_saved(handle, saved, none, old self) }
+  claim if fails { identical(self, (old self).expired(now)) }
+  claim @changes_only(if succeeds { handle } else { none }, old self)
+  claim @now == max(old @now, to_tick(now))
+
+  @save(:append, handle, bytes, none, now)
+}
+
+// Does what `append` does, and postpones the item's deadline too.
+pub fn Arena.append_until(
   edit self,
   handle: Handle,
   bytes: [u8],
+  deadline: MonotonicTime,
   now: MonotonicTime,
-  deadline: MonotonicTime? = none,
 ) fails SaveError {
   spec saved = (old self).contents(handle) + bytes
 
-  claim if (old self).save_refusal(handle, saved.size, now, deadline) is some(reason) {
+  claim if (old self).reason_to_refuse(handle, saved.size, deadline, now) is some(reason) {
     fails error and error == reason
   } else {
     succeeds or fails :full
@@ -296,7 +347,7 @@ pub fn Arena.append(
   claim @changes_only(if succeeds { handle } else { none }, old self)
   claim @now == max(old @now, to_tick(now))
 
-  @save(:append, handle, bytes, now, deadline)
+  @save(:append, handle, bytes, deadline, now)
 }
 
 // Reclaims the segments of every band that has ended, with the same work for each segment however

@@ -113,7 +113,7 @@ fn Trial.save(edit self, kind: SaveKind, index: Int, size: Int, new_deadline: In
   saved = if kind is :append { item.bytes + bytes } else { bytes }
   deadline = new_deadline else item.deadline
   var refusal: SaveError? = none
-  @arena.save(kind, item.handle, bytes, at(@now), new_deadline.map(at)) catch error {
+  @arena.save(kind, item.handle, bytes, new_deadline.map(at), at(@now)) catch error {
     refusal = error
   }
 
@@ -129,7 +129,7 @@ fn Trial.save(edit self, kind: SaveKind, index: Int, size: Int, new_deadline: In
     expect refusal is none
     expect segment_of(@arena, item.handle).band_end
       == band_after_save(before, item.handle, deadline)
-    @plain.replace(index, saved, @now, new_deadline)
+    @plain.replace(index, saved, new_deadline, @now)
     due = max(item.due, deadline + (deadline - @now) / 8)
     @items[index] = Item { handle: item.handle, bytes: saved, deadline, due }
   }
@@ -311,7 +311,7 @@ test "an arena that's out of handles can still extend an item, and reuse a freed
 test "saves use up no handles" {
   var arena = arena_with_two_handles()
   first = arena.allocate("a", at(1000), at(0))
-  for deadline in [1000, 2000, 4000] { arena.append(first, "a", at(0), at(deadline)) }
+  for deadline in [1000, 2000, 4000] { arena.append_until(first, "a", at(deadline), at(0)) }
   second = arena.allocate("b", at(4000), at(0))
   arena.replace(first, "replaced", at(0))
   expect arena.get(first, at(0))?.utf8() == "replaced" and arena.get(second, at(0))?.utf8() == "b"

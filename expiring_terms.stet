@@ -49,12 +49,12 @@ pub spec fn Arena.returns_space_soon_after(self, handle: Handle, deadline: Monot
 }
 
 // The first reason, other than a lack of room, to refuse a save that gives an item this size.
-pub spec fn Arena.save_refusal(
+pub spec fn Arena.reason_to_refuse(
   self,
   handle: Handle,
   size: Int,
-  now: MonotonicTime,
   deadline: MonotonicTime?,
+  now: MonotonicTime,
 ) -> SaveError? {
   current = @slots.deadline_of(handle) else 0
   if current <= max(@now, to_tick(now)) { return :gone }

@@ -93,8 +93,8 @@ pub fn replace_and_read(
   edit arena: Arena,
   handle: Handle,
   bytes: [u8],
-  now: MonotonicTime,
   deadline: MonotonicTime?,
+  now: MonotonicTime,
   later: MonotonicTime,
 ) -> List<u8>? {
   claim if succeeds {
@@ -102,7 +102,12 @@ pub fn replace_and_read(
       and if later < until { result is some(found) and found == bytes } else { result is none }
   }
 
-  arena.replace(handle, bytes, now, deadline)
+  if deadline is some(until) {
+    arena.replace_until(handle, bytes, until, now)
+  } else {
+    arena.replace(handle, bytes, now)
+  }
+
   arena.get(handle, later)?.list()
 }
 
@@ -110,8 +115,8 @@ pub fn append_adds_to_the_end(
   edit arena: Arena,
   handle: Handle,
   bytes: [u8],
-  now: MonotonicTime,
   deadline: MonotonicTime?,
+  now: MonotonicTime,
 ) {
   claim if (old arena).get(handle, now) is some(before) {
     arena.get(handle, now) is some(after)
@@ -120,7 +125,11 @@ pub fn append_adds_to_the_end(
     fails :gone and not arena.has(handle, now)
   }
 
-  arena.append(handle, bytes, now, deadline)
+  if deadline is some(until) {
+    arena.append_until(handle, bytes, until, now)
+  } else {
+    arena.append(handle, bytes, now)
+  }
 }
 
 // However full the arena is, a save that's no larger and stays in its band is never refused.
@@ -128,15 +137,15 @@ pub fn shrink(
   edit arena: Arena,
   handle: Handle,
   bytes: [u8],
-  now: MonotonicTime,
   deadline: MonotonicTime,
+  now: MonotonicTime,
 ) {
   proved require arena.deadline(handle, now) is some(current) and current <= deadline
   proved require arena.due(handle) is some(band_end) and deadline <= band_end
   proved require bytes.size <= arena.contents(handle).size
   claim succeeds and arena.due(handle) == (old arena).due(handle)
 
-  arena.replace(handle, bytes, now, deadline) catch error {
+  arena.replace_until(handle, bytes, deadline, now) catch error {
     proof items_fit_their_segments(arena, handle)
     fail error
   }
@@ -161,14 +170,14 @@ pub fn postpone(
   edit arena: Arena,
   handle: Handle,
   bytes: [u8],
-  now: MonotonicTime,
   deadline: MonotonicTime,
+  now: MonotonicTime,
 ) {
   claim if succeeds {
     arena.due(handle) == (old arena).due(handle) or arena.returns_space_soon_after(handle, deadline)
   }
 
-  arena.replace(handle, bytes, now, deadline)
+  arena.replace_until(handle, bytes, deadline, now)
 }
 
 // A save that waits until `available_at` is never refused for lack of space.
@@ -176,13 +185,17 @@ pub fn save_when_available(
   edit arena: Arena,
   handle: Handle,
   bytes: [u8],
-  now: MonotonicTime,
   deadline: MonotonicTime?,
+  now: MonotonicTime,
 ) {
   claim never fails :full
 
   if arena.available_at(bytes.size, now) is some(time) {
-    arena.replace(handle, bytes, time, deadline)
+    if deadline is some(until) {
+      arena.replace_until(handle, bytes, until, time)
+    } else {
+      arena.replace(handle, bytes, time)
+    }
   }
 }
 

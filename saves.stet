@@ -9,12 +9,12 @@ inline fn Arena.save(
   kind: SaveKind,
   handle: Handle,
   bytes: [u8],
-  now: MonotonicTime,
   deadline: MonotonicTime?,
+  now: MonotonicTime,
 ) fails SaveError {
   spec saved = if kind is :append { (old self).contents(handle) + bytes } else { bytes }
 
-  claim if (old self).save_refusal(handle, saved.size, now, deadline) is some(reason) {
+  claim if (old self).reason_to_refuse(handle, saved.size, deadline, now) is some(reason) {
     fails error and error == reason
   } else {
     succeeds or fails :full

@@ -68,9 +68,9 @@ fn Service.run(edit self, load: Load, saves: [Save], contents: [u8], uses_saves:
       @forms[save.form] = @arena.allocate(contents[..save.size], deadline, @now)
       @arena.free(form, @now)
     } else if save.kept > 0 {
-      @arena.append(form, contents[save.kept..save.size], @now, deadline)
+      @arena.append_until(form, contents[save.kept..save.size], deadline, @now)
     } else {
-      @arena.replace(form, contents[..save.size], @now, deadline)
+      @arena.replace_until(form, contents[..save.size], deadline, @now)
     }
   }
 

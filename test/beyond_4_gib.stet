@@ -34,7 +34,7 @@ fn Trial.free(edit self, handle: Handle) {
 }
 
 fn Trial.append(edit self, handle: Handle, bytes: [u8], band: Int) {
-  @arena.append(handle, bytes, now, deadline_in(band))
+  @arena.append_until(handle, bytes, deadline_in(band), now)
   for edit item in @items {
     if item.handle == handle { item.bytes.extend(bytes) }
   }

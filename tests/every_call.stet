@@ -23,7 +23,7 @@ fn save_again(edit arena: Arena, form: Handle, bytes: [u8], now: MonotonicTime) 
 fn add_field(edit arena: Arena, form: Handle, field: [u8], now: MonotonicTime) {
   claim if succeeds { arena.expires_at(form, now + 20m) }
 
-  arena.append(form, field, now, now + 20m)
+  arena.append_until(form, field, now + 20m, now)
 }
 
 fn submit(edit arena: Arena, form: Handle, now: MonotonicTime) -> Bool {
@@ -42,7 +42,9 @@ fn main() {
   var arena = Arena.new(segment_count: 1, segment_size: 8)
   now = Clock.monotonic()
   form = save(edit arena, "name=Ann", now)
-  save_again(edit arena, form, "name=", now)
+  arena.replace_until(form, "name=Al", now + 15m, now)
+  save_again(edit arena, form, "name", now)
+  arena.append(form, "=", now)
   add_field(edit arena, form, "Cyd", now)
   if arena.get(form, now)?.utf8() != "name=Cyd" { panic("the saves read back wrongly") }
 

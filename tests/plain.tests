@@ -74,7 +74,7 @@ pub fn PlainArena.extend(edit self, item: Int, deadline: Int, now: Int) fails Ex
   @items[item].deadline = deadline
 }
 
-pub fn PlainArena.replace(edit self, item: Int, bytes: [u8], now: Int, new_deadline: Int?)
+pub fn PlainArena.replace(edit self, item: Int, bytes: [u8], new_deadline: Int?, now: Int)
     fails SaveError {
   @expire(now)
   deadline = new_deadline else @items[item].deadline
@@ -103,9 +103,9 @@ pub fn PlainArena.replace(edit self, item: Int, bytes: [u8], now: Int, new_deadl
   @move_with_neighbors(item, Item { bytes, deadline }, end)
 }
 
-pub fn PlainArena.append(edit self, item: Int, bytes: [u8], now: Int, new_deadline: Int?)
+pub fn PlainArena.append(edit self, item: Int, bytes: [u8], new_deadline: Int?, now: Int)
     fails SaveError {
-  @replace(item, @items[item].bytes + bytes, now, new_deadline)
+  @replace(item, @items[item].bytes + bytes, new_deadline, now)
 }
 
 // Frees every item, and starts afresh at the same time.

@@ -47,15 +47,23 @@ fn Pair.save(edit self, edit rng: random.Rng, item: Int, size: Int, lifetime: In
   deadline: Int? = if rng.below(3) == 0 { @now + lifetime } else { none }
   var expected: SaveError? = none, actual: SaveError? = none
   if is_append {
-    @plain.append(item, bytes, @now, deadline) catch error { expected = error }
-    @arena.append(@handles[item], bytes, at(@now), deadline.map(at)) catch error { actual = error }
+    @plain.append(item, bytes, deadline, @now) catch error { expected = error }
   } else {
-    @plain.replace(item, bytes, @now, deadline) catch error { expected = error }
-    @arena.replace(@handles[item], bytes, at(@now), deadline.map(at)) catch error { actual = error }
+    @plain.replace(item, bytes, deadline, @now) catch error { expected = error }
   }
 
+  @save_in_arena(is_append, @handles[item], bytes, deadline) catch error { actual = error }
   expect actual == expected
   @expect_same_item(item)
+}
+
+fn Pair.save_in_arena(edit self, is_append: Bool, handle: Handle, bytes: [u8], deadline: Int?) {
+  match deadline {
+    some(until) if is_append => @arena.append_until(handle, bytes, at(until), at(@now))
+    some(until) => @arena.replace_until(handle, bytes, at(until), at(@now))
+    none if is_append => @arena.append(handle, bytes, at(@now))
+    none => @arena.replace(handle, bytes, at(@now))
+  }
 }
 
 fn Pair.clear(edit self) {

@@ -26,15 +26,15 @@ test "an item can be saved again until its deadline" {
   expect arena.text(a) == ""
   arena.append(a, "x", at(999))
   expect arena.text(a, 999) == "x"
-  expect arena.replace(a, "y", at(1000), at(2000)) fails :gone
-  expect arena.append(a, "y", at(0), at(each(999, 2000))) fails :gone
+  expect arena.replace_until(a, "y", at(2000), at(1000)) fails :gone
+  expect arena.append_until(a, "y", at(each(999, 2000)), at(0)) fails :gone
 }
 
 test "a save gives the first reason to refuse it, and leaves the item as it was" {
   var arena = Arena.new(4, 8)
   a = arena.item("abcde")
-  expect arena.append(a, "fghi", at(0), at(999)) fails :earlier_deadline
-  expect arena.append(a, "fghi", at(0), at(2000)) fails :too_large
+  expect arena.append_until(a, "fghi", at(999), at(0)) fails :earlier_deadline
+  expect arena.append_until(a, "fghi", at(2000), at(0)) fails :too_large
   expect arena.text(a) == "abcde" and arena.deadline(a, at(0)) == at(1000)
   arena.append(a, "fgh", at(0))
   expect arena.text(a) == "abcdefgh"
@@ -49,7 +49,7 @@ test "a saved item changes band only if it would outlive its own" {
   var arena = Arena.new(4, 16)
   a = arena.item("aaaa")
   b = arena.item("bbbb")
-  arena.append(a, "cc", at(500), at(2000))
+  arena.append_until(a, "cc", at(2000), at(500))
   expect arena.free_bytes() == 32 and arena.releases() == [(1024, 16), (2048, 16)]
   arena.replace(b, "bbbbbb", at(900))
   expect arena.text(b, 900) == "bbbbbb" and arena.releases() == [(1024, 16), (2048, 16)]
@@ -104,14 +104,14 @@ test "an item can grow past 64 KiB, shrink again, and last until the end of time
   expect arena.get(a, at(0)) is some(bytes) and bytes == contents
 
   arena.replace(a, "small", at(0))
-  arena.append(a, "", at(0), MonotonicTime.distant_future())
+  arena.append_until(a, "", MonotonicTime.distant_future(), at(0))
   expect arena.text(a, 1 << 59) == "small"
 }
 
 test "an append keeps the item's bytes as it takes the arena past 8 MiB" {
   var arena = Arena.new(13, 1 << 20)
   handles = List.filled_by(12, i => arena.item("{i}"))
-  for i, handle in handles { arena.append(handle, "!", at(0), at(2000 << i)) }
+  for i, handle in handles { arena.append_until(handle, "!", at(2000 << i), at(0)) }
   for i, handle in handles { expect arena.text(handle) == "{i}!" }
 }
 
@@ -120,7 +120,7 @@ test "a full arena takes a save that's no larger, within the item's band" {
   a = arena.item("aaaa")
   b = arena.item("bbbb")
   text = each("", "1", "1234")
-  arena.replace(a, text, at(0), at(1024))
+  arena.replace_until(a, text, at(1024), at(0))
   arena.append(a, "", at(0))
   expect arena.text(a, 1023) == text and arena.text(b) == "bbbb"
 }
@@ -130,7 +130,7 @@ test "a save that's no larger, and is refused for its new deadline, succeeds wit
   a = arena.item("aaaa")
   arena.item("bbbb")
   text = each("", "1", "1234")
-  expect arena.replace(a, text, at(999), at(2000)) fails :full
+  expect arena.replace_until(a, text, at(2000), at(999)) fails :full
   arena.replace(a, text, at(999))
   expect arena.text(a, 999) == text and arena.deadline(a, at(999)) == at(1000)
 }
@@ -163,8 +163,8 @@ test "a full arena takes a save that fits beside the item's neighbors, within it
   expect arena.text(a) == "123456" and arena.text(b) == "bbbbbb"
 
   arena.free(c, at(0))
-  arena.append(a, "7890", at(0), at(1024))
-  expect arena.replace(a, "x", at(0), at(2000)) fails :full
+  arena.append_until(a, "7890", at(1024), at(0))
+  expect arena.replace_until(a, "x", at(2000), at(0)) fails :full
   expect arena.text(a) == "1234567890" and arena.deadline(a, at(0)) == at(1024)
   expect arena.text(b) == "bbbbbb" and arena.deadline(b, at(0)) == at(1000)
 }
@@ -172,7 +172,7 @@ test "a full arena takes a save that fits beside the item's neighbors, within it
 test "a full arena takes any save of an item that's alone in its segment" {
   var arena = Arena.new(1, 16)
   a = arena.item("0123456789")
-  arena.append(a, "abcdef", at(0), at(4000))
+  arena.append_until(a, "abcdef", at(4000), at(0))
   expect arena.text(a) == "0123456789abcdef"
   expect arena.free_bytes() == 0 and arena.releases() == [(4096, 16)]
 }
@@ -192,8 +192,8 @@ test "a full arena takes a save that fits in the open segment of the band where 
   a = arena.item("aaaa")
   b = arena.item("bbbb")
   c = arena.item("cc", deadline)
-  expect arena.append(a, "123", at(0), at(deadline)) fails :full
-  arena.append(a, "12", at(0), at(deadline))
+  expect arena.append_until(a, "123", at(deadline), at(0)) fails :full
+  arena.append_until(a, "12", at(deadline), at(0))
   expect arena.text(a) == "aaaa12" and arena.text(b) == "bbbb" and arena.text(c) == "cc"
 }
 
@@ -235,9 +235,9 @@ test "a save that's given a deadline and then the time, as an allocation is, los
   var arena = Arena.new(16)
   a = arena.allocate("ann", now + 10m, now)
   b = arena.allocate("bob", now + 15m, now)
-  arena.replace(a, "anna", now + 20m, now)
+  arena.replace_until(a, "anna", now + 20m, now)
   expect arena.deadline(a, now) == now + 20m
-  arena.append(a, "!", now + 30m, now)
+  arena.append_until(a, "!", now + 30m, now)
   expect arena.get(a, now + 30m - 1us)?.utf8() == "anna!" and not arena.has(a, now + 30m)
   expect arena.get(b, now + 15m - 1us)?.utf8() == "bob" and not arena.has(b, now + 15m)
   _ = arena.allocate("c", now + 10m, now)
