@@ -16,6 +16,7 @@ None.
 10. Right after a clear, no item can be read, and the whole capacity is free. Every item counts as freed, so rule 2 holds for it.
 11. Clearing takes about as long for segments of ten thousand items as for segments of one.
 12. Whenever a call takes both times, I give the deadline first.
+13. An arena that I size as README.md advises never says `:full` for the load that I sized it for.
 
 ## Other rules
 The owner has settled these:

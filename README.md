@@ -45,13 +45,24 @@ Times are `MonotonicTime`s, so a change to the wall clock expires nothing. The a
 
 If your service restarts a timeout at each save, a full arena may refuse a save only because the new deadline needs room in another band. So after `:full`, if the form is no larger than the version that's stored, `replace` it again with the same `now` and without the new deadline. That always works. The form keeps its old deadline, which a later save or `extend` can postpone once there's room. In one overloaded arena, a quarter of the refused saves were of this kind.
 
+## Sizing
+An arena never says `:full` if its `segment_count` is at least the sum of these:
+- **Twice the most bytes that you'll hold at once,** divided by the segment size and rounded up. Count each item at its present size, and an empty one as a byte. Unless you free it before its deadline, go on counting it for an eighth of the longest lifetime after that, since its space may take so long to come back.
+- **17, and 9 more for each time that the shortest lifetime has to be doubled** to reach the longest. That's 17 if they're the same, and 125 from a second to an hour.
+
+A lifetime is the time from `now` to the deadline in any call that gives one, so extensions and saves count too. If a call may pass a `now` that's earlier than another has passed, take that lag off the shortest lifetime.
+
+For example, say that you allocate 100 bytes every 10 seconds, with lifetimes of 30 to 60 minutes. An item counts for at most 67.5 minutes, so you hold at most 406 items, or 40,600 bytes. Twice that takes 2 segments of 64 KiB. One doubling takes 30 minutes to 60, which adds 17 + 9. So use `Arena.new(28)`.
+
+The second number is the most bands that can be in use at once. Each may have one segment that's nearly empty, and every other segment is at least half full.
+
 ## How it works
 - **Bands.** A deadline is rounded up to the end of a time band, by at most an eighth of the item's lifetime. The item becomes unreadable at its own deadline, and its segment is reclaimed when the band ends.
 - **Merging.** Each band has one open segment, which takes new items. When frees, extensions or saves leave another less than half full, it merges with the open one if their items fit, and otherwise becomes the open one. So every other segment is at least half full. A segment whose items have all been freed comes back at once, but one with an expired item may wait for its band's end.
 - **Saves.** An item stays in its band unless its deadline passes the band's end, and then it goes where an extension would put it. Within its band, it's written in place if it's no larger, or is last in its segment and has room. Otherwise it goes where a new item would. The bytes that it gives up count as freed. With no segment free, a save still succeeds if the item stays in its band and fits beside its neighbors, if it's alone in its segment, or if the open segment of the band where it will be has room. An expired neighbor may count against the first two, and growing among neighbors in a full arena copies them all.
 - **Handles.** A handle names a slot of 16 bytes, which holds the item's deadline and address, so a read visits one slot and then the bytes. Each allocation sweeps a few slots, to find expired ones for reuse. An item takes 16 bytes more, and one more visit, if it's 64 KiB or larger, lies beyond the arena's first 4 GiB, or is due over four years after the arena's first allocation.
 - **Clearing.** A clear reclaims each segment as expiry does, and visits no item or slot. It marks the whole table of slots as dormant, and new items wake them one at a time, so an old handle never reads a new item.
-- **Sizing.** Allow twice the bytes that you'll hold, at the items' present sizes and counting expired items until their band ends, plus one segment for each band in use. There are about eight bands for each doubling of the lifetime, so about a hundred from a second to an hour. Outside its capacity, an arena uses one spare segment, and about 25 to 30 bytes for each item at its peak. An item that has gone or moved still takes 4 to 8 bytes until its segment is compacted or reused, which can come to several times the capacity if items are only a byte or two. Memory is only touched as segments are first used.
+- **Memory.** Outside its capacity, an arena uses one spare segment, and about 25 to 30 bytes for each item at its peak. An item that has gone or moved still takes 4 to 8 bytes until its segment is compacted or reused, which can come to several times the capacity if items are only a byte or two. Memory is only touched as segments are first used.
 - **One pause.** The one call that takes an arena past 8 MiB pauses, for 3 to 5 ms as measured, while the arena copies its memory to huge pages. An arena whose segments are larger than 2 MiB skips that.
 
 bench/main.stet times 5 million items of 100 bytes. These are typical results, with handles used in random order:
@@ -120,7 +131,7 @@ A band is never read from, or put in, a cell of the timer wheel that another ban
 
 ## What's only tested
 - Every answer, down to the forecast and which calls fail with `:full`, is that of a slow and plain arena (tests/plain.tests). So is each segment's exact count of live bytes, after every step. The plain arena starts afresh at a clear, so this also tests that new items then get a new arena's room, bands and forecast.
-- Only a band's open segment is ever less than half full, which the advice on sizing rests on. The claims say when segments may merge, and not that they ever do.
+- The rule for sizing is enough (tests/sizing.tests). It rests on the count of bands, and on only a band's open segment ever being less than half full, and both are tested too. The claims say when segments may merge, and not that they ever do.
 - Expired slots are reused, so the table stays within about 4/3 of the most items that were alive at once.
 - An allocation that fails with `:out_of_handles` takes no space, and a clear gives back every slot at once. The tests lower the limit from 2^32 slots to two.
 - Expiry and clearing each take about as long for a segment of 10,000 items as for a segment of one, which are rules 5 and 11 (test/reclaim_cost.stet).

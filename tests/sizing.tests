@@ -4,15 +4,20 @@ import random
 
 const start = MonotonicTime.distant_past()
 
+// A band ends on a multiple of its width, and less than 17 widths away. So the widest bands have 17
+// ends at most, and each narrower width adds only its odd multiples, which are at most 9.
 fn advised_bands(shortest: Duration, longest: Duration) -> Int {
   var doublings = 0
   while shortest * (1 << doublings) < longest { doublings += 1 }
-  8 * max(doublings, 1)
+  17 + 9 * doublings
 }
 
 fn advised_segments(bytes: Int, segment_size: Int, shortest: Duration, longest: Duration) -> Int {
   (2 * bytes).ceil_div(segment_size) + advised_bands(shortest, longest)
 }
+
+expect advised_segments(40_600, 65_536, 30m, 60m) == 28
+expect advised_bands(1s, 1h) == 125
 
 test "an arena of the advised size takes a form every ten seconds for a day" {
   (shortest, longest) = each((30m, 60m), (15m, 60m), (30m, 30m), (35m, 35m))
@@ -22,7 +27,8 @@ test "an arena of the advised size takes a form every ten seconds for a day" {
   form = rng.bytes(100)
   for _ in 0..8640 {
     now += 10s
-    _ = arena.allocate(form, now + rng.between(shortest.ms(), longest.ms()) * 1ms, now)
+    deadline = now + rng.between(shortest.ms(), longest.ms()) * 1ms
+    expect arena.allocate(form, deadline, now) succeeds
   }
 }
 
