@@ -1,13 +1,8 @@
 // Fills, reads and clears an arena a hundred thousand times, and checks that memory doesn't grow.
 import expiring { Arena }
-import unix { Process }
+import /tests/measure { peak_memory }
 
 const item_count = 32
-
-fn peak_memory() -> Int {
-  :ok(_, _, bytes) = Process.resource_usage() else panic("couldn't measure memory")
-  bytes
-}
 
 fn contents(round: Int, item: Int) -> [u8; 8] { u64(round * item_count + item).le_bytes() }
 

@@ -1,12 +1,7 @@
 // Saves the same two items a million times in a full arena, and checks that memory doesn't grow.
 import expiring { Arena }
 import random
-import unix { Process }
-
-fn peak_memory() -> Int {
-  :ok(_, _, bytes) = Process.resource_usage() else panic("couldn't measure memory")
-  bytes
-}
+import /tests/measure { peak_memory }
 
 fn main() -> u8 {
   now = MonotonicTime.distant_past()

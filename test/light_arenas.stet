@@ -1,0 +1,38 @@
+// Checks that large arenas with little in them take little memory, even when they're copied.
+import expiring { Arena, Handle }
+import /tests/measure { peak_memory }
+
+const now = MonotonicTime.distant_past()
+
+fn check(arena: Arena, handle: Handle, expected: [u8]) {
+  bytes = arena.get(handle, now) else panic("an item was lost")
+  if bytes != expected { panic("an item read back wrongly") }
+}
+
+fn make_shards() {
+  var shards = List.filled(16, Arena.new(4096))
+  handles = List.filled_by(16, i => shards[i].allocate([u8(i); 100], now + 10m, now))
+  for i, shard in shards {
+    check(shard, handles[i], [u8(i); 100])
+    if shard.free_bytes() != 268_369_920 { panic("the wrong amount is free") }
+  }
+}
+
+fn copy_one_item(segment_count: Int, segment_size: Int) {
+  var original = Arena.new(segment_count, segment_size)
+  a = original.allocate("abc", now + 10m, now)
+  var duplicate = copy original
+  duplicate.replace(a, "xyz", now)
+  check(original, a, "abc")
+  original.clear()
+  check(duplicate, a, "xyz")
+}
+
+fn main() -> u8 {
+  make_shards()
+  copy_one_item(32_768, 65_536)
+  copy_one_item(512, 4 << 20)
+
+  Console.print("the peak was {peak_memory()} bytes")
+  if peak_memory() < 32_000_000 { 0 } else { 1 }
+}
