@@ -41,6 +41,9 @@ pub type Pool {
   claim every each in @segments { each.used <= @segment_size }
   claim @segments.size * @segment_size <= @memory.size
 
+  // A copy of the pool copies all of `memory`, so that has no segment that has never been used.
+  claim @memory.size <= @segments.size * @segment_size
+
 pub fn Pool.new(segment_count: SegmentCount, segment_size: SegmentSize) -> Pool {
   memory = List.filled((segment_count + spare_segments) * segment_size, u8(0))
   Pool { segment_size, segment_count, memory }

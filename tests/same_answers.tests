@@ -190,6 +190,35 @@ test "runs between clears get the plain arena's answers" (seed: u32) {
   }
 }
 
+// Each call goes to one of several arenas, which keep being replaced by copies of each other.
+test "copies get the plain arena's answers, and changing one changes no other" (seed: u32) {
+  var rng = random.new(seed)
+  segment_size = [1, 9, 64, 5000][rng.below(4)]
+  unit = 1 << [0, 38, 45][rng.below(3)]
+  var pairs = List.filled(3, Pair.new([1, 4, 50][rng.below(3)], segment_size, 0))
+  for edit pair in pairs { pair.allocate(1, unit) }
+  for _ in 0..150 {
+    if rng.below(15) == 0 { pairs[0] = copy pairs[1] }
+    pairs.rotate_left(1)
+    edit pair = pairs[0]
+    item = pair.pick(edit rng, 30)
+    size = rng.below(2 + segment_size / 8)
+    lifetime = rng.between(400, 600) * unit
+    match rng.below(40) {
+      0..=19 => pair.allocate(size, lifetime)
+      20..=25 => pair.free(item)
+      26..=29 => pair.extend(item, lifetime)
+      30..=35 => pair.save(edit rng, item, size, lifetime)
+      36..=38 => pair.now += rng.below(300) * unit
+      else => pair.clear()
+    }
+
+    pair.expect_same_forecast()
+  }
+
+  for pair in pairs { pair.expect_same_items() }
+}
+
 // This is bench/service.stet's load, with a thousandth of the items in smaller segments.
 test "a busy service gets the plain arena's answers" {
   set_time_limit(120s)
