@@ -17,6 +17,7 @@ None.
 11. Clearing takes about as long for segments of ten thousand items as for segments of one.
 12. Whenever a call takes both times, I give the deadline first.
 13. An arena that I size as README.md advises never says `:full` for the load that I sized it for.
+14. A copy of an arena answers as the original would, and changing one never changes the other.
 
 ## Other rules
 The owner has settled these:

@@ -39,7 +39,7 @@ demo/main.stet also shows a merge and the forecast. Build it with `stet build de
 | `forecast()` | Lists when segments will come back if you change nothing, and how much will be free then. |
 | `available_at(bytes, now)` | Returns when that much will be free, and at least the one byte that an empty item takes. That's a time to retry after `:full`. |
 
-Times are `MonotonicTime`s, so a change to the wall clock expires nothing. The arena has no clock of its own, and doesn't remember the time of a read, so pass each call the current time. Use a handle only with the arena that it came from. An arena is a plain value with one owner, and has no lock.
+Times are `MonotonicTime`s, so a change to the wall clock expires nothing. The arena has no clock of its own, and doesn't remember the time of a read, so pass each call the current time. Use a handle only with the arena that it came from, or a copy that was made since. An arena is a plain value with one owner, and has no lock.
 
 **A call that takes both times takes the deadline first, and `now` is always last.** A `now` that's in the future expires every item that's due by then, for good, if the call edits the arena, and even if it fails. The arena's time never goes back, so it also refuses any deadline up to that time. A `clear` doesn't undo that. The compiler can't tell the two times apart, so take care not to swap them, or to give a deadline as the only time of a `replace` or an `append`.
 
@@ -63,7 +63,7 @@ The second number is the most bands that can be in use at once. Each may have on
 - **Handles.** A handle names a slot of 16 bytes, which holds the item's deadline and address, so a read visits one slot and then the bytes. Each allocation sweeps a few slots, to find expired ones for reuse. An item takes 16 bytes more, and one more visit, if it's 64 KiB or larger, lies beyond the arena's first 4 GiB, or is due over four years after the arena's first allocation.
 - **Clearing.** A clear reclaims each segment as expiry does, and visits no item or slot. It marks the whole table of slots as dormant, and new items wake them one at a time, so an old handle never reads a new item.
 - **Memory.** Outside its capacity, an arena uses one spare segment, and about 25 to 30 bytes for each item at its peak. An item that has gone or moved still takes 4 to 8 bytes until its segment is compacted or reused, which can come to several times the capacity if items are only a byte or two. Memory is only touched as segments are first used.
-- **One pause.** The one call that takes an arena past 8 MiB pauses, for 3 to 5 ms as measured, while the arena copies its memory to huge pages. An arena whose segments are larger than 2 MiB skips that.
+- **Copies.** A copy answers as the original would, to the same handles, and changing one never changes the other. It costs time and memory only for the segments that have ever been used, and their items.
 
 bench/main.stet times 5 million items of 100 bytes. These are typical results, with handles used in random order:
 

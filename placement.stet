@@ -108,6 +108,7 @@ fn Arena.move_to_band(edit self, slot: SlotId, source: SegmentId, deadline: Tick
     @grow_band(end)
   }
 
+  proof pool.held_blocks_are_in_memory(@pool, slot, @slots)
   @pool.move_item(slot, target, deadline, edit @slots)
   @vacate(source, slot, block.size)
 }

@@ -1,6 +1,7 @@
 // The memory itself: one allocation, divided into equal segments that are filled from the front.
 part pool_terms, proofs/pool
 
+import hint
 import ./bands { Tick }
 import ./segment { Member, Segment, total_footprint }
 import ./slots { Block, SegmentId, SlotId, Slots }
@@ -13,13 +14,7 @@ pub type SegmentCount = Int where 1 <= it <= 1 << 31
 // Whoever takes it gives another back before the arena's call returns.
 const spare_segments = 1
 
-// A list that starts as zeros gets small pages, which cost nothing until they're touched. One that
-// grows gets huge pages, which make random reads far quicker. So the memory starts as the first
-// kind, and is copied to the second once this much of it is in use. It isn't if a segment is larger
-// than a huge page, since growing would then touch much that may never be used.
-const huge_pages_from = 8 << 20
-const huge_page = 2 << 20
-
+const page = 4096
 const cache_line = 64
 const prefetch_distance = 8  // A merge fetches each item this many turns before it copies it.
 const prefetch_limit = 4096  // The processor keeps ahead of a longer copy by itself.
@@ -27,7 +22,7 @@ const prefetch_limit = 4096  // The processor keeps ahead of a longer copy by it
 pub type Pool {
   pub readonly segment_size: SegmentSize,
   pub readonly segment_count: SegmentCount,
-  memory: List<u8>,
+  memory: List<u8>,                           // It only reaches as far as items have been stored.
   pub readonly segments: List<Segment> = [],  // Those that have ever been used.
   unused: List<SegmentId> = [],
 }
@@ -37,15 +32,18 @@ pub type Pool {
   claim every id in @unused { Int(id) < @segments.size and @segments[Int(id)].live == 0 }
   claim @unused.all_distinct(id => id)
 
-  // Each segment's items lie inside it, and it lies inside the memory.
+  // Each segment's items lie inside it, and inside the memory.
   claim every each in @segments { each.used <= @segment_size }
-  claim @segments.size * @segment_size <= @memory.size
+  claim every index, each in @segments {
+    each.used == 0 or index * @segment_size + each.used <= @memory.size
+  }
 
   // A copy of the pool copies all of `memory`, so that has no segment that has never been used.
   claim @memory.size <= @segments.size * @segment_size
 
 pub fn Pool.new(segment_count: SegmentCount, segment_size: SegmentSize) -> Pool {
-  memory = List.filled((segment_count + spare_segments) * segment_size, u8(0))
+  var memory = List<u8>()
+  memory.reserve_exact((segment_count + spare_segments) * segment_size)
   Pool { segment_size, segment_count, memory }
 }
 
@@ -104,21 +102,10 @@ pub fn Pool.acquire(edit self, band_end: Tick) -> SegmentId {
 }
 
 fn Pool.add_segment(edit self) -> SegmentId {
-  claim @keeps_bytes_outside(old self, result, 0, 0)
-
   total = @segment_count + spare_segments
   if @segments.size == total { panic("the caller checked that a segment is free") }
 
-  start = @segments.size * @segment_size
-  if @segment_size <= huge_page and start < huge_pages_from <= start + @segment_size {
-    // The old list is dropped first, so that the arena's size is never asked for twice over.
-    @memory = copy @memory[..start]
-    @memory.reserve_exact(total * @segment_size - start)
-  }
-
-  @memory.grow_to(start + @segment_size, 0)
   @segments.push(Segment.new(band_end: 0))
-
   SegmentId(u32(@segments.size - 1))
 }
 
@@ -161,6 +148,7 @@ pub inline fn Pool.store_joined(
   bytes: [u8],
 ) -> Block {
   proved require @due(id) is not none, @can_append(id, footprint(front.size + bytes.size))
+  proved require @reaches(front)
   claim result.size == front.size + bytes.size and @has_appended(old self, id, slot, result)
   claim identical(@bytes_of(result), (old self).bytes_of(front) + bytes)
   claim @keeps_bytes_outside(old self, id, (old self).used(id), @used(id))
@@ -199,6 +187,7 @@ pub inline fn Pool.rewrite(
 
   proof address_is_in_segment(block.address, id, @segment_size)
   resized = Block { address: block.address, size: u32(kept + bytes.size) }
+  if resized.size > block.size { @reach(resized.address + resized.size) }
   @segments[Int(id)].resize(slot, footprint(block.size), footprint(resized.size))
   @prefetch_range(block.address + kept, bytes.size)
   @bytes(resized)[kept..].copy_from(bytes)
@@ -212,8 +201,29 @@ fn Pool.append(edit self, id: SegmentId, slot: SlotId, size: Size) -> Block {
   claim result.address == Int(id) * @segment_size + (old self).used(id)
   claim result.size == size and @has_appended(old self, id, slot, result)
 
-  offset = @segments[Int(id)].append(slot, footprint(size))
-  Block { address: @start(id) + offset, size: u32(size) }
+  address = @start(id) + @segment(id).used
+  @reach(address + footprint(size))
+  @segments[Int(id)].append(slot, footprint(size))
+  Block { address, size: u32(size) }
+}
+
+// Makes the memory reach at least this far.
+inline fn Pool.reach(edit self, end: Size) {
+  proved require end <= @segments.size * @segment_size
+
+  if end > @memory.size { @grow_memory(end) }
+}
+
+// Grows to the end of a page, so that few allocations have to.
+fn Pool.grow_memory(edit self, end: Size) {
+  proved require @memory.size < end <= @segments.size * @segment_size
+  claim end <= @memory.size
+
+  hint.no_inline()
+
+  // A copy of the pool starts with no spare capacity.
+  @memory.reserve_exact((@segment_count + spare_segments) * @segment_size - @memory.size)
+  @memory.grow_to(min(end.round_up(page), @segments.size * @segment_size), 0)
 }
 
 // Takes an item out of its segment, which leaves a hole where its bytes were.
@@ -291,6 +301,8 @@ fn Pool.move_survivors(
     invariant every other: SlotId {
       if (old slots).has_item(other, now) { @keeps_item(other, slots, old self, old slots) }
     }
+
+    invariant old @memory.size <= @memory.size
 
     // Compacting in place never catches up with an item that has yet to move.
     invariant if source == target {
@@ -409,7 +421,7 @@ pub inline fn Pool.move_item(
   deadline: Tick,
   edit slots: Slots,
 ) {
-  proved require not slots.is_vacant(slot)
+  proved require not slots.is_vacant(slot), @is_in_memory(slot, slots)
   proved require @due(target) is some(end) and slots.epoch <= deadline <= end
   proved require @used(target) + footprint_of(slot, slots) <= @segment_size
   claim slots.changes_one_deadline(old slots, slot, deadline)
@@ -437,6 +449,7 @@ pub inline fn Pool.move_item(
 // Copies a block to the end of a segment, and returns the new block.
 fn Pool.append_copy(edit self, id: SegmentId, slot: SlotId, original: Block) -> Block {
   proved require @due(id) is not none, @can_append(id, footprint(original.size))
+  proved require @reaches(original)
   claim result.size == original.size and @has_appended(old self, id, slot, result)
   claim identical(
     bytes_at(@memory, result.address, result.size),

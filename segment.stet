@@ -51,11 +51,10 @@ pub type Segment {
 
 pub fn Segment.new(band_end: Tick) -> Segment { Segment { band_end } }
 
-// Returns the new item's offset.
-pub inline fn Segment.append(edit self, slot: SlotId, footprint: Size) -> u32 {
+pub inline fn Segment.append(edit self, slot: SlotId, footprint: Size) {
   proved require footprint > 0
-  claim result == old @used and @used == result + footprint and @live == old @live + footprint
-  claim @has_member(slot, result, footprint)
+  claim @used == old @used + footprint and @live == old @live + footprint
+  claim @has_member(slot, old @used, footprint)
   claim every other: SlotId {
     other == slot or @members.get(other) == (old @members).get(other)
   }
@@ -66,7 +65,6 @@ pub inline fn Segment.append(edit self, slot: SlotId, footprint: Size) -> u32 {
   @arrivals.push(slot)
   @used += u32(footprint)
   @live += u32(footprint)
-  offset
 }
 
 pub inline fn Segment.remove(edit self, slot: SlotId, footprint: Size) {

@@ -49,6 +49,10 @@ pub proof fn contents_fill_the_block(pool: Pool, slot: SlotId, slots: Slots) {
   claim if pool.holds(slot, slots) { pool.contents(slot, slots).size == slots.size_at(Int(slot)) }
 }
 
+pub proof fn held_blocks_are_in_memory(pool: Pool, slot: SlotId, slots: Slots) {
+  claim if pool.holds(slot, slots) { pool.is_in_memory(slot, slots) }
+}
+
 pub proof fn front_starts_the_contents(pool: Pool, slot: SlotId, slots: Slots, front: Block) {
   require pool.holds(slot, slots)
   require front.address == slots.address_at(Int(slot)), front.size <= slots.size_at(Int(slot))

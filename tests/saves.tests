@@ -115,6 +115,13 @@ test "an append keeps the item's bytes as it takes the arena past 8 MiB" {
   for i, handle in handles { expect arena.text(handle) == "{i}!" }
 }
 
+test "an item can grow in place into memory that has never been used" {
+  var arena = Arena.new(1)
+  a = arena.item("a")
+  arena.append(a, "b".repeat(65_535), at(0))
+  expect arena.text(a) == "a" + "b".repeat(65_535)
+}
+
 test "a full arena takes a save that's no larger, within the item's band" {
   var arena = Arena.new(1, 8)
   a = arena.item("aaaa")
