@@ -15,6 +15,8 @@ pub type SegmentCount = Int where 1 <= it <= 1 << 31
 const spare_segments = 1
 
 const page = 4096
+const huge_page = 2 << 20
+
 const cache_line = 64
 const prefetch_distance = 8  // A merge fetches each item this many turns before it copies it.
 const prefetch_limit = 4096  // The processor keeps ahead of a longer copy by itself.
@@ -94,7 +96,7 @@ pub fn Pool.bytes(self, block: Block) -> edit [u8] {
 pub fn Pool.acquire(edit self, band_end: Tick) -> SegmentId {
   claim (old self).due(result) is none and @due(result) == band_end
   claim @keeps_other_segments(old self, result)
-  claim @keeps_bytes_outside(old self, result, 0, 0)
+  claim @keeps_used_bytes(old self)
 
   id = @unused.pop() else @add_segment()
   @segments[Int(id)] = Segment.new(band_end)
@@ -102,11 +104,42 @@ pub fn Pool.acquire(edit self, band_end: Tick) -> SegmentId {
 }
 
 fn Pool.add_segment(edit self) -> SegmentId {
+  claim @keeps_used_bytes(old self)
+
   total = @segment_count + spare_segments
   if @segments.size == total { panic("the caller checked that a segment is free") }
 
+  // Growing up to the new segment would touch all the rest of the last one, which may stay unused.
+  gap = @segments.size * @segment_size - @memory.size
+  if gap > huge_page and 2 * @segments.sum(each => Int(each.used) + page) < gap { @skip_gap() }
+
   @segments.push(Segment.new(band_end: 0))
   SegmentId(u32(@segments.size - 1))
+}
+
+// Makes the memory reach the end of the last segment, and touches only the parts that are used. A
+// list that starts as zeros costs nothing until it's touched, so those parts are moved to one.
+fn Pool.skip_gap(edit self) {
+  claim @keeps_used_bytes(old self)
+
+  parts = List.filled_by(@segments.size, index => {
+    start = index * @segment_size
+    @memory[start..start + @segments[index].used].list()
+  })
+
+  // The old list is dropped first, so that the arena's size is never asked for twice over.
+  @memory = []
+  @memory = List.filled((@segment_count + spare_segments) * @segment_size, u8(0))
+  @memory.truncate(@segments.size * @segment_size)
+  for index, bytes in parts {
+    invariant @memory.size == @segments.size * @segment_size
+    invariant every address in 0..min(index * @segment_size, old @memory.size) {
+      if @is_used(address, 1) { @memory[address] == (old @memory)[address] }
+    }
+
+    start = index * @segment_size
+    @memory[start..start + bytes.size].copy_from(bytes)
+  }
 }
 
 // Makes a segment unused. It keeps its arrivals until it's acquired again, since giving back the

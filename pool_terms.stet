@@ -148,6 +148,21 @@ spec fn Pool.keeps_bytes_outside(self, before: Pool, id: SegmentId, start: Int, 
   }
 }
 
+// Since `before`, nothing in the used part of a segment has been written over.
+spec fn Pool.keeps_used_bytes(self, before: Pool) -> Bool {
+  every address: Int {
+    every size: Int {
+      if before.is_block(address, size) and before.is_used(address, size) {
+        identical(bytes_at(@memory, address, size), bytes_at(before.memory, address, size))
+      }
+    }
+  }
+}
+
+spec fn Pool.is_used(self, address: Int, size: Int) -> Bool {
+  offset_at(address, @segment_size) + size <= @used(segment_at(address, @segment_size))
+}
+
 // These bytes are all in one segment, and in the memory.
 spec fn Pool.is_block(self, address: Int, size: Int) -> Bool {
   offset = offset_at(address, @segment_size)

@@ -28,10 +28,17 @@ fn copy_one_item(segment_count: Int, segment_size: Int) {
   check(duplicate, a, "xyz")
 }
 
+fn spread_over_large_segments() {
+  var arena = Arena.new(32, 64 << 20)
+  handles = List.filled_by(32, band => arena.allocate("{band}", now + (1 << band) * 1s, now))
+  for band, handle in handles { check(arena, handle, "{band}") }
+}
+
 fn main() -> u8 {
   make_shards()
   copy_one_item(32_768, 65_536)
   copy_one_item(512, 4 << 20)
+  spread_over_large_segments()
 
   Console.print("the peak was {peak_memory()} bytes")
   if peak_memory() < 32_000_000 { 0 } else { 1 }
