@@ -1,3 +1,5 @@
+import random
+
 fn Slots.issue(edit self, deadline: Tick, now: Tick = 0) -> Handle {
   handle = @add(now) else panic("no test uses every slot")
   @set(handle.slot, deadline, Block { address: 0, size: 0 })
@@ -69,7 +71,48 @@ test "a slot keeps what it was given, on both sides of each limit of the packed 
 test "the sweep finds wide slots too" {
   var slots = Slots.new()
   for turn in 0..1000 { _ = slots.issue((turn + 1) * span_limit, turn * span_limit) }
-  expect slots.entries.size <= 2 * sweep_period
+  expect slots.entries.size <= 2 * sweep_period and slots.wide.size <= 2 * sweep_period
+}
+
+data Item { handle: Handle, deadline: Tick, block: Block, is_wide: Bool }
+
+// Most items are ordinary, and the rest are wide for one of the three reasons.
+fn Slots.set_at_random(edit self, edit rng: random.Rng, handle: Handle) -> Item {
+  reason = rng.below(10)
+  deadline = rng.between(1, 999) + if reason == 0 { span_limit } else { 0 }
+  block = Block {
+    address: rng.below(1000) + if reason == 1 { address_limit } else { 0 },
+    size: u32(rng.below(1000) + if reason == 2 { size_limit } else { 0 }),
+  }
+
+  @set(handle.slot, deadline, block)
+  Item { handle, deadline, block, is_wide: reason < 3 }
+}
+
+test "there are never more WideSlots than there have been wide items at once" (seed: u32) {
+  var rng = random.new(seed), slots = Slots.new(), items = List<Item>(), most_wide = 0
+  for _ in 0..200 {
+    step = rng.below(100)
+    index = rng.below(max(items.size, 1))
+    if step < 50 or items.is_empty() {
+      handle = slots.issue(1)
+      items.push(slots.set_at_random(edit rng, handle))
+    } else if step < 75 {
+      items[index] = slots.set_at_random(edit rng, items[index].handle)
+    } else if step < 99 {
+      slots.free(items.swap_remove(index).handle.slot)
+    } else {
+      slots.clear()
+      items.clear()
+    }
+
+    most_wide = max(most_wide, items.count(item => item.is_wide))
+    expect slots.wide.size <= most_wide
+    for item in items {
+      expect slots.deadline(item.handle.slot) == item.deadline
+      expect slots.block(item.handle.slot) == item.block
+    }
+  }
 }
 
 test "a cleared handle stays dead as its slot sleeps, wakes and is cleared again" {
