@@ -45,7 +45,7 @@ inline fn Arena.save(
   source = @pool.segment_of(block)
   if until <= @pool.segment(source).band_end
       and @pool.can_resize(source, block, kept + bytes.size) {
-    @save_in_place(handle.slot, source, kept, bytes, until)
+    @save_in_place(handle.slot, source, block, kept, bytes, until)
   } else {
     @save_elsewhere(handle.slot, source, kept, bytes, until)
   }
@@ -56,18 +56,20 @@ inline fn Arena.save_in_place(
   edit self,
   slot: SlotId,
   segment: SegmentId,
+  previous: Block,
   kept: Size,
   bytes: [u8],
   deadline: Tick,
 ) {
   proved require @pool.lives_in(segment, slot, @slots, @now), kept <= @slots.size_at(Int(slot))
   proved require @pool.due(segment) is some(end) and @now < deadline <= end
-  proved require @pool.can_resize(segment, @slots.block(slot), kept + bytes.size)
+  proved require previous == @slots.block(slot),
+    @pool.can_resize(segment, previous, kept + bytes.size)
   claim @has_new_version(slot, kept, bytes, deadline, old self)
   claim @band_of(slot) == (old self).band_of(slot)
   claim @pool.free_segments() >= (old @pool).free_segments()
 
-  block = @pool.rewrite(segment, slot, @slots.block(slot), kept, bytes)
+  block = @pool.rewrite(segment, slot, previous, kept, bytes)
   proof pool.rewriting_keeps_other_items(old @pool, @pool, segment, slot, block, @slots)
   @slots.set(slot, deadline, block)
   if @pool.is_sparse(segment) { @tidy(segment) }

@@ -5,6 +5,7 @@
 //
 // Clearing visits no slot either. It makes them all dormant, and new items wake them in order. A
 // dormant slot has no item, whatever it says, but it keeps its generation.
+import hint
 import ./bands { Tick }
 
 pub type SlotId = distinct u32
@@ -34,13 +35,20 @@ pub data Block { address: Size, size: u32 }
 // the time from the table's epoch to the deadline, times 2^16, plus the size. That time is 0 once
 // the slot has been listed as vacant.
 //
-// An item that doesn't fit has a `packed` of -1, and a WideSlot too. That's one of 64 KiB or more,
-// one that's beyond the first 4 GiB of memory, or one that's due over four years after the epoch.
-type Slot { packed: Int where -1 <= it, generation: u32, address: u32 }
+// An item that doesn't fit is *wide*. That's one of 64 KiB or more, one that's beyond the first
+// 4 GiB of memory, or one that's due over four years after the epoch. Its `packed` is -1 minus its
+// address, so that its bytes and its WideSlot can be fetched at the same time.
+type Slot {
+  packed: Int where -1 - (1 << 56) <= it,
+  generation: u32,
+  place: u32,  // The item's address, or the index of its WideSlot.
+}
 
-type WideSlot { deadline: Tick, address_high: u32 where it <= 1 << 24, size: u32 }
+fn Slot.is_wide(self) -> Bool { @packed < 0 }
 
-const wide_mark = -1
+// `owner` is the index of its slot, or none if it's vacant.
+type WideSlot { deadline: Tick, size: u32, owner: ProofOnly<Int?> }
+
 const size_bits = 16
 const size_limit = 1 << size_bits
 const span_limit = 1 << 47
@@ -48,7 +56,8 @@ const address_limit = 1 << 32
 
 pub type Slots {
   entries: List<Slot> = [],
-  wide: List<WideSlot> = [],     // It has the same indexes, and only grows as far as it's needed.
+  wide: List<WideSlot> = [],
+  vacant_wide: List<u32> = [],
   pub readonly epoch: Tick = 0,  // When the first item was added.
   vacant: List<SlotId> = [],
   next_to_sweep: Size = 0,
@@ -60,10 +69,15 @@ pub type Slots {
   claim every id in @vacant { Int(id) < @awake and @entries[Int(id)].packed == 0 }
   claim @vacant.all_distinct(id => id)
 
-  // A slot that's marked as wide has its WideSlot, whose deadline isn't before the epoch.
+  // A wide slot that's awake has a WideSlot of its own, whose deadline isn't before the epoch.
   claim every index, slot in @entries {
-    slot.packed != wide_mark or (index < @wide.size and @epoch <= @wide[index].deadline)
+    if index < @awake and slot.is_wide() {
+      @wide.get(slot.place) is some(wide) and wide.owner == index and @epoch <= wide.deadline
+    }
   }
+
+  claim every place in @vacant_wide { place < @wide.size and @wide[place].owner is none }
+  claim @vacant_wide.all_distinct(place => place)
 
 // Only tests pass a limit, since a table of 2^32 slots takes 64 GiB.
 pub fn Slots.new(limit: SlotCount = max_slots) -> Slots {
@@ -89,21 +103,25 @@ pub inline fn Slots.deadline(self, id: SlotId) -> Int {
   claim result == @deadline_at(Int(id))
 
   slot = @entries[Int(id)]
-  if slot.packed == wide_mark { return @wide[Int(id)].deadline }
+  if slot.is_wide() {
+    // If all the items are wide, the two indexes are the same, so this needn't wait for the slot.
+    @wide.prefetch(Int(id))
+    return @wide[slot.place].deadline
+  }
 
   @epoch + (slot.packed >> size_bits)
 }
 
 pub inline fn Slots.block(self, id: SlotId) -> Block {
+  require not @is_dormant(id)
   claim result.address == @address_at(Int(id)) and result.size == @size_at(Int(id))
 
   slot = @entries[Int(id)]
-  if slot.packed == wide_mark {
-    wide = @wide[Int(id)]
-    return Block { address: Int(wide.address_high) * address_limit + slot.address, size: wide.size }
+  if slot.is_wide() {
+    return Block { address: -1 - slot.packed, size: @wide[slot.place].size }
   }
 
-  Block { address: slot.address, size: u32(slot.packed & (size_limit - 1)) }
+  Block { address: slot.place, size: u32(slot.packed & (size_limit - 1)) }
 }
 
 // Records an item's deadline, and where it is.
@@ -115,26 +133,42 @@ pub inline fn Slots.set(edit self, id: SlotId, deadline: Tick, block: Block) {
 
   span = deadline - @epoch
   if 0 < span < span_limit and block.size < size_limit and block.address < address_limit {
-    edit slot = @entries[Int(id)]
-    slot.packed = span * size_limit + block.size
-    slot.address = u32(block.address)
+    @set_narrow(id, span * size_limit + block.size, u32(block.address))
   } else {
     @set_wide(id, deadline, block)
   }
 }
 
+inline fn Slots.set_narrow(edit self, id: SlotId, packed: Int, address: u32) {
+  proved require not @is_vacant(id), packed >= 0
+
+  edit slot = @entries[Int(id)]
+  before = copy slot
+  slot.packed = packed
+  slot.place = address
+  if before.is_wide() {
+    hint.cold_path()
+    @release_wide(before.place)
+  }
+}
+
+fn Slots.release_wide(edit self, place: u32) {
+  proved require @wide.get(place)?.owner is not none
+  proved require every slot in @entries[..@awake] { not slot.is_wide() or slot.place != place }
+
+  hint.no_inline()
+  @wide[place].owner = proof_only(none)
+  @vacant_wide.push(place)
+}
+
 fn Slots.set_wide(edit self, id: SlotId, deadline: Tick, block: Block) {
   proved require not @is_vacant(id), @epoch <= deadline
 
-  @wide.grow_to(Int(id) + 1, WideSlot { deadline: 0, address_high: 0, size: 0 })
-  @wide[Int(id)] = WideSlot {
-    deadline,
-    address_high: u32(block.address / address_limit),
-    size: block.size,
-  }
-
-  @entries[Int(id)].packed = wide_mark
-  @entries[Int(id)].address = u32(block.address % address_limit)
+  edit slot = @entries[Int(id)]
+  wide = WideSlot { deadline, size: block.size, owner: proof_only(some(Int(id))) }
+  if not slot.is_wide() { slot.place = @vacant_wide.pop() else u32(@wide.size) }
+  if slot.place < @wide.size { @wide[slot.place] = wide } else { @wide.push(wide) }
+  slot.packed = -1 - block.address
 }
 
 // Returns a handle for a new item, which finds nothing until the caller has called `set`. Returns
@@ -174,7 +208,7 @@ pub inline fn Slots.add(edit self, now: Tick) -> Handle? {
   if @entries.size >= @limit { return none }
   index = u32(@entries.size)
   if index == 0 { @epoch = now }
-  @entries.push(Slot { packed: 0, generation: 0, address: 0 })
+  @entries.push(Slot { packed: 0, generation: 0, place: 0 })
   @awake = @entries.size
   Handle { slot: SlotId(index), generation: 0 }
 }
@@ -228,7 +262,7 @@ pub fn Slots.free(edit self, id: SlotId) {
   claim @changes_one_deadline(old self, id, @epoch)
   claim @keeps_other_slots(old self, id)
 
-  @entries[Int(id)].packed = 0
+  @set_narrow(id, packed: 0, address: 0)
   @vacant.push(id)
 }
 
@@ -239,6 +273,8 @@ pub fn Slots.clear(edit self) {
   claim never frees
 
   @vacant.clear()
+  @wide.clear()
+  @vacant_wide.clear()
   @awake = 0
   @next_to_sweep = 0
   @adds_until_sweep = sweep_period
@@ -257,23 +293,23 @@ pub spec fn Slots.address_at(self, index: Int) -> Int {
   opaque
 
   slot = @entries.get(index) else return 0
-  high = if slot.packed == wide_mark { @wide.get(index)?.address_high else 0 } else { 0 }
-  Int(high) * address_limit + slot.address
+  if slot.is_wide() { -1 - slot.packed } else { slot.place }
 }
 
 pub spec fn Slots.size_at(self, index: Int) -> Int {
   opaque
 
   slot = @entries.get(index) else return 0
-  if slot.packed == wide_mark { @wide.get(index)?.size else 0 } else { slot.packed % size_limit }
+  if index >= @awake { return 0 }
+  if slot.is_wide() { @wide.get(slot.place)?.size else 0 } else { slot.packed % size_limit }
 }
 
 pub spec fn Slots.deadline_at(self, index: Int) -> Int {
   slot = @entries.get(index) else return 0
   if index >= @awake {
     @epoch
-  } else if slot.packed == wide_mark {
-    @wide.get(index)?.deadline else 0
+  } else if slot.is_wide() {
+    @wide.get(slot.place)?.deadline else 0
   } else {
     @epoch + slot.packed / size_limit
   }
