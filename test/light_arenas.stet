@@ -38,8 +38,10 @@ fn main() -> u8 {
   make_shards()
   copy_one_item(32_768, 65_536)
   copy_one_item(512, 4 << 20)
-  spread_over_large_segments()
+  copies_peak = peak_memory()
 
-  Console.print("the peak was {peak_memory()} bytes")
-  if peak_memory() < 32_000_000 { 0 } else { 1 }
+  // A development build gives each of the 32 segments a huge page of 2 MiB.
+  spread_over_large_segments()
+  Console.print("the peak was {copies_peak} bytes with copies, and then {peak_memory()}")
+  if copies_peak < 32_000_000 and peak_memory() < 100_000_000 { 0 } else { 1 }
 }
