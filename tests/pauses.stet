@@ -1,0 +1,56 @@
+// Checks that no call pauses as an arena fills, in a program that uses tasks. Such a program's
+// runtime copies a long list to make it longer, if something that came later is in its way.
+import expiring { Arena, Handle }
+import tasks
+
+const now = MonotonicTime.distant_past()
+const batch_size = 1000
+const batch_count = 12_000
+
+table Load | segment_count: Int {
+  snug     | 32_768
+  roomy    | 200_000
+}
+
+fn timed<E>(work: fn() fails E) -> Duration fails E {
+  before = Clock.monotonic()
+  work()
+  Clock.monotonic() - before
+}
+
+// Returns each batch's time. The list of handles grows beside the arena's lists, but isn't timed.
+fn run(load: Load) -> List<Duration> {
+  var arena = Arena.new(load.segment_count), handles = List<Handle>()
+  List.filled_by(batch_count, _ => {
+    handles.reserve(batch_size)
+    timed(() => {
+      for _ in 0..batch_size { handles.push(arena.allocate([u8(1); 100], now + 10m, now)) }
+    })
+  })
+}
+
+// A busy machine pauses too, so this only counts a batch that's slow run after run.
+fn is_steady(load: Load) -> Bool {
+  var best = run(load)
+  for _ in 0..7 {
+    for batch, time in run(load) { best[batch] = min(best[batch], time) }
+    if slow_batches(best).is_empty() { return true }
+  }
+
+  for batch in slow_batches(best) {
+    Console.print("{load.name}: batch {batch} took {best[batch]}")
+  }
+
+  false
+}
+
+// Hundreds of batches wait for a new huge page, and the limit is well above what that takes.
+fn slow_batches(times: [Duration]) -> List<Int> {
+  limit = times.sorted()[times.size - 100] * 10 + 3ms
+  List.filled_by(times.size, batch => batch).filter(batch => times[batch] > limit)
+}
+
+fn main() -> u8 {
+  _ = tasks.map_index(2, i => i)
+  if Load.all.count(load => not is_steady(load)) == 0 { 0 } else { 1 }
+}
