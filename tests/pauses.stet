@@ -1,5 +1,6 @@
-// Checks that no call pauses as an arena fills, in a program that uses tasks. Such a program's
-// runtime copies a long list to make it longer, if something that came later is in its way.
+// Checks that no call pauses as an arena fills and empties, in a program that uses tasks. Such a
+// program's runtime copies a long list to make it longer, if something that came later is in its
+// way.
 import expiring { Arena, Handle }
 import tasks
 
@@ -7,9 +8,11 @@ const now = MonotonicTime.distant_past()
 const batch_size = 1000
 const batch_count = 12_000
 
-table Load | segment_count: Int {
-  snug     | 32_768
-  roomy    | 200_000
+table Load       | segment_count: Int | segment_size: Int | lifetime: Duration {
+  snug           | 32_768             | 65_536            | 10m
+  roomy          | 200_000            | 65_536            | 10m
+  long_lived     | 32_768             | 65_536            | 876_000h
+  small_segments | 3_000_000          | 512               | 10m
 }
 
 fn timed<E>(work: fn() fails E) -> Duration fails E {
@@ -20,13 +23,23 @@ fn timed<E>(work: fn() fails E) -> Duration fails E {
 
 // Returns each batch's time. The list of handles grows beside the arena's lists, but isn't timed.
 fn run(load: Load) -> List<Duration> {
-  var arena = Arena.new(load.segment_count), handles = List<Handle>()
-  List.filled_by(batch_count, _ => {
+  var arena = Arena.new(load.segment_count, load.segment_size)
+  var handles = List<Handle>(), times = List<Duration>()
+  deadline = now + load.lifetime
+  for _ in 0..batch_count {
     handles.reserve(batch_size)
-    timed(() => {
-      for _ in 0..batch_size { handles.push(arena.allocate([u8(1); 100], now + 10m, now)) }
-    })
-  })
+    times.push(timed(() => {
+      for _ in 0..batch_size { handles.push(arena.allocate([u8(1); 100], deadline, now)) }
+    }))
+  }
+
+  for batch in handles.chunks(batch_size) {
+    times.push(timed(() => {
+      for handle in batch { arena.free(handle, now) }
+    }))
+  }
+
+  times
 }
 
 // A busy machine pauses too, so this only counts a batch that's slow run after run.
