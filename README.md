@@ -64,6 +64,10 @@ The second number is the most bands that can be in use at once. Each may have on
 - **Clearing.** A clear reclaims each segment as expiry does, and visits no item or slot. It marks the whole table of slots as dormant, and new items wake them one at a time, so an old handle never reads a new item.
 - **Memory.** Outside its capacity, an arena uses one spare segment, and about 25 to 30 bytes for each item at its peak. An item that has gone or moved still takes 4 to 8 bytes until its segment is compacted or reused, which can come to several times the capacity if items are only a byte or two. Memory is only touched as segments are first used.
 - **Copies.** A copy answers as the original would, to the same handles, and changing one never changes the other. It costs time and memory only for the segments that have ever been used, and their items.
+- **Pauses.** No call pauses as an arena fills, with or without tasks, except in these cases. The times are as measured, and were up to 15 times as long on a virtual machine's first use of its memory.
+  - The call that first uses a segment may fill the rest of the one before it with zeros. That takes about 0.2 ms for a segment of 4 MiB, and 3 ms for one of 64 MiB.
+  - Once an arena has 32,768 items, it reserves address space for one item in every 64 bytes of its capacity. If it ever holds more, in a program that uses tasks, its table of slots may be copied whenever it grows, which is at most once for each eighth that it gains. That takes 1 to 4 ms for each million items.
+  - A copy has no spare room, so it may be copied once more as it first grows.
 
 bench/main.stet times 5 million items of 100 bytes. These are typical results, with handles used in random order:
 

@@ -16,6 +16,7 @@ import ./pool { Pool, footprint }
 import ./schedule { Schedule }
 import ./segment { counts_its_member }
 import ./slots { Block, SegmentId, SlotId, Slots }
+import ./growth
 
 // Refers to an item wherever it moves, and finds nothing once the item has expired or been freed.
 // It takes eight bytes. Use it only with the arena that it came from.
@@ -132,7 +133,7 @@ pub fn Arena.new(segment_count: SegmentCount, segment_size: SegmentSize = 65_536
 
   Arena {
     pool: Pool.new(segment_count, segment_size),
-    slots: Slots.new(),
+    slots: Slots.new(likely_size: growth.likely_size(segment_count * segment_size)),
     schedule: Schedule.new(),
   }
 }

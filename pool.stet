@@ -3,6 +3,7 @@ part pool_terms, proofs/pool
 
 import hint
 import ./bands { Tick }
+import ./growth
 import ./segment { Member, Segment, total_footprint }
 import ./slots { Block, SegmentId, SlotId, Slots }
 
@@ -113,7 +114,8 @@ fn Pool.add_segment(edit self) -> SegmentId {
   gap = @segments.size * @segment_size - @memory.size
   if gap > huge_page and 2 * @segments.sum(each => Int(each.used) + page) < gap { @skip_gap() }
 
-  @segments.push(Segment.new(band_end: 0))
+  likely_count = min(total, growth.likely_size(total * @segment_size))
+  growth.push(edit @segments, Segment.new(band_end: 0), likely_count)
   SegmentId(u32(@segments.size - 1))
 }
 

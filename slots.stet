@@ -7,6 +7,7 @@
 // dormant slot has no item, whatever it says, but it keeps its generation.
 import hint
 import ./bands { Tick }
+import ./growth
 
 pub type SlotId = distinct u32
 pub type SegmentId = distinct u32
@@ -63,6 +64,7 @@ pub type Slots {
   next_to_sweep: Size = 0,
   adds_until_sweep: Int = sweep_period,
   limit: SlotCount = max_slots,
+  likely_size: Int = 0,
   awake: Size = 0,  // The slots from this index on are dormant.
 } where awake <= entries.size
   // A slot on the vacant list holds no item, and is listed only once.
@@ -80,10 +82,10 @@ pub type Slots {
   claim @vacant_wide.all_distinct(place => place)
 
 // Only tests pass a limit, since a table of 2^32 slots takes 64 GiB.
-pub fn Slots.new(limit: SlotCount = max_slots) -> Slots {
+pub fn Slots.new(limit: SlotCount = max_slots, likely_size: Int = 0) -> Slots {
   claim result.epoch == 0 and every id: SlotId { result.deadline_at(Int(id)) == 0 }
 
-  Slots { limit }
+  Slots { limit, likely_size }
 }
 
 pub inline fn Slots.is_live(self, handle: Handle, now: Tick) -> Bool {
@@ -158,7 +160,7 @@ fn Slots.release_wide(edit self, place: u32) {
 
   hint.no_inline()
   @wide[place].owner = proof_only(none)
-  @vacant_wide.push(place)
+  growth.push(edit @vacant_wide, place, @likely_size)
 }
 
 fn Slots.set_wide(edit self, id: SlotId, deadline: Tick, block: Block) {
@@ -167,7 +169,12 @@ fn Slots.set_wide(edit self, id: SlotId, deadline: Tick, block: Block) {
   edit slot = @entries[Int(id)]
   wide = WideSlot { deadline, size: block.size, owner: proof_only(some(Int(id))) }
   if not slot.is_wide() { slot.place = @vacant_wide.pop() else u32(@wide.size) }
-  if slot.place < @wide.size { @wide[slot.place] = wide } else { @wide.push(wide) }
+  if slot.place < @wide.size {
+    @wide[slot.place] = wide
+  } else {
+    growth.push(edit @wide, wide, @likely_size)
+  }
+
   slot.packed = -1 - block.address
 }
 
@@ -208,7 +215,7 @@ pub inline fn Slots.add(edit self, now: Tick) -> Handle? {
   if @entries.size >= @limit { return none }
   index = u32(@entries.size)
   if index == 0 { @epoch = now }
-  @entries.push(Slot { packed: 0, generation: 0, place: 0 })
+  growth.push(edit @entries, Slot { packed: 0, generation: 0, place: 0 }, @likely_size)
   @awake = @entries.size
   Handle { slot: SlotId(index), generation: 0 }
 }
@@ -263,7 +270,7 @@ pub fn Slots.free(edit self, id: SlotId) {
   claim @keeps_other_slots(old self, id)
 
   @set_narrow(id, packed: 0, address: 0)
-  @vacant.push(id)
+  growth.push(edit @vacant, id, @likely_size)
 }
 
 // Frees every item, without visiting its slot.
