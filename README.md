@@ -60,7 +60,7 @@ The second number is the most bands that can be in use at once. Each may have on
 - **Bands.** A deadline is rounded up to the end of a time band, by at most an eighth of the item's lifetime. The item becomes unreadable at its own deadline, and its segment is reclaimed when the band ends.
 - **Merging.** Each band has one open segment, which takes new items. When frees, extensions or saves leave another less than half full, it merges with the open one if their items fit, and otherwise becomes the open one. So every other segment is at least half full. A segment whose items have all been freed comes back at once, but one with an expired item may wait for its band's end.
 - **Saves.** An item stays in its band unless its deadline passes the band's end, and then it goes where an extension would put it. Within its band, it's written in place if it's no larger, or is last in its segment and has room. Otherwise it goes where a new item would. The bytes that it gives up count as freed. With no segment free, a save still succeeds if the item stays in its band and fits beside its neighbors, if it's alone in its segment, or if the open segment of the band where it will be has room. An expired neighbor may count against the first two, and growing among neighbors in a full arena copies them all.
-- **Handles.** A handle names a slot of 16 bytes, which holds the item's deadline and address, so a read visits one slot and then the bytes. Each allocation sweeps a few slots, to find expired ones for reuse. An item takes 16 to 20 bytes more, however many others there are, and one more visit, if it's 64 KiB or larger, lies beyond the arena's first 4 GiB, or is due over four years after the arena's first allocation.
+- **Handles.** A handle names a slot of 16 bytes, which holds the item's deadline and address, so a read visits one slot and then the bytes. Each allocation sweeps a few slots, to find expired ones for reuse. An item takes 16 bytes more, however many others there are, and one more visit, if it's 64 KiB or larger, lies beyond the arena's first 4 GiB, or is due over four years after the arena's first allocation.
 - **Clearing.** A clear reclaims each segment as expiry does, and visits no item or slot. It marks the whole table of slots as dormant, and new items wake them one at a time, so an old handle never reads a new item.
 - **Memory.** Outside its capacity, an arena uses one spare segment, and about 25 to 30 bytes for each item at its peak. An item that has gone or moved still takes 4 to 8 bytes until its segment is compacted or reused, which can come to several times the capacity if items are only a byte or two. Memory is only touched as segments are first used.
 - **Copies.** A copy answers as the original would, to the same handles, and changing one never changes the other. It costs time and memory only for the segments that have ever been used, and their items.

@@ -47,8 +47,12 @@ type Slot {
 
 fn Slot.is_wide(self) -> Bool { @packed < 0 }
 
-// `owner` is the index of its slot, or none if it's vacant.
-type WideSlot { deadline: Tick, size: u32, owner: ProofOnly<Int?> }
+type WideSlot {
+  deadline: Tick,
+  size: u32,
+  previous: u32 = 0,       // If it's vacant, the index of the one that became vacant before it.
+  owner: ProofOnly<Int?>,  // The index of its slot, or none if it's vacant.
+}
 
 const size_bits = 16
 const size_limit = 1 << size_bits
@@ -58,7 +62,9 @@ const address_limit = 1 << 32
 pub type Slots {
   entries: List<Slot> = [],
   wide: List<WideSlot> = [],
-  vacant_wide: List<u32> = [],
+  last_vacant_wide: u32 = 0,
+  vacant_wide_count: Size = 0,
+  vacant_wide: ProofOnly<[u32]> = proof_only([]),
   pub readonly epoch: Tick = 0,  // When the first item was added.
   vacant: List<SlotId> = [],
   next_to_sweep: Size = 0,
@@ -78,6 +84,12 @@ pub type Slots {
     }
   }
 
+  // The vacant WideSlots are chained from the last to the first, and each is in the chain once.
+  claim @vacant_wide.size == @vacant_wide_count
+  claim if @vacant_wide.last() is some(place) { place == @last_vacant_wide }
+  claim every i in 1..@vacant_wide.size {
+    @wide.get(@vacant_wide[i])?.previous == @vacant_wide[i - 1]
+  }
   claim every place in @vacant_wide { place < @wide.size and @wide[place].owner is none }
   claim @vacant_wide.all_distinct(place => place)
 
@@ -150,17 +162,12 @@ inline fn Slots.set_narrow(edit self, id: SlotId, packed: Int, address: u32) {
   slot.place = address
   if before.is_wide() {
     hint.cold_path()
-    @release_wide(before.place)
+    @wide[before.place].owner = proof_only(none)
+    @wide[before.place].previous = @last_vacant_wide
+    @last_vacant_wide = before.place
+    @vacant_wide_count += 1
+    @vacant_wide = proof_only(@vacant_wide + [before.place])
   }
-}
-
-fn Slots.release_wide(edit self, place: u32) {
-  proved require @wide.get(place)?.owner is not none
-  proved require every slot in @entries[..@awake] { not slot.is_wide() or slot.place != place }
-
-  hint.no_inline()
-  @wide[place].owner = proof_only(none)
-  growth.push(edit @vacant_wide, place, @likely_size)
 }
 
 fn Slots.set_wide(edit self, id: SlotId, deadline: Tick, block: Block) {
@@ -168,10 +175,16 @@ fn Slots.set_wide(edit self, id: SlotId, deadline: Tick, block: Block) {
 
   edit slot = @entries[Int(id)]
   wide = WideSlot { deadline, size: block.size, owner: proof_only(some(Int(id))) }
-  if not slot.is_wide() { slot.place = @vacant_wide.pop() else u32(@wide.size) }
-  if slot.place < @wide.size {
+  if slot.is_wide() {
+    @wide[slot.place] = wide
+  } else if @vacant_wide_count > 0 {
+    slot.place = @last_vacant_wide
+    @last_vacant_wide = @wide[slot.place].previous
+    @vacant_wide_count -= 1
+    @vacant_wide = proof_only(@vacant_wide[..@vacant_wide_count])
     @wide[slot.place] = wide
   } else {
+    slot.place = u32(@wide.size)
     growth.push(edit @wide, wide, @likely_size)
   }
 
@@ -281,7 +294,8 @@ pub fn Slots.clear(edit self) {
 
   @vacant.clear()
   @wide.clear()
-  @vacant_wide.clear()
+  @vacant_wide_count = 0
+  @vacant_wide = proof_only([])
   @awake = 0
   @next_to_sweep = 0
   @adds_until_sweep = sweep_period
