@@ -12,11 +12,11 @@ pub module
 part placement, saves, expiring_terms, proofs/expiring
 
 import ./bands { Tick, band_end, to_tick, to_time }
+import ./growth
 import ./pool { Pool, footprint }
 import ./schedule { Schedule }
 import ./segment { counts_its_member }
 import ./slots { Block, SegmentId, SlotId, Slots }
-import ./growth
 
 // Refers to an item wherever it moves, and finds nothing once the item has expired or been freed.
 // It takes eight bytes. Use it only with the arena that it came from.

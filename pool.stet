@@ -1,7 +1,7 @@
 // The memory itself: one allocation, divided into equal segments that are filled from the front.
+// Its whole capacity is reserved, but the list only reaches as far as items have been stored.
 part pool_terms, proofs/pool
 
-import hint
 import ./bands { Tick }
 import ./growth
 import ./segment { Member, Segment, total_footprint }
@@ -25,7 +25,7 @@ const prefetch_limit = 4096  // The processor keeps ahead of a longer copy by it
 pub type Pool {
   pub readonly segment_size: SegmentSize,
   pub readonly segment_count: SegmentCount,
-  memory: List<u8>,                           // It only reaches as far as items have been stored.
+  memory: List<u8>,
   pub readonly segments: List<Segment> = [],  // Those that have ever been used.
   unused: List<SegmentId> = [],
 }
@@ -253,8 +253,6 @@ inline fn Pool.reach(edit self, end: Size) {
 fn Pool.grow_memory(edit self, end: Size) {
   proved require @memory.size < end <= @segments.size * @segment_size
   claim end <= @memory.size
-
-  hint.no_inline()
 
   // A copy of the pool starts with no spare capacity.
   @memory.reserve_exact((@segment_count + spare_segments) * @segment_size - @memory.size)

@@ -5,7 +5,6 @@
 //
 // Clearing visits no slot either. It makes them all dormant, and new items wake them in order. A
 // dormant slot has no item, whatever it says, but it keeps its generation.
-import hint
 import ./bands { Tick }
 import ./growth
 
@@ -70,8 +69,8 @@ pub type Slots {
   next_to_sweep: Size = 0,
   adds_until_sweep: Int = sweep_period,
   limit: SlotCount = max_slots,
-  likely_size: Int = 0,
-  awake: Size = 0,  // The slots from this index on are dormant.
+  likely_size: Int = 0,  // The room that each list reserves once it's long.
+  awake: Size = 0,       // The slots from this index on are dormant.
 } where awake <= entries.size
   // A slot on the vacant list holds no item, and is listed only once.
   claim every id in @vacant { Int(id) < @awake and @entries[Int(id)].packed == 0 }
@@ -153,6 +152,7 @@ pub inline fn Slots.set(edit self, id: SlotId, deadline: Tick, block: Block) {
   }
 }
 
+// If the slot was wide, its WideSlot becomes vacant.
 inline fn Slots.set_narrow(edit self, id: SlotId, packed: Int, address: u32) {
   proved require not @is_vacant(id), packed >= 0
 
@@ -161,7 +161,6 @@ inline fn Slots.set_narrow(edit self, id: SlotId, packed: Int, address: u32) {
   slot.packed = packed
   slot.place = address
   if before.is_wide() {
-    hint.cold_path()
     @wide[before.place].owner = proof_only(none)
     @wide[before.place].previous = @last_vacant_wide
     @last_vacant_wide = before.place
@@ -277,7 +276,7 @@ fn Slots.sweep(edit self, now: Tick) {
 }
 
 // Makes an item unreadable, and lets its slot be reused.
-pub fn Slots.free(edit self, id: SlotId) {
+pub inline fn Slots.free(edit self, id: SlotId) {
   proved require @epoch < @deadline_at(Int(id))
   claim @changes_one_deadline(old self, id, @epoch)
   claim @keeps_other_slots(old self, id)
