@@ -111,8 +111,9 @@ fn Pool.add_segment(edit self) -> SegmentId {
   if @segments.size == total { panic("the caller checked that a segment is free") }
 
   // Growing up to the new segment would touch all the rest of the last one, which may stay unused.
+  // Skipping that moves every byte that's in use, which takes far longer than zeroing one.
   gap = @segments.size * @segment_size - @memory.size
-  if gap > huge_page and 2 * @segments.sum(each => Int(each.used) + page) < gap { @skip_gap() }
+  if gap > huge_page and 16 * @segments.sum(each => Int(each.used) + page) < gap { @skip_gap() }
 
   likely_count = min(total, growth.likely_size(total * @segment_size))
   growth.push(edit @segments, Segment.new(band_end: 0), likely_count)

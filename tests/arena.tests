@@ -162,7 +162,7 @@ test "items keep their bytes as a large arena fills up" {
 
 test "items keep their bytes as a large segment is added, however full the others are" {
   var arena = Arena.new(4, 3 << 20)
-  sizes = [each(0, 5000, 400_000, 900_000), each(1, 400_000), 5000, 1]
+  sizes = [each(0, 5000, 100_000, 400_000, 900_000), each(1, 400_000), 5000, 1]
   contents = sizes.map(size => List.filled_by(size, i => u8.wrap(size + i + i / 256)))
   handles = List.filled_by(4, i => arena.allocate(contents[i], at(1000 << i), at(0)))
   for i, handle in handles { expect arena.get(handle, at(0))?.list() == contents[i] }
