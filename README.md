@@ -62,7 +62,7 @@ The second number is the most bands that can be in use at once. Each may have on
 - **Saves.** An item stays in its band unless its deadline passes the band's end, and then it goes where an extension would put it. Within its band, it's written in place if it's no larger, or is last in its segment and has room. Otherwise it goes where a new item would. The bytes that it gives up count as freed. With no segment free, a save still succeeds if the item stays in its band and fits beside its neighbors, if it's alone in its segment, or if the open segment of the band where it will be has room. An expired neighbor may count against the first two, and growing among neighbors in a full arena copies them all.
 - **Handles.** A handle names a slot of 16 bytes, which holds the item's deadline and address, so a read visits one slot and then the bytes. Each allocation sweeps a few slots, to find expired ones for reuse. An item takes 16 bytes more, however many others there are, and one more visit, if it's 64 KiB or larger, lies beyond the arena's first 4 GiB, or is due over four years after the arena's first allocation.
 - **Clearing.** A clear reclaims each segment as expiry does, and visits no item or slot. It marks the whole table of slots as dormant, and new items wake them one at a time, so an old handle never reads a new item.
-- **Memory.** Outside its capacity, an arena uses one spare segment, and about 25 to 30 bytes for each item at its peak. An item that has gone or moved still takes 4 to 8 bytes until its segment is compacted or reused, which can come to several times the capacity if items are only a byte or two. Memory is only touched as segments are first used.
+- **Memory.** Outside its capacity, an arena uses 33 KB, one spare segment, about 60 bytes for each segment that it has used, and about 25 to 30 bytes for each item at its peak. An item that has gone or moved still takes 4 to 8 bytes until its segment is compacted or reused, which can come to several times the capacity if items are only a byte or two. Memory is only touched as segments are first used.
 - **Copies.** A copy answers as the original would, to the same handles, and changing one never changes the other. It costs time and memory only for the segments that have ever been used, and their items.
 - **Pauses.** No call pauses as an arena fills, with or without tasks, except in these cases. The times are as measured, and were up to 15 times as long on a virtual machine's first use of its memory.
   - The call that first uses a segment may fill the rest of the one before it with zeros. That takes about 0.2 ms for a segment of 4 MiB, and 3 ms for one of 64 MiB.
@@ -121,6 +121,7 @@ These hold for every sequence of calls, as long as the calls return. `get` and `
 - If you only call `expire`, `free_bytes` is exactly what the forecast gave for that time.
 - `available_at` gives the first time, from `now` on, at which the forecast has the bytes that you ask for. Asking for none counts as asking for one.
 - An arena has the capacity that you asked for, and no call changes it. `free_bytes` is that capacity less the segments in use, and is all of it once everything has expired. It's never negative.
+- The memory that holds the items, which is what a copy takes of the capacity, is never larger than the segments that have been used.
 
 **Refusals**
 - `allocate` and `extend` fail only for the reason that they give, and with `:full` only if no segment was free. That they ever succeed with no segment free is only tested.
@@ -135,7 +136,11 @@ A band is never read from, or put in, a cell of the timer wheel that another ban
 
 ## What's only tested
 - Every answer, down to the forecast and which calls fail with `:full`, is that of a slow and plain arena (tests/plain.tests). So is each segment's exact count of live bytes, after every step. The plain arena starts afresh at a clear, so this also tests that new items then get a new arena's room, bands and forecast.
-- The rule for sizing is enough (tests/sizing.tests). It rests on the count of bands, and on only a band's open segment ever being less than half full, and both are tested too. The claims say when segments may merge, and not that they ever do.
+- The rule for sizing is enough (rule 13, tests/sizing.tests). It rests on the count of bands, and on only a band's open segment ever being less than half full, and both are tested too. The claims say when segments may merge, and not that they ever do.
+- Each call that takes both times takes the deadline first, and a `replace` or an `append` that's given two times doesn't compile (rule 12, test/order_of_times.sh).
+- Copies get the plain arena's answers, and changing one changes no other (rule 14). Copies of large arenas with little in them take little memory (test/light_arenas.stet).
+- Only a large, distant or long-lived item takes the extra 16 bytes, even after 5 million others (test/wide_items.stet).
+- In a program that uses tasks, no call pauses as 12 million items of 100 bytes are allocated and freed (test/pauses.sh).
 - Expired slots are reused, so the table stays within about 4/3 of the most items that were alive at once.
 - An allocation that fails with `:out_of_handles` takes no space, and a clear gives back every slot at once. The tests lower the limit from 2^32 slots to two.
 - Expiry and clearing each take about as long for a segment of 10,000 items as for a segment of one, which are rules 5 and 11 (test/reclaim_cost.stet).
