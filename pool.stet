@@ -336,8 +336,6 @@ fn Pool.move_survivors(
       if (old slots).has_item(other, now) { @keeps_item(other, slots, old self, old slots) }
     }
 
-    invariant old @memory.size <= @memory.size
-
     // Compacting in place never catches up with an item that has yet to move.
     invariant if source == target {
       every k in i..survivors.size { @used(source) <= @offset(survivors[k], old slots) }

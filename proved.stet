@@ -9,7 +9,7 @@ pub fn get_agrees_with_has(arena: Arena, handle: Handle, now: MonotonicTime) -> 
   claim never panics
   claim result == arena.has(handle, now)
 
-  proof items_are_in_memory(arena, handle)
+  proof items_are_in_memory(arena, handle)  // So taking its bytes can't panic.
   arena.get(handle, now) is not none
 }
 
@@ -70,7 +70,7 @@ pub fn expire_everything(edit arena: Arena, segment_count: Int, segment_size: In
   claim arena.free_bytes() == segment_count * segment_size
 
   arena.expire(MonotonicTime.distant_future())
-  prove arena.segments_in_use() == 0
+  prove arena.segments_in_use() == 0  // Every band has ended.
   proof free_bytes_are_the_rest(arena, segment_count, segment_size)
 }
 

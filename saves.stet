@@ -114,7 +114,6 @@ fn Arena.save_elsewhere(
   }
 
   proof pool.contents_fill_the_block(old @pool, slot, old @slots)
-  proof pool.contents_fill_the_block(@pool, slot, @slots)
   left = @store_again(target, slot, kept, bytes, deadline)
   if @pool.is_sparse(left) { @tidy(left) }
 }
