@@ -65,7 +65,7 @@ The second number is the most bands that can be in use at once. Each may have on
 - **Memory.** Outside its capacity, an arena uses 33 KB, one spare segment, about 60 bytes for each segment that it has used, and about 25 to 30 bytes for each item at its peak. An item that has gone or moved still takes 4 to 8 bytes until its segment is compacted or reused, which can come to several times the capacity if items are only a byte or two. Memory is only touched as segments are first used.
 - **Copies.** A copy answers as the original would, to the same handles, and changing one never changes the other. It costs time and memory only for the segments that have ever been used, and their items.
 - **Pauses.** No call pauses as an arena fills, with or without tasks, except in these cases. The times are as measured, and were up to 15 times as long on a virtual machine's first use of its memory.
-  - The call that first uses a segment may fill the rest of the one before it with zeros. That takes about 0.2 ms for a segment of 4 MiB, and 3 ms for one of 64 MiB.
+  - The call that first uses a segment may fill the rest of the one before it with zeros. That's negligible at the default size, but takes up to 1 ms for a segment of 4 MiB, and 3 to 16 ms for one of 64 MiB.
   - Once an arena has 32,768 items, it reserves address space for one item in every 64 bytes of its capacity. If it ever holds more, in a program that uses tasks, its table of slots may be copied whenever it grows, which is at most once for each eighth that it gains. That takes 1 to 4 ms for each million items.
   - A copy has no spare room, so it may be copied once more as it first grows.
 
