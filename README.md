@@ -100,13 +100,13 @@ These hold for every sequence of calls, as long as the calls return. `get` and `
 - An item is gone for good once it's freed or cleared, or a call that edits the arena is given a `now` at or after its deadline. No call brings it back, even with an earlier `now`.
 - Until then, `get` finds it exactly when the `now` that you pass is before its deadline.
 
-**Saves (rules 8 and 9)**
+**Saves (rules 1, 2 and 8)**
 - After a save, the handle reads exactly the new bytes until the deadline that was asked for, or until its old one if none was. The item's band is the same if that deadline is within it, and otherwise is the band for that deadline.
 - A refused save leaves the whole arena just as `expire` would have.
 - A save issues no handle, changes no other item's bytes, deadline or band, and brings back no item that has gone.
 - A segment's list of items never has more entries than the segment has bytes, however often they're saved. That the arena's memory as a whole doesn't grow is only tested.
 
-**Clearing (rule 10)**
+**Clearing (rule 9)**
 - Right after a clear, no handle reads anything at any time, the whole capacity is free, and the forecast is empty. The arena's capacity, segment size and time are as they were.
 - The next allocation isn't refused with `:full`.
 
@@ -136,13 +136,13 @@ A band is never read from, or put in, a cell of the timer wheel that another ban
 
 ## What's only tested
 - Every answer, down to the forecast and which calls fail with `:full`, is that of a slow and plain arena (tests/plain.tests). So is each segment's exact count of live bytes, after every step. The plain arena starts afresh at a clear, so this also tests that new items then get a new arena's room, bands and forecast.
-- The rule for sizing is enough (rule 13, tests/sizing.tests). It rests on the count of bands, and on only a band's open segment ever being less than half full, and both are tested too. The claims say when segments may merge, and not that they ever do.
-- Each call that takes both times takes the deadline first, and a `replace` or an `append` that's given two times doesn't compile (rule 12, test/order_of_times.sh).
-- Copies get the plain arena's answers, and changing one changes no other (rule 14). Copies of large arenas with little in them take little memory (test/light_arenas.stet).
+- The rule for sizing is enough (rule 11, tests/sizing.tests). It rests on the count of bands, and on only a band's open segment ever being less than half full, and both are tested too. The claims say when segments may merge, and not that they ever do.
+- Each call that takes both times takes the deadline first, and a `replace` or an `append` that's given two times doesn't compile (rule 10, test/order_of_times.sh).
+- Copies get the plain arena's answers, and changing one changes no other (rule 12). Copies of large arenas with little in them take little memory (test/light_arenas.stet).
 - Only a large, distant or long-lived item takes the extra 16 bytes, even after 5 million others (test/wide_items.stet).
 - In a program that uses tasks, no call pauses as 12 million items of 100 bytes are allocated and freed (test/pauses.sh).
 - Expired slots are reused, so the table stays within about 4/3 of the most items that were alive at once.
 - An allocation that fails with `:out_of_handles` takes no space, and a clear gives back every slot at once. The tests lower the limit from 2^32 slots to two.
-- Expiry and clearing each take about as long for a segment of 10,000 items as for a segment of one, which are rules 5 and 11 (test/reclaim_cost.stet).
+- Expiry and clearing each take about as long for a segment of 10,000 items as for a segment of one, which is rule 5 (test/reclaim_cost.stet).
 - The built package passes two million items through an arena (test/churn.stet), saves two items a million times without using more memory (test/endless_saves.stet), fills and clears an arena a hundred thousand times without using more (test/endless_clears.stet), and stores, compacts, merges, extends and saves items on both sides of the 4 GiB line (test/beyond_4_gib.stet).
 - A program in another project can add the package, make every call and be released (test/importer.sh).
