@@ -1,6 +1,7 @@
 // Runs an arena beside a plain list of items, and checks the rules after every step. The tests of
 // single calls are in tests/arena.tests.
 import random
+import ./tests/helpers { at }
 import ./tests/plain { PlainArena }
 
 // A lifetime is in microseconds from now, and a pick counts back from the newest item.
@@ -31,8 +32,6 @@ fn Trial.new(segment_count: SegmentCount, segment_size: SegmentSize, now: Int) -
   plain = PlainArena.new(segment_count, segment_size)
   Trial { arena, plain, segment_count, segment_size, now }
 }
-
-fn at(micros: Int) -> MonotonicTime { MonotonicTime.distant_past() + micros * 1us }
 
 fn Trial.run(edit self, step: Step) {
   match step {

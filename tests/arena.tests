@@ -1,17 +1,14 @@
+// Tests of single calls, other than the saves and `clear`.
 import expiring { Arena, Handle, Release }
-
-// Seen from time 0, the deadlines from 961 to 1024 share a band, and so do 1921 to 2048.
-fn at(micros: Int) -> MonotonicTime { MonotonicTime.distant_past() + micros * 1us }
-
-fn Arena.text(self, handle: Handle, now: Int) -> Text? { (try @get(handle, at(now))).utf8_lossy() }
+import ./helpers { at, text_of }
 
 test "an item is readable until its own deadline, although its segment lasts longer" {
   var arena = Arena.new(1, 16)
   early = arena.allocate("early", at(1000), at(0))
   late = arena.allocate("late", at(1020), at(0))
-  expect arena.text(early, 999) == "early" and arena.deadline(early, at(999)) == at(1000)
-  expect arena.text(early, 1000) is none and arena.deadline(early, at(1000)) is none
-  expect arena.text(late, 1000) == "late"
+  expect text_of(arena, early, 999) == "early" and arena.deadline(early, at(999)) == at(1000)
+  expect text_of(arena, early, 1000) is none and arena.deadline(early, at(1000)) is none
+  expect text_of(arena, late, 1000) == "late"
 }
 
 test "a band's segments are reclaimed together when it ends" {
@@ -27,8 +24,8 @@ test "an expired handle can't read the item that takes its place, even with an o
   var arena = Arena.new(1, 4)
   first = arena.allocate("mine", at(1000), at(0))
   second = arena.allocate("ours", at(2000), at(1024))
-  expect arena.text(second, 1024) == "ours"
-  expect arena.text(first, each(0, 1024)) is none
+  expect text_of(arena, second, 1024) == "ours"
+  expect text_of(arena, first, each(0, 1024)) is none
 }
 
 test "an allocation says why it's refused" {
@@ -45,7 +42,7 @@ test "an allocation says why it's refused" {
 test "an empty item can be read, and takes one byte" {
   var arena = Arena.new(1, 1)
   empty = arena.allocate("", MonotonicTime.distant_future(), at(0))
-  expect arena.text(empty, 0) == ""
+  expect text_of(arena, empty, 0) == ""
   expect arena.allocate("", MonotonicTime.distant_future(), at(0)) fails :full
 }
 
@@ -54,7 +51,7 @@ test "an item can be changed in place" {
   first = arena.allocate("abc", at(1000), at(0))
   second = arena.allocate("def", at(1000), at(0))
   if edit arena.get(first, at(0)) is some(bytes) { bytes.fill('x') }
-  expect arena.text(first, 0) == "xxx" and arena.text(second, 0) == "def"
+  expect text_of(arena, first, 0) == "xxx" and text_of(arena, second, 0) == "def"
 }
 
 test "a segment comes back as soon as its last item is freed, and no sooner" {
@@ -62,7 +59,7 @@ test "a segment comes back as soon as its last item is freed, and no sooner" {
   first = arena.allocate("abc", at(1000), at(0))
   second = arena.allocate("def", at(1000), at(0))
   expect arena.free(first, at(1))
-  expect arena.text(first, 1) is none and arena.text(second, 1) == "def"
+  expect text_of(arena, first, 1) is none and text_of(arena, second, 1) == "def"
   expect arena.free_bytes() == 0
 
   expect arena.free(second, at(2))
@@ -75,7 +72,7 @@ test "freeing an item that's gone doesn't touch its successor" {
   arena.free(first, at(0))
   second = arena.allocate("def", at(1000), at(0))
   expect not arena.free(first, at(0))
-  expect arena.text(second, 0) == "def"
+  expect text_of(arena, second, 0) == "def"
   expect not arena.free(second, at(1000))
 }
 
@@ -89,7 +86,7 @@ fn Arena.free_all(edit self, handles: [Handle], now: Int = 0) {
 }
 
 fn Arena.survivors(self, handles: [Handle], now: Int = 0) -> Text {
-  handles.filter_map(handle => @text(handle, now)).join("")
+  handles.filter_map(handle => text_of(self, handle, now)).join("")
 }
 
 test "two sparse segments merge, even in a full arena, and handles follow" {
@@ -156,7 +153,7 @@ test "items keep their bytes as a large arena fills up" {
   (segment_count, segment_size) = each((12, 1_000_000), (10, 1 << 20), (4, 3 << 20))
   var arena = Arena.new(segment_count, segment_size)
   handles = List.filled_by(segment_count, i => arena.allocate("{i}", at(1000 << i), at(0)))
-  for i, handle in handles { expect arena.text(handle, 0) == "{i}" }
+  for i, handle in handles { expect text_of(arena, handle, 0) == "{i}" }
   expect arena.allocate("x", at(1), at(0)) fails :full
 }
 

@@ -1,15 +1,13 @@
 import expiring { Arena, Handle, Release }
-
-// Seen from time 0, the deadlines 1000 and 4000 are in bands that end at 1024 and 4096.
-fn at(micros: Int) -> MonotonicTime { MonotonicTime.distant_past() + micros * 1us }
-
-fn Arena.item(edit self, text: Str, deadline: Int = 1000) -> ignorable Handle {
-  @allocate(text, at(deadline), at(0))
-}
+import ./helpers { add_item, at, text_of }
 
 test "after a clear, no item can be read and the whole capacity is free" {
   var arena = Arena.new(4, 16)
-  handles = [arena.item("aaaaaaaaaa"), arena.item("bbbbbbbbbb"), arena.item("cccc", 4000)]
+  handles = [
+    add_item(edit arena, "aaaaaaaaaa"),
+    add_item(edit arena, "bbbbbbbbbb"),
+    add_item(edit arena, "cccc", 4000),
+  ]
   expect arena.free_bytes() == 16
 
   arena.clear()
@@ -32,7 +30,7 @@ fn Arena.expect_gone(edit self, handle: Handle) {
 
 test "a cleared item is gone to every call" {
   var arena = Arena.new(4, 16)
-  a = arena.item("abc")
+  a = add_item(edit arena, "abc")
   arena.clear()
   arena.expect_gone(a)
   expect arena.free_bytes() == 64
@@ -40,34 +38,34 @@ test "a cleared item is gone to every call" {
 
 test "a cleared item's handle can't reach the items that take its place" {
   var arena = Arena.new(4, 16)
-  var cleared: List<Handle> = [arena.item("old")]
+  var cleared: List<Handle> = [add_item(edit arena, "old")]
   for _ in 0..3 {
     arena.clear()
-    newest = arena.item("new")
+    newest = add_item(edit arena, "new")
     for handle in cleared { arena.expect_gone(handle) }
-    expect arena.get(newest, at(0))?.utf8() == "new"
+    expect text_of(arena, newest) == "new"
     cleared.push(newest)
   }
 }
 
 test "clearing a full arena makes room" {
   var arena = Arena.new(1, 8)
-  arena.item("aaaaaaaa", 4000)
-  expect arena.item("12345678") fails :full
+  add_item(edit arena, "aaaaaaaa", 4000)
+  expect add_item(edit arena, "12345678") fails :full
 
   arena.clear()
-  b = arena.item("12345678")
-  expect arena.get(b, at(0))?.utf8() == "12345678" and arena.free_bytes() == 0
+  b = add_item(edit arena, "12345678")
+  expect text_of(arena, b) == "12345678" and arena.free_bytes() == 0
   expect arena.forecast() == [Release { at: at(1024), bytes: 8, free_bytes: 8 }]
 }
 
 test "the end of a cleared band doesn't reclaim the segment that it had" {
   var arena = Arena.new(2, 8)
-  arena.item("aaaaaaaa")
+  add_item(edit arena, "aaaaaaaa")
   arena.clear()
-  b = arena.item("bbbb", 4000)
+  b = add_item(edit arena, "bbbb", 4000)
   arena.append(b, "cc", at(1024))
-  expect arena.get(b, at(1024))?.utf8() == "bbbbcc" and arena.free_bytes() == 8
+  expect text_of(arena, b, 1024) == "bbbbcc" and arena.free_bytes() == 8
   expect arena.forecast() == [Release { at: at(4096), bytes: 8, free_bytes: 16 }]
 }
 
@@ -79,8 +77,8 @@ test "an empty arena can be cleared, and keeps its time" {
 
   arena.expire(at(500))
   arena.clear()
-  expect arena.item("a", 400) fails :deadline_passed
-  arena.item("a", 1000)
+  expect add_item(edit arena, "a", 400) fails :deadline_passed
+  add_item(edit arena, "a", 1000)
   expect arena.forecast() == [Release { at: at(1024), bytes: 8, free_bytes: 16 }]
 }
 
@@ -91,16 +89,16 @@ test "a clear frees an item that's large, or lasts until the end of time" {
   arena.clear()
   expect arena.free_bytes() == 100_000 and arena.forecast().is_empty()
 
-  b = arena.item("b", 4000)
+  b = add_item(edit arena, "b", 4000)
   arena.expect_gone(a)
-  expect arena.get(b, at(0))?.utf8() == "b" and arena.deadline(b, at(0)) == at(4000)
+  expect text_of(arena, b) == "b" and arena.deadline(b, at(0)) == at(4000)
 }
 
 test "a clear neither gives out the spare segment nor loses it" {
   var arena = Arena.new(1, 8)
   for _ in 0..3 {
-    a = arena.item("aaaaaaaa")
-    expect arena.item("b") fails :full
+    a = add_item(edit arena, "aaaaaaaa")
+    expect add_item(edit arena, "b") fails :full
     arena.extend(a, at(4000), at(0))  // This goes by way of the spare one.
     arena.clear()
     expect arena.free_bytes() == 8

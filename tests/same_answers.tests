@@ -1,9 +1,8 @@
 // Gives the arena and the plain one the same calls, and compares every answer.
 import expiring { Arena, Handle, SaveError }
 import random
+import ./helpers { at }
 import ./plain { PlainArena }
-
-fn at(micros: Int) -> MonotonicTime { MonotonicTime.distant_past() + micros * 1us }
 
 type Pair { arena: Arena, plain: PlainArena, now: Int, handles: List<Handle> = [] }
 
