@@ -149,7 +149,7 @@ test "compaction doesn't write over an item that arrived between two users of on
   expect arena.survivors([first, kept, padding, second, third]) == "de12345678901234"
 }
 
-test "items keep their bytes as a large arena fills up" {
+test "items keep their bytes as the memory grows to each large segment, up to the last" {
   (segment_count, segment_size) = each((12, 1_000_000), (10, 1 << 20), (4, 3 << 20))
   var arena = Arena.new(segment_count, segment_size)
   handles = List.filled_by(segment_count, i => arena.allocate("{i}", at(1000 << i), at(0)))

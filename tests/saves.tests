@@ -95,7 +95,7 @@ test "an item can grow past 64 KiB, shrink again, and last until the end of time
   expect text_of(arena, a, 1 << 59) == "small"
 }
 
-test "an append keeps the item's bytes as it takes the arena past 8 MiB" {
+test "an append keeps the item's bytes as it moves them to a segment that has never been used" {
   var arena = Arena.new(13, 1 << 20)
   handles = List.filled_by(12, i => add_item(edit arena, "{i}"))
   for i, handle in handles { arena.append_until(handle, "!", at(2000 << i), at(0)) }
