@@ -1,5 +1,5 @@
 // Runs an arena beside a plain list of items, and checks the rules after every step. The tests of
-// single calls are in tests/arena.tests.
+// single calls are in tests/.
 import random
 import ./tests/helpers { at }
 import ./tests/plain { PlainArena }
@@ -279,59 +279,7 @@ test "an arena agrees with a plain list through long, busy runs with saves" {
   }
 }
 
-fn arena_with_two_handles() -> Arena {
+// This is for tests/out_of_handles.tests, which can't reach the arena's fields.
+pub fn arena_with_two_handles() -> Arena {
   Arena { pool: Pool.new(4, 8), slots: Slots.new(limit: 2), schedule: Schedule.new() }
-}
-
-test "an allocation that's out of handles takes no space, and harms no item" {
-  var arena = arena_with_two_handles()
-  first = arena.allocate("a", at(1000), at(0))
-  second = arena.allocate("b", at(1000), at(0))
-  forecast = arena.forecast()
-
-  // It would go in the open segment, in a new one of that band, or in a new band.
-  (text, deadline) = each(("c", 1000), ("cdefghij", 1000), ("c", 2000))
-  expect arena.allocate(text, at(deadline), at(0)) fails :out_of_handles
-  expect arena.free_bytes() == 24 and arena.forecast() == forecast
-  expect arena.get(first, at(0))?.utf8() == "a" and arena.get(second, at(0))?.utf8() == "b"
-}
-
-test "an arena that's out of handles can still extend an item, and reuse a freed one's slot" {
-  var arena = arena_with_two_handles()
-  first = arena.allocate("a", at(1000), at(0))
-  second = arena.allocate("b", at(1000), at(0))
-  arena.extend(second, at(2000), at(0))
-  arena.free(first, at(0))
-  third = arena.allocate("c", at(1000), at(0))
-  expect arena.get(first, at(0)) is none and arena.get(third, at(0))?.utf8() == "c"
-  expect arena.allocate("d", at(1000), at(0)) fails :out_of_handles
-}
-
-test "saves use up no handles" {
-  var arena = arena_with_two_handles()
-  first = arena.allocate("a", at(1000), at(0))
-  for deadline in [1000, 2000, 4000] { arena.append_until(first, "a", at(deadline), at(0)) }
-  second = arena.allocate("b", at(4000), at(0))
-  arena.replace(first, "replaced", at(0))
-  expect arena.get(first, at(0))?.utf8() == "replaced" and arena.get(second, at(0))?.utf8() == "b"
-}
-
-test "a clear gives back every slot at once" {
-  var arena = arena_with_two_handles()
-  for _ in 0..3 {
-    for _ in 0..2 { _ = arena.allocate("a", at(1000), at(0)) }
-    expect arena.allocate("a", at(1000), at(0)) fails :out_of_handles
-    arena.clear()
-  }
-}
-
-test "allocations that are out of handles still sweep, so expired slots come back" {
-  var arena = arena_with_two_handles(), refusals = 0
-  for _ in 0..2 { _ = arena.allocate("a", at(1000), at(0)) }
-  for _ in 0..63 {
-    _ = arena.allocate("b", at(2000), at(1000)) catch :out_of_handles { refusals += 1 }
-  }
-
-  // The arena's 64th allocation sweeps, and finds both slots.
-  expect refusals == 61
 }
