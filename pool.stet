@@ -1,6 +1,6 @@
 // The memory itself: one allocation, divided into equal segments that are filled from the front.
-// Its whole capacity is reserved, but the list only reaches as far as items have been stored.
-part pool_terms, proofs/pool
+// This file hands out segments, and stores items in them.
+part pool_growth, pool_moves, pool_prefetch, pool_terms, proofs/pool
 
 import ./bands { Tick }
 import ./growth
@@ -14,13 +14,6 @@ pub type SegmentCount = Int where 1 <= it <= 1 << 31
 // One more segment than the caller asked for, so that items can move even when the pool is full.
 // Whoever takes it gives another back before the arena's call returns.
 const spare_segments = 1
-
-const page = 4096
-const huge_page = 2 << 20
-
-const cache_line = 64
-const prefetch_distance = 8  // A merge fetches each item this many turns before it copies it.
-const prefetch_limit = 4096  // The processor keeps ahead of a longer copy by itself.
 
 pub type Pool {
   pub readonly segment_size: SegmentSize,
@@ -102,47 +95,6 @@ pub fn Pool.acquire(edit self, band_end: Tick) -> SegmentId {
   id = @unused.pop() else @add_segment()
   @segments[Int(id)] = Segment.new(band_end)
   id
-}
-
-fn Pool.add_segment(edit self) -> SegmentId {
-  claim @keeps_used_bytes(old self)
-
-  total = @segment_count + spare_segments
-  if @segments.size == total { panic("the caller checked that a segment is free") }
-
-  // Growing up to the new segment would touch all the rest of the last one, which may stay unused.
-  // Skipping that moves every byte that's in use, which takes far longer than zeroing one.
-  gap = @segments.size * @segment_size - @memory.size
-  if gap > huge_page and 16 * @segments.sum(each => Int(each.used) + page) < gap { @skip_gap() }
-
-  likely_count = min(total, growth.likely_size(total * @segment_size))
-  growth.push(edit @segments, Segment.new(band_end: 0), likely_count)
-  SegmentId(u32(@segments.size - 1))
-}
-
-// Makes the memory reach the end of the last segment, and touches only the parts that are used. A
-// list that starts as zeros costs nothing until it's touched, so those parts are moved to one.
-fn Pool.skip_gap(edit self) {
-  claim @keeps_used_bytes(old self)
-
-  parts = List.filled_by(@segments.size, index => {
-    start = index * @segment_size
-    @memory[start..start + @segments[index].used].list()
-  })
-
-  // The old list is dropped first, so that the arena's size is never asked for twice over.
-  @memory = []
-  @memory = List.filled((@segment_count + spare_segments) * @segment_size, u8(0))
-  @memory.truncate(@segments.size * @segment_size)
-  for index, bytes in parts {
-    invariant @memory.size == @segments.size * @segment_size
-    invariant every address in 0..min(index * @segment_size, old @memory.size) {
-      if @is_used(address, 1) { @memory[address] == (old @memory)[address] }
-    }
-
-    start = index * @segment_size
-    @memory[start..start + bytes.size].copy_from(bytes)
-  }
 }
 
 // Makes a segment unused. It keeps its arrivals until it's acquired again, since giving back the
@@ -243,23 +195,6 @@ fn Pool.append(edit self, id: SegmentId, slot: SlotId, size: Size) -> Block {
   Block { address, size: u32(size) }
 }
 
-// Makes the memory reach at least this far.
-inline fn Pool.reach(edit self, end: Size) {
-  proved require end <= @segments.size * @segment_size
-
-  if end > @memory.size { @grow_memory(end) }
-}
-
-// Grows to the end of a page, so that few allocations have to.
-fn Pool.grow_memory(edit self, end: Size) {
-  proved require @memory.size < end <= @segments.size * @segment_size
-  claim end <= @memory.size
-
-  // A copy of the pool starts with no spare capacity.
-  @memory.reserve_exact((@segment_count + spare_segments) * @segment_size - @memory.size)
-  @memory.grow_to(min(end.round_up(page), @segments.size * @segment_size), 0)
-}
-
 // Takes an item out of its segment, which leaves a hole where its bytes were.
 pub fn Pool.remove(edit self, id: SegmentId, slot: SlotId, size: Size) {
   proved require @member(id, slot)?.footprint == footprint(size)
@@ -268,228 +203,4 @@ pub fn Pool.remove(edit self, id: SegmentId, slot: SlotId, size: Size) {
   claim @keeps_other_counts(old self, id, id)
 
   @segments[Int(id)].remove(slot, footprint(size))
-}
-
-// Moves one segment's items to the end of another, which leaves it empty. Items that have expired
-// are dropped instead of being copied.
-pub fn Pool.merge(edit self, source: SegmentId, target: SegmentId, edit slots: Slots, now: Tick) {
-  require @can_merge(source, target), @can_append(target, @segment(source).live)
-  proved require @holds_all(slots, now), @due(target) is not none
-  proved require @due(source) is not none,
-    @can_merge(source, target),
-    @can_append(target, @segment(source).live)
-
-  @move_survivors(source, target, edit slots, now)
-}
-
-// Squeezes the holes and the expired items out of a segment. Doing that in place writes over bytes
-// that have just been read, and so are in the cache.
-pub fn Pool.compact(edit self, id: SegmentId, edit slots: Slots, now: Tick) {
-  proved require @holds_all(slots, now), @due(id) is not none
-
-  @move_survivors(id, id, edit slots, now)
-}
-
-fn Pool.move_survivors(
-  edit self,
-  source: SegmentId,
-  target: SegmentId,
-  edit slots: Slots,
-  now: Tick,
-) {
-  spec used_at_first = if source == target { 0 } else { (old self).used(target) }
-  spec most_used = used_at_first + (old @segments)[Int(source)].live
-
-  proved require @holds_all(slots, now)
-  proved require Int(source) < @segments.size and @due(target) == @segments[Int(source)].band_end
-  proved require source == target or most_used <= @segment_size
-  claim @used(target) <= most_used
-  claim @keeps_other_counts(old self, source, target)
-  claim @holds_all(slots, now) and @uses_same_segments(old self)
-  claim every slot: SlotId {
-    if (old slots).has_item(slot, now) { @keeps_item(slot, slots, old self, old slots) }
-  }
-
-  claim source == target or @is_empty(source)
-  claim slots.keeps_deadlines(old slots)
-  claim every slot: SlotId {
-    @home(slot, old slots) == source or slots.is_same_at(Int(slot), old slots)
-  }
-
-  spec before = @segments[Int(source)]
-  var arrivals = @segments[Int(source)].take_arrivals()
-  first = @gather_survivors(edit arrivals, source, slots, now, proof_only(before))
-  survivors = arrivals[first..]
-  for slot in survivors.first_items(prefetch_distance) { @prefetch(slots.block(slot)) }
-  spec var waiting = before.members
-  for i, slot in survivors {
-    // The survivors fit, since the count covers those that have yet to move.
-    invariant @used(target) + total_footprint(waiting) <= most_used
-    invariant every k in i..survivors.size {
-      waiting.get(survivors[k]) == before.members.get(survivors[k])
-    }
-
-    // Other segments, and every item's bytes and deadline, stay as they were.
-    invariant @keeps_other_counts(old self, source, target)
-    invariant @uses_same_segments(old self) and slots.keeps_deadlines(old slots)
-    invariant every other: SlotId {
-      if (old slots).has_item(other, now) { @keeps_item(other, slots, old self, old slots) }
-    }
-
-    // Compacting in place never catches up with an item that has yet to move.
-    invariant if source == target {
-      every k in i..survivors.size { @used(source) <= @offset(survivors[k], old slots) }
-    }
-
-    // Nothing goes back into the source, and only the slots that have had their turn have changed.
-    invariant source == target or @is_empty(source)
-    invariant every k in i..survivors.size { slots.is_same_at(Int(survivors[k]), old slots) }
-
-    // The items of other segments stay where they are.
-    invariant every other: SlotId {
-      @home(other, old slots) == source or slots.is_same_at(Int(other), old slots)
-    }
-
-    invariant every other: SlotId {
-      if (old slots).has_item(other, now) { survivors[i..].has(other) or @holds(other, slots) }
-    }
-
-    if survivors.get(i + prefetch_distance) is some(later) { @prefetch(slots.block(later)) }
-    @move_item(slot, target, slots.deadline(slot), edit slots)
-    spec waiting = waiting.without(slot)
-  }
-}
-
-// Starts to fetch a block's first lines. The processor fetches the rest once it sees the copy.
-pub inline fn Pool.prefetch(self, block: Block) {
-  for line in 0..8 { @memory.prefetch(block.address + line * cache_line) }
-}
-
-// Starts to fetch the memory that a save is about to write. A save can't know where that is until
-// it has read the item's slot, so it has less time to hide the wait than an allocation does.
-inline fn Pool.prefetch_range(self, address: Int, size: Size) {
-  for offset in 0..min(size, prefetch_limit) by cache_line { @memory.prefetch(address + offset) }
-}
-
-// Moves the arrivals that are still in the segment to the end of the list, in order, and returns
-// where they start. A slot that was reused may be listed twice, and only its last entry is in
-// order.
-//
-// `before` is the segment as it was before its arrivals were taken. It's optional because an
-// importer's prover has to find a value of each proof-only type, and can't find a Segment.
-fn Pool.gather_survivors(
-  self,
-  edit arrivals: [SlotId],
-  id: SegmentId,
-  slots: Slots,
-  now: Tick,
-  before: ProofOnly<Segment?>,
-) -> Int {
-  spec books = before else Segment.new(band_end: 0)
-
-  proved require arrivals == books.arrivals, books.used <= @segment_size
-  proved require every slot: SlotId {
-    if @lives_in(id, slot, slots, now) {
-      books.has_member(slot, @offset(slot, slots), footprint_of(slot, slots))
-    }
-  }
-
-  // It keeps just the segment's readable items, each once, in the order of their addresses.
-  claim 0 <= result <= arrivals.size
-  claim every k in result..arrivals.size { @lives_in(id, arrivals[k], slots, now) }
-  claim every slot: SlotId {
-    if @lives_in(id, slot, slots, now) { arrivals[result..].has(slot) }
-  }
-
-  claim every k in result..arrivals.size {
-    every j in result..k {
-      @offset(arrivals[j], slots) + footprint_of(arrivals[j], slots) <= @offset(arrivals[k], slots)
-    }
-  }
-
-  for slot in reverse arrivals { slots.prefetch(slot) }
-
-  // Which ones survive can't be predicted, so they're gathered without a branch.
-  start = @start(id)
-  var first = arrivals.size, limit = start + @segment_size
-  for i in reverse 0..arrivals.size {
-    invariant every other: SlotId {
-      if @lives_in(id, other, slots, now) and books.members.get(other) is some(member) {
-        (i <= member.arrival) == (limit <= start + member.offset)
-      }
-    }
-
-    invariant every other: SlotId {
-      if @lives_in(id, other, slots, now) and limit <= start + @offset(other, slots) {
-        arrivals[first..].has(other)
-      }
-    }
-
-    invariant every k in first..arrivals.size {
-      @lives_in(id, arrivals[k], slots, now) and limit <= start + @offset(arrivals[k], slots)
-    }
-
-    slot = arrivals[i]
-    address = slots.block(slot).address
-    survives = (now < slots.deadline(slot)) & (start <= address) & (address < limit)
-    proof address_is_in_segment(address, id, @segment_size)
-
-    // An earlier entry of a reused slot fails the test, since its last entry has lowered the limit.
-    prove survives == (@lives_in(id, slot, slots, now) and books.members.get(slot)?.arrival == i)
-    arrivals[first - 1] = slot
-    first -= Int(survives)
-    limit = if survives { address } else { limit }
-  }
-
-  first
-}
-
-// Copies an item to the end of a segment, and points its slot there, with this deadline. The caller
-// has to take it out of the segment that it was in.
-pub inline fn Pool.move_item(
-  edit self,
-  slot: SlotId,
-  target: SegmentId,
-  deadline: Tick,
-  edit slots: Slots,
-) {
-  proved require not slots.is_vacant(slot), @is_in_memory(slot, slots)
-  proved require @due(target) is some(end) and slots.epoch <= deadline <= end
-  proved require @used(target) + footprint_of(slot, slots) <= @segment_size
-  claim slots.changes_one_deadline(old slots, slot, deadline)
-    and slots.keeps_other_slots(old slots, slot)
-  claim @holds(slot, slots) and @home(slot, slots) == target
-  claim @keeps_other_members(old self, target, slot)
-  claim every other: SlotId {
-    if (old self).holds(other, old slots) { @holds(other, slots) }
-  }
-
-  claim every other: SlotId {
-    if other != slot and (old self).holds(other, old slots) {
-      @keeps_item(other, slots, old self, old slots)
-    }
-  }
-
-  claim identical(@contents(slot, slots), (old self).contents(slot, old slots))
-  claim @keeps_other_counts(old self, target, target)
-  claim @used(target) == (old self).used(target) + footprint_of(slot, old slots)
-  claim @keeps_bytes_outside(old self, target, (old self).used(target), @used(target))
-
-  slots.set(slot, deadline, @append_copy(target, slot, slots.block(slot)))
-}
-
-// Copies a block to the end of a segment, and returns the new block.
-fn Pool.append_copy(edit self, id: SegmentId, slot: SlotId, original: Block) -> Block {
-  proved require @due(id) is not none, @can_append(id, footprint(original.size))
-  proved require @reaches(original)
-  claim result.size == original.size and @has_appended(old self, id, slot, result)
-  claim identical(
-    bytes_at(@memory, result.address, result.size),
-    bytes_at(old @memory, original.address, original.size),
-  )
-  claim @keeps_bytes_outside(old self, id, (old self).used(id), @used(id))
-
-  block = @append(id, slot, original.size)
-  @memory.copy_items(original.address, block.address, block.size)
-  block
 }
