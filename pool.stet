@@ -11,9 +11,9 @@ import ./slots { Block, SegmentId, SlotId, Slots }
 pub type SegmentSize = Int where 1 <= it <= 1 << 31
 pub type SegmentCount = Int where 1 <= it <= 1 << 31
 
-// One more segment than the caller asked for, so that items can move even when the pool is full.
-// Whoever takes it gives another back before the arena's call returns.
-const spare_segments = 1
+// The pool has one more segment than the caller asked for, so that items can move even when it's
+// full. Whoever takes the spare one gives another back before the arena's call returns.
+fn with_spare(segment_count: SegmentCount) -> Int { segment_count + 1 }
 
 pub type Pool {
   pub readonly segment_size: SegmentSize,
@@ -22,7 +22,7 @@ pub type Pool {
   pub readonly segments: List<Segment> = [],  // Those that have ever been used.
   unused: List<SegmentId> = [],
 }
-  claim @segments.size <= @segment_count + spare_segments
+  claim @segments.size <= with_spare(@segment_count)
 
   // An unused segment is empty, and is listed only once.
   claim every id in @unused { Int(id) < @segments.size and @segments[Int(id)].live == 0 }
@@ -39,7 +39,7 @@ pub type Pool {
 
 pub fn Pool.new(segment_count: SegmentCount, segment_size: SegmentSize) -> Pool {
   var memory = List<u8>()
-  memory.reserve_exact((segment_count + spare_segments) * segment_size)
+  memory.reserve_exact(full_size(segment_count, segment_size))
   Pool { segment_size, segment_count, memory }
 }
 

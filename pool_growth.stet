@@ -5,20 +5,36 @@ part of pool
 const page = 4096
 const huge_page = 2 << 20
 
+// Moving a byte copies it out and then into new memory, which takes far longer than zeroing one.
+// This is an estimate of how many times as long.
+const move_cost = 16
+
+// The memory's size once every segment has been filled.
+fn full_size(segment_count: SegmentCount, segment_size: SegmentSize) -> Int {
+  with_spare(segment_count) * segment_size
+}
+
+// Adds a segment that has never been used.
 fn Pool.add_segment(edit self) -> SegmentId {
   claim @keeps_used_bytes(old self)
 
-  total = @segment_count + spare_segments
+  total = with_spare(@segment_count)
   if @segments.size == total { panic("the caller checked that a segment is free") }
+  if @should_skip_gap() { @skip_gap() }
 
-  // Growing up to the new segment would touch all the rest of the last one, which may stay unused.
-  // Skipping that moves every byte that's in use, which takes far longer than zeroing one.
-  gap = @segments.size * @segment_size - @memory.size
-  if gap > huge_page and 16 * @segments.sum(each => Int(each.used) + page) < gap { @skip_gap() }
-
-  likely_count = min(total, growth.likely_size(total * @segment_size))
+  likely_count = min(total, growth.likely_size(full_size(@segment_count, @segment_size)))
   growth.push(edit @segments, Segment.new(band_end: 0), likely_count)
   SegmentId(u32(@segments.size - 1))
+}
+
+// The gap is the rest of the last segment, past the memory's end. It may never be used, but growing
+// up to a new segment would zero all of it. Skipping it moves every byte that's in use instead, so
+// that's only done if it's no slower, and if the gap is large enough to save a huge page.
+fn Pool.should_skip_gap(self) -> Bool {
+  gap = @segments.size * @segment_size - @memory.size
+
+  // Each segment counts for a page more, since moving even one of its bytes touches a whole page.
+  gap > huge_page and move_cost * @segments.sum(each => Int(each.used) + page) < gap
 }
 
 // Makes the memory reach the end of the last segment, and touches only the parts that are used. A
@@ -33,7 +49,7 @@ fn Pool.skip_gap(edit self) {
 
   // The old list is dropped first, so that the arena's size is never asked for twice over.
   @memory = []
-  @memory = List.filled((@segment_count + spare_segments) * @segment_size, u8(0))
+  @memory = List.filled(full_size(@segment_count, @segment_size), u8(0))
   @memory.truncate(@segments.size * @segment_size)
   for index, bytes in parts {
     invariant @memory.size == @segments.size * @segment_size
@@ -59,6 +75,6 @@ fn Pool.grow_memory(edit self, end: Size) {
   claim end <= @memory.size
 
   // A copy of the pool starts with no spare capacity.
-  @memory.reserve_exact((@segment_count + spare_segments) * @segment_size - @memory.size)
+  @memory.reserve_exact(full_size(@segment_count, @segment_size) - @memory.size)
   @memory.grow_to(min(end.round_up(page), @segments.size * @segment_size), 0)
 }
