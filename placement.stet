@@ -8,21 +8,24 @@ part of expiring
 inline fn Arena.make_room(edit self, end: Tick, bytes: Size) -> SegmentId? {
   proved require @now < end, bytes <= @pool.segment_size
   claim @slots.keeps_deadlines(old @slots) and @keeps_items(old self)
-  claim if result is some(id) { @pool.due(id) == end and @pool.can_append(id, bytes) }
+  claim if result is some(id) { @pool.due(id) == end and @pool.can_reserve(id, bytes) }
   claim if result is none { @pool.free_segments() <= 0 and identical(self, old self) }
   claim if result is none { not @has_open_room(end, bytes) }
   claim @moves_only_within(old self, end)
   claim @pool.free_segments() >= min((old @pool).free_segments(), 0)
 
-  if @schedule.open_segment(end) is some(open) and @pool.can_append(open, bytes) { return open }
+  if @schedule.open_segment(end) is some(open) and @pool.can_reserve(open, bytes) { return open }
   @compact_or_grow(end, bytes)
 }
 
 fn Arena.compact_or_grow(edit self, end: Tick, bytes: Size) -> SegmentId? {
   proved require @now < end, bytes <= @pool.segment_size
-  proved require if @schedule.listed(end).last() is some(open) { not @pool.can_append(open, bytes) }
+  proved require if @schedule.listed(end).last() is some(open) {
+    not @pool.can_reserve(open, bytes)
+  }
+
   claim @slots.keeps_deadlines(old @slots) and @keeps_items(old self)
-  claim if result is some(id) { @pool.due(id) == end and @pool.can_append(id, bytes) }
+  claim if result is some(id) { @pool.due(id) == end and @pool.can_reserve(id, bytes) }
   claim if result is none { @pool.free_segments() <= 0 and identical(self, old self) }
   claim if result is none { not @has_open_room(end, bytes) }
   claim @moves_only_within(old self, end)
@@ -69,13 +72,13 @@ fn Arena.grow_band(edit self, end: Tick) -> SegmentId {
 inline fn Arena.store(edit self, segment: SegmentId, slot: SlotId, bytes: [u8], deadline: Tick) {
   proved require not @slots.is_vacant(slot), not @slots.has_item(slot, @now)
   proved require @pool.due(segment) is some(due) and @now < deadline <= due
-  proved require @pool.can_append(segment, footprint(bytes.size))
+  proved require @pool.can_reserve(segment, footprint(bytes.size))
   claim @slots.changes_one_deadline(old @slots, slot, deadline) and @keeps_items(old self)
   claim identical(@pool.contents(slot, @slots), bytes)
   claim @pool.home(slot, @slots) == segment and @pool.uses_same_segments(old @pool)
 
   block = @pool.store(segment, slot, bytes)
-  proof pool.appending_keeps_items(old @pool, @pool, segment, @slots)
+  proof pool.storing_keeps_items(old @pool, @pool, segment, @slots)
   @slots.set(slot, deadline, block)
 }
 
@@ -160,7 +163,7 @@ fn Arena.merge(edit self, source: SegmentId, target: SegmentId) {
     id == source or id == target or @pool.due(id) == (old @pool).due(id)
   }
 
-  if not @pool.can_append(target, @pool.segment(source).live) {
+  if not @pool.can_reserve(target, @pool.segment(source).live) {
     @pool.compact(target, edit @slots, @now)
   }
 

@@ -50,7 +50,8 @@ pub fn Pool.segment(self, id: SegmentId) -> read Segment { @segments[Int(id)] }
 
 pub fn Pool.free_segments(self) -> Int { @segment_count - @segments.size + @unused.size }
 
-pub fn Pool.can_append(self, id: SegmentId, bytes: Size) -> Bool {
+// Whether the bytes fit at the segment's end.
+pub fn Pool.can_reserve(self, id: SegmentId, bytes: Size) -> Bool {
   @segment(id).used + bytes <= @segment_size
 }
 
@@ -117,12 +118,12 @@ pub fn Pool.release(edit self, id: SegmentId, slots: ProofOnly<Slots>, now: Tick
 
 // Stores a new item's bytes at the end of a segment.
 pub inline fn Pool.store(edit self, id: SegmentId, slot: SlotId, bytes: [u8]) -> Block {
-  proved require @due(id) is not none, @can_append(id, footprint(bytes.size))
-  claim result.size == bytes.size and @has_appended(old self, id, slot, result)
+  proved require @due(id) is not none, @can_reserve(id, footprint(bytes.size))
+  claim result.size == bytes.size and @has_reserved(old self, id, slot, result)
   claim identical(bytes_at(@memory, result.address, result.size), bytes)
   claim @keeps_bytes_outside(old self, id, (old self).used(id), @used(id))
 
-  block = @append(id, slot, bytes.size)
+  block = @reserve_block(id, slot, bytes.size)
   @bytes(block).copy_from(bytes)
   block
 }
@@ -135,15 +136,15 @@ pub inline fn Pool.store_joined(
   front: Block,
   bytes: [u8],
 ) -> Block {
-  proved require @due(id) is not none, @can_append(id, footprint(front.size + bytes.size))
+  proved require @due(id) is not none, @can_reserve(id, footprint(front.size + bytes.size))
   proved require @reaches(front)
-  claim result.size == front.size + bytes.size and @has_appended(old self, id, slot, result)
+  claim result.size == front.size + bytes.size and @has_reserved(old self, id, slot, result)
   claim identical(@bytes_of(result), (old self).bytes_of(front) + bytes)
   claim @keeps_bytes_outside(old self, id, (old self).used(id), @used(id))
   claim @keeps_other_counts(old self, id, id)
   claim @segment(id).live == (old self).segment(id).live + footprint(result.size)
 
-  block = @append(id, slot, front.size + bytes.size)
+  block = @reserve_block(id, slot, front.size + bytes.size)
   @prefetch_range(block.address, block.size)
   @memory.copy_items(front.address, block.address, front.size)
   @bytes(block)[front.size..].copy_from(bytes)
@@ -183,15 +184,17 @@ pub inline fn Pool.rewrite(
 }
 
 // Reserves a block at the end of a segment. The caller has to fill it.
-fn Pool.append(edit self, id: SegmentId, slot: SlotId, size: Size) -> Block {
-  require @can_append(id, footprint(size))
-  proved require @due(id) is not none, @can_append(id, footprint(size))
+fn Pool.reserve_block(edit self, id: SegmentId, slot: SlotId, size: Size) -> Block {
+  // Callers prove that the block fits, but only a plain `require` lets the compiler drop guards.
+  // This one test takes the place of two in `add_member`.
+  require @can_reserve(id, footprint(size))
+  proved require @due(id) is not none, @can_reserve(id, footprint(size))
   claim result.address == Int(id) * @segment_size + (old self).used(id)
-  claim result.size == size and @has_appended(old self, id, slot, result)
+  claim result.size == size and @has_reserved(old self, id, slot, result)
 
   address = @start(id) + @segment(id).used
   @reach(address + footprint(size))
-  @segments[Int(id)].append(slot, footprint(size))
+  @segments[Int(id)].add_member(slot, footprint(size))
   Block { address, size: u32(size) }
 }
 

@@ -6,11 +6,10 @@ const prefetch_distance = 8  // A merge fetches each item this many turns before
 // Moves one segment's items to the end of another, which leaves it empty. Items that have expired
 // are dropped instead of being copied.
 pub fn Pool.merge(edit self, source: SegmentId, target: SegmentId, edit slots: Slots, now: Tick) {
-  require @can_merge(source, target), @can_append(target, @segment(source).live)
   proved require @holds_all(slots, now), @due(target) is not none
   proved require @due(source) is not none,
     @can_merge(source, target),
-    @can_append(target, @segment(source).live)
+    @can_reserve(target, @segment(source).live)
 
   @move_survivors(source, target, edit slots, now)
 }
@@ -197,21 +196,21 @@ pub inline fn Pool.move_item(
   claim @used(target) == (old self).used(target) + footprint_of(slot, old slots)
   claim @keeps_bytes_outside(old self, target, (old self).used(target), @used(target))
 
-  slots.set(slot, deadline, @append_copy(target, slot, slots.block(slot)))
+  slots.set(slot, deadline, @store_copy(target, slot, slots.block(slot)))
 }
 
 // Copies a block to the end of a segment, and returns the new block.
-fn Pool.append_copy(edit self, id: SegmentId, slot: SlotId, original: Block) -> Block {
-  proved require @due(id) is not none, @can_append(id, footprint(original.size))
+fn Pool.store_copy(edit self, id: SegmentId, slot: SlotId, original: Block) -> Block {
+  proved require @due(id) is not none, @can_reserve(id, footprint(original.size))
   proved require @reaches(original)
-  claim result.size == original.size and @has_appended(old self, id, slot, result)
+  claim result.size == original.size and @has_reserved(old self, id, slot, result)
   claim identical(
     bytes_at(@memory, result.address, result.size),
     bytes_at(old @memory, original.address, original.size),
   )
   claim @keeps_bytes_outside(old self, id, (old self).used(id), @used(id))
 
-  block = @append(id, slot, original.size)
+  block = @reserve_block(id, slot, original.size)
   @memory.copy_items(original.address, block.address, block.size)
   block
 }

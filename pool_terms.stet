@@ -119,7 +119,7 @@ pub spec fn Pool.keeps_other_members(self, before: Pool, id: SegmentId, slot: Sl
 }
 
 // Since `before`, this block has been reserved for the slot, at the end of the segment.
-pub spec fn Pool.has_appended(
+pub spec fn Pool.has_reserved(
   self,
   before: Pool,
   id: SegmentId,

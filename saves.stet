@@ -161,7 +161,7 @@ inline fn Arena.store_again(
 ) -> SegmentId {
   proved require @slots.has_item(slot, @now), kept <= @slots.size_at(Int(slot))
   proved require @pool.due(target) is some(end) and @now < deadline <= end
-  proved require @pool.can_append(target, footprint(kept + bytes.size))
+  proved require @pool.can_reserve(target, footprint(kept + bytes.size))
   claim @has_new_version(slot, kept, bytes, deadline, old self)
   claim result == (old @pool).home(slot, old @slots) and @pool.home(slot, @slots) == target
   claim @pool.uses_same_segments(old @pool)
@@ -176,7 +176,7 @@ inline fn Arena.store_again(
   proof pool.front_starts_the_contents(@pool, slot, @slots, front)
   @pool.remove(source, slot, previous.size)
   block = @pool.store_joined(target, slot, front, bytes)
-  proof pool.appending_keeps_items(old @pool, @pool, target, @slots)
+  proof pool.storing_keeps_items(old @pool, @pool, target, @slots)
   @slots.set(slot, deadline, block)
   source
 }

@@ -10,7 +10,7 @@ pub type Segment {
   pub readonly used: u32 = 0,  // Where the next item goes.
   pub readonly live: u32 = 0,  // The total footprint of the items that haven't been freed or moved.
 
-  // The slot of each item that was appended, in order. Taking one out would cost several cache
+  // The slot of each item that was added, in order. Taking one out would cost several cache
   // misses, so it stays even after the item has gone and the slot has been reused.
   pub readonly arrivals: List<SlotId> = [],
 
@@ -51,7 +51,8 @@ pub type Segment {
 
 pub fn Segment.new(band_end: Tick) -> Segment { Segment { band_end } }
 
-pub inline fn Segment.append(edit self, slot: SlotId, footprint: Size) {
+// Records an item at the end of the used part.
+pub inline fn Segment.add_member(edit self, slot: SlotId, footprint: Size) {
   proved require footprint > 0
   claim @used == old @used + footprint and @live == old @live + footprint
   claim @has_member(slot, old @used, footprint)

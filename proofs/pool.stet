@@ -13,7 +13,7 @@ pub proof fn held_blocks_are_apart(pool: Pool, a: SlotId, b: SlotId, slots: Slot
 }
 
 // A write that's past a segment's used part can't touch an item.
-pub proof fn appending_keeps_items(before: Pool, after: Pool, id: SegmentId, slots: Slots) {
+pub proof fn storing_keeps_items(before: Pool, after: Pool, id: SegmentId, slots: Slots) {
   require after.segment_size == before.segment_size
   require after.keeps_bytes_outside(before, id, before.used(id), after.used(id))
   claim every slot: SlotId {
