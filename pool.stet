@@ -137,7 +137,7 @@ pub inline fn Pool.store_joined(
   bytes: [u8],
 ) -> Block {
   proved require @due(id) is not none, @can_reserve(id, footprint(front.size + bytes.size))
-  proved require @reaches(front)
+  proved require @is_in_memory(front.address, front.size)
   claim result.size == front.size + bytes.size and @has_reserved(old self, id, slot, result)
   claim identical(@bytes_of(result), (old self).bytes_of(front) + bytes)
   claim @keeps_bytes_outside(old self, id, (old self).used(id), @used(id))

@@ -174,7 +174,8 @@ pub inline fn Pool.move_item(
   deadline: Tick,
   edit slots: Slots,
 ) {
-  proved require not slots.is_vacant(slot), @is_in_memory(slot, slots)
+  proved require not slots.is_vacant(slot)
+  proved require @is_in_memory(slots.address_at(Int(slot)), slots.size_at(Int(slot)))
   proved require @due(target) is some(end) and slots.epoch <= deadline <= end
   proved require @used(target) + footprint_of(slot, slots) <= @segment_size
   claim slots.changes_one_deadline(old slots, slot, deadline)
@@ -202,7 +203,7 @@ pub inline fn Pool.move_item(
 // Copies a block to the end of a segment, and returns the new block.
 fn Pool.store_copy(edit self, id: SegmentId, slot: SlotId, original: Block) -> Block {
   proved require @due(id) is not none, @can_reserve(id, footprint(original.size))
-  proved require @reaches(original)
+  proved require @is_in_memory(original.address, original.size)
   claim result.size == original.size and @has_reserved(old self, id, slot, result)
   claim identical(
     bytes_at(@memory, result.address, result.size),

@@ -168,7 +168,12 @@ spec fn Pool.is_block(self, address: Int, size: Int) -> Bool {
   offset = offset_at(address, @segment_size)
   Int(segment_at(address, @segment_size)) < @segments.size
     and 0 <= offset <= offset + size <= @segment_size
-    and address + size <= @memory.size
+    and @is_in_memory(address, size)
+}
+
+// The memory has grown far enough to have these bytes.
+pub spec fn Pool.is_in_memory(self, address: Int, size: Int) -> Bool {
+  address + size <= @memory.size
 }
 
 spec fn bytes_at(memory: [u8], address: Int, size: Int) -> [u8] {
@@ -196,10 +201,4 @@ spec fn offset_at(address: Int, segment_size: SegmentSize) -> Int {
 
 pub spec fn ends_before(a: SlotId, b: SlotId, slots: Slots) -> Bool {
   slots.address_at(Int(a)) + slots.size_at(Int(a)) <= slots.address_at(Int(b))
-}
-
-pub spec fn Pool.reaches(self, block: Block) -> Bool { block.address + block.size <= @memory.size }
-
-pub spec fn Pool.is_in_memory(self, slot: SlotId, slots: Slots) -> Bool {
-  slots.address_at(Int(slot)) + slots.size_at(Int(slot)) <= @memory.size
 }

@@ -16,8 +16,10 @@ internal proof fn items_never_overlap(arena: Arena, a: Handle, b: Handle) {
 }
 
 internal proof fn items_are_in_memory(arena: Arena, handle: Handle) {
+  spec index = Int(handle.slot)
+
   claim if arena.slots.has_item(handle.slot, arena.now) {
-    arena.pool.is_in_memory(handle.slot, arena.slots)
+    arena.pool.is_in_memory(arena.slots.address_at(index), arena.slots.size_at(index))
   }
 }
 

@@ -50,7 +50,9 @@ pub proof fn contents_fill_the_block(pool: Pool, slot: SlotId, slots: Slots) {
 }
 
 pub proof fn held_blocks_are_in_memory(pool: Pool, slot: SlotId, slots: Slots) {
-  claim if pool.holds(slot, slots) { pool.is_in_memory(slot, slots) }
+  claim if pool.holds(slot, slots) {
+    pool.is_in_memory(slots.address_at(Int(slot)), slots.size_at(Int(slot)))
+  }
 }
 
 pub proof fn front_starts_the_contents(pool: Pool, slot: SlotId, slots: Slots, front: Block) {
