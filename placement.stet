@@ -18,6 +18,26 @@ inline fn Arena.make_room(edit self, end: Tick, bytes: Size) -> SegmentId? {
   @compact_or_grow(end, bytes)
 }
 
+// Does the same for an item that's leaving `source`. If it's alone there, it can take the spare
+// segment, since it leaves its own empty.
+inline fn Arena.make_room_to_move(
+  edit self,
+  slot: SlotId,
+  source: SegmentId,
+  end: Tick,
+  bytes: Size,
+) -> SegmentId? {
+  proved require @now < end, bytes <= @pool.segment_size
+
+  if @make_room(end, bytes) is some(target) { return target }
+  if @neighbor_bytes(slot, source) > 0 { none } else { @grow_band(end) }
+}
+
+// How many bytes the other items of an item's segment count for.
+inline fn Arena.neighbor_bytes(self, slot: SlotId, segment: SegmentId) -> Int {
+  @pool.segment(segment).live - footprint(@slots.block(slot).size)
+}
+
 fn Arena.compact_or_grow(edit self, end: Tick, bytes: Size) -> SegmentId? {
   proved require @now < end, bytes <= @pool.segment_size
   proved require if @schedule.listed(end).last() is some(open) {
@@ -105,12 +125,7 @@ fn Arena.move_to_band(edit self, slot: SlotId, source: SegmentId, deadline: Tick
   end = band_end(deadline, @now)
   block = @slots.block(slot)
   @pool.prefetch(block)
-  target = @make_room(end, footprint(block.size)) else {
-    // An item that's alone can take the spare segment, since it leaves its own empty.
-    if @pool.segment(source).live > footprint(block.size) { fail :full }
-    @grow_band(end)
-  }
-
+  target = @make_room_to_move(slot, source, end, footprint(block.size)) else fail :full
   proof pool.held_blocks_are_in_memory(@pool, slot, @slots)
   @pool.move_item(slot, target, deadline, edit @slots)
   @vacate(source, slot, block.size)
@@ -127,6 +142,13 @@ inline fn Arena.vacate(edit self, segment: SegmentId, slot: SlotId, size: Size) 
   }
 
   @pool.remove(segment, slot, size)
+  @tidy_if_sparse(segment)
+}
+
+// Call this whenever a segment may have lost bytes, so that only a band's open one stays sparse.
+inline fn Arena.tidy_if_sparse(edit self, segment: SegmentId) {
+  proved require @pool.due(segment) is not none
+
   if @pool.is_sparse(segment) { @tidy(segment) }
 }
 

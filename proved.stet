@@ -1,7 +1,7 @@
 // Laws about the package's calls. This file is only here for its proofs, and users can't import it.
 import ./expiring {
-  Arena, Handle, Release, free_bytes_are_the_rest, items_are_in_memory, items_fit_their_segments,
-  items_never_overlap, released_by,
+  Arena, Handle, Release, free_bytes_are_the_rest, free_space_only_grows, items_are_in_memory,
+  items_fit_their_segments, items_never_overlap, released_by,
 }
 
 // `get` returns a place, so it can't have a claim of its own.
@@ -191,6 +191,8 @@ pub fn save_when_available(
   claim never fails :full
 
   if arena.available_at(bytes.size, now) is some(time) {
+    // The save happens at the arena's own time, if that's later.
+    proof free_space_only_grows(arena, time, max(time, arena.time()))
     if deadline is some(until) {
       arena.replace_until(handle, bytes, until, time)
     } else {

@@ -72,7 +72,7 @@ inline fn Arena.save_in_place(
   block = @pool.rewrite(segment, slot, previous, kept, bytes)
   proof pool.rewriting_keeps_other_items(old @pool, @pool, segment, slot, block, @slots)
   @slots.set(slot, deadline, block)
-  if @pool.is_sparse(segment) { @tidy(segment) }
+  @tidy_if_sparse(segment)
 }
 
 // Puts the new version where a new item of its size would go. If there's no such place, it takes
@@ -102,20 +102,17 @@ fn Arena.save_elsewhere(
   source_end = @pool.segment(source).band_end
   end = if deadline <= source_end { source_end } else { band_end(deadline, @now) }
   needed = footprint(kept + bytes.size)
-  target = @make_room(end, needed) else {
-    neighbors = @pool.segment(source).live - footprint(@slots.block(slot).size)
-    if neighbors > 0 {
-      if end != source_end or neighbors + needed > @pool.segment_size { fail :full }
-      return @save_with_neighbors(slot, source, kept, bytes, deadline)
+  target = @make_room_to_move(slot, source, end, needed) else {
+    if end != source_end or @neighbor_bytes(slot, source) + needed > @pool.segment_size {
+      fail :full
     }
 
-    // An item that's alone can take the spare segment, since it leaves its own empty.
-    @grow_band(end)
+    return @save_with_neighbors(slot, source, kept, bytes, deadline)
   }
 
   proof pool.contents_fill_the_block(old @pool, slot, old @slots)
   left = @store_again(target, slot, kept, bytes, deadline)
-  if @pool.is_sparse(left) { @tidy(left) }
+  @tidy_if_sparse(left)
 }
 
 // Puts the new version in the spare segment, and has its neighbors follow it, without their holes.

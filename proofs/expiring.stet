@@ -1,7 +1,11 @@
 // Lemmas for the arena's claims, and for the laws in proved.stet.
 part of expiring
 
-proof fn free_space_only_grows(arena: Arena, earlier: MonotonicTime, later: MonotonicTime) {
+internal proof fn free_space_only_grows(
+  arena: Arena,
+  earlier: MonotonicTime,
+  later: MonotonicTime,
+) {
   require earlier <= later
   claim arena.free_bytes() <= arena.free_bytes_at(earlier) <= arena.free_bytes_at(later)
 
