@@ -26,6 +26,41 @@ fn add_field(edit arena: Arena, form: Handle, field: [u8], now: MonotonicTime) {
   arena.append_until(form, field, now + 20m, now)
 }
 
+// A user can rely on every part of the saves' contract, whichever of the four they call.
+fn save_any_way(
+  edit arena: Arena,
+  form: Handle,
+  is_append: Bool,
+  bytes: [u8],
+  deadline: MonotonicTime?,
+  now: MonotonicTime,
+) {
+  spec saved = if is_append { (old arena).contents(form) + bytes } else { bytes }
+
+  claim if (old arena).reason_to_refuse(form, saved.size, deadline, now) is some(reason) {
+    fails error and error == reason
+  } else {
+    succeeds or fails :full
+  }
+
+  claim if fails :full {
+    arena.is_too_full_to_save(form, saved.size, deadline)
+      and (old arena).free_bytes_at(arena.time()) <= 0
+  }
+
+  claim if succeeds { arena.has_saved(form, saved, deadline, old arena) }
+  claim if fails { identical(arena, (old arena).expired(now)) }
+  claim arena.changes_only(if succeeds { form } else { none }, old arena)
+  claim arena.time() == max((old arena).time(), now)
+
+  match deadline {
+    some(until) if is_append => arena.append_until(form, bytes, until, now)
+    some(until) => arena.replace_until(form, bytes, until, now)
+    none if is_append => arena.append(form, bytes, now)
+    none => arena.replace(form, bytes, now)
+  }
+}
+
 fn submit(edit arena: Arena, form: Handle, now: MonotonicTime) -> Bool {
   claim if result { not arena.has(form, now) }
 
@@ -45,7 +80,8 @@ fn main() {
   arena.replace_until(form, "name=Al", now + 15m, now)
   save_again(edit arena, form, "name", now)
   arena.append(form, "=", now)
-  add_field(edit arena, form, "Cyd", now)
+  save_any_way(edit arena, form, is_append: true, bytes: "C", deadline: none, now: now)
+  add_field(edit arena, form, "yd", now)
   if arena.get(form, now)?.utf8() != "name=Cyd" { panic("the saves read back wrongly") }
 
   renew(edit arena, form, now)
