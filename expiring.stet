@@ -257,20 +257,9 @@ pub fn Arena.extend(edit self, handle: Handle, deadline: MonotonicTime, now: Mon
 // Gives an item new bytes, of any size up to a segment's. It keeps its handle and its deadline.
 // After a failure, the item is as it was.
 pub fn Arena.replace(edit self, handle: Handle, bytes: [u8], now: MonotonicTime) fails SaveError {
-  claim if (old self).reason_to_refuse(handle, bytes.size, none, now) is some(reason) {
-    fails error and error == reason
-  } else {
-    succeeds or fails :full
-  }
+  spec refusal = if fails error { some(error) } else { none }
 
-  claim if fails :full {
-    @is_too_full_to_save(handle, bytes.size, none) and (old self).free_bytes_at(@time()) <= 0
-  }
-
-  claim if succeeds { @has_saved(handle, bytes, none, old self) }
-  claim if fails { identical(self, (old self).expired(now)) }
-  claim @changes_only(if succeeds { handle } else { none }, old self)
-  claim @now == max(old @now, to_tick(now))
+  claim @obeys_save_contract(old self, handle, bytes, none, now, refusal)
 
   @save(:replace, handle, bytes, none, now)
 }
@@ -283,20 +272,9 @@ pub fn Arena.replace_until(
   deadline: MonotonicTime,
   now: MonotonicTime,
 ) fails SaveError {
-  claim if (old self).reason_to_refuse(handle, bytes.size, deadline, now) is some(reason) {
-    fails error and error == reason
-  } else {
-    succeeds or fails :full
-  }
+  spec refusal = if fails error { some(error) } else { none }
 
-  claim if fails :full {
-    @is_too_full_to_save(handle, bytes.size, deadline) and (old self).free_bytes_at(@time()) <= 0
-  }
-
-  claim if succeeds { @has_saved(handle, bytes, deadline, old self) }
-  claim if fails { identical(self, (old self).expired(now)) }
-  claim @changes_only(if succeeds { handle } else { none }, old self)
-  claim @now == max(old @now, to_tick(now))
+  claim @obeys_save_contract(old self, handle, bytes, deadline, now, refusal)
 
   @save(:replace, handle, bytes, deadline, now)
 }
@@ -304,21 +282,9 @@ pub fn Arena.replace_until(
 // Adds bytes to the end of an item, and is otherwise like `replace`.
 pub fn Arena.append(edit self, handle: Handle, bytes: [u8], now: MonotonicTime) fails SaveError {
   spec saved = (old self).contents(handle) + bytes
+  spec refusal = if fails error { some(error) } else { none }
 
-  claim if (old self).reason_to_refuse(handle, saved.size, none, now) is some(reason) {
-    fails error and error == reason
-  } else {
-    succeeds or fails :full
-  }
-
-  claim if fails :full {
-    @is_too_full_to_save(handle, saved.size, none) and (old self).free_bytes_at(@time()) <= 0
-  }
-
-  claim if succeeds { @has_saved(handle, saved, none, old self) }
-  claim if fails { identical(self, (old self).expired(now)) }
-  claim @changes_only(if succeeds { handle } else { none }, old self)
-  claim @now == max(old @now, to_tick(now))
+  claim @obeys_save_contract(old self, handle, saved, none, now, refusal)
 
   @save(:append, handle, bytes, none, now)
 }
@@ -332,21 +298,9 @@ pub fn Arena.append_until(
   now: MonotonicTime,
 ) fails SaveError {
   spec saved = (old self).contents(handle) + bytes
+  spec refusal = if fails error { some(error) } else { none }
 
-  claim if (old self).reason_to_refuse(handle, saved.size, deadline, now) is some(reason) {
-    fails error and error == reason
-  } else {
-    succeeds or fails :full
-  }
-
-  claim if fails :full {
-    @is_too_full_to_save(handle, saved.size, deadline) and (old self).free_bytes_at(@time()) <= 0
-  }
-
-  claim if succeeds { @has_saved(handle, saved, deadline, old self) }
-  claim if fails { identical(self, (old self).expired(now)) }
-  claim @changes_only(if succeeds { handle } else { none }, old self)
-  claim @now == max(old @now, to_tick(now))
+  claim @obeys_save_contract(old self, handle, saved, deadline, now, refusal)
 
   @save(:append, handle, bytes, deadline, now)
 }

@@ -48,6 +48,36 @@ pub spec fn Arena.returns_space_soon_after(self, handle: Handle, deadline: Monot
   @is_due_soon_after(handle.slot, to_tick(deadline))
 }
 
+// The contract of all four saves. `before` was asked to give the item the bytes `saved`, and any
+// new deadline. `refusal` is the error that the save failed with, or none if it succeeded.
+pub spec fn Arena.obeys_save_contract(
+  self,
+  before: Arena,
+  handle: Handle,
+  saved: [u8],
+  deadline: MonotonicTime?,
+  now: MonotonicTime,
+  refusal: SaveError?,
+) -> Bool {
+  is_right_answer = if before.reason_to_refuse(handle, saved.size, deadline, now) is some(reason) {
+    refusal == reason
+  } else if refusal is some(error) {
+    error is :full
+      and @is_too_full_to_save(handle, saved.size, deadline)
+      and before.free_bytes_at(@time()) <= 0
+  } else {
+    true
+  }
+
+  is_all_or_nothing = if refusal is none {
+    @has_saved(handle, saved, deadline, before) and @changes_only(handle, before)
+  } else {
+    identical(self, before.expired(now)) and @changes_only(none, before)
+  }
+
+  is_right_answer and is_all_or_nothing and @now == max(before.now, to_tick(now))
+}
+
 // The first reason, other than a lack of room, to refuse a save that gives an item this size.
 pub spec fn Arena.reason_to_refuse(
   self,

@@ -13,21 +13,9 @@ inline fn Arena.save(
   now: MonotonicTime,
 ) fails SaveError {
   spec saved = if kind is :append { (old self).contents(handle) + bytes } else { bytes }
+  spec refusal = if fails error { some(error) } else { none }
 
-  claim if (old self).reason_to_refuse(handle, saved.size, deadline, now) is some(reason) {
-    fails error and error == reason
-  } else {
-    succeeds or fails :full
-  }
-
-  claim if fails :full {
-    @is_too_full_to_save(handle, saved.size, deadline) and (old self).free_bytes_at(@time()) <= 0
-  }
-
-  claim if succeeds { @has_saved(handle, saved, deadline, old self) }
-  claim if fails { identical(self, (old self).expired(now)) }
-  claim @changes_only(if succeeds { handle } else { none }, old self)
-  claim @now == max(old @now, to_tick(now))
+  claim @obeys_save_contract(old self, handle, saved, deadline, now, refusal)
   claim @pool.free_segments() >= min((old @pool).free_segments(), 0)
 
   @expire(now)
