@@ -7,6 +7,7 @@
 // dormant slot has no item, whatever it says, but it keeps its generation.
 import ./bands { Tick }
 import ./growth
+import ./wide_slots { WideSlot, WideSlots }
 
 pub type SlotId = distinct u32
 pub type SegmentId = distinct u32
@@ -46,13 +47,6 @@ type Slot {
 
 fn Slot.is_wide(self) -> Bool { @packed < 0 }
 
-type WideSlot {
-  deadline: Tick,
-  size: u32,
-  previous: u32 = 0,       // If it's vacant, the index of the one that became vacant before it.
-  owner: ProofOnly<Int?>,  // The index of its slot, or none if it's vacant.
-}
-
 const size_bits = 16
 const size_limit = 1 << size_bits
 const span_limit = 1 << 47
@@ -60,10 +54,7 @@ const address_limit = 1 << 32
 
 pub type Slots {
   entries: List<Slot> = [],
-  wide: List<WideSlot> = [],
-  last_vacant_wide: u32 = 0,
-  vacant_wide_count: Size = 0,
-  vacant_wide: ProofOnly<[u32]> = proof_only([]),
+  wide: WideSlots = WideSlots.new(),
   pub readonly epoch: Tick = 0,  // When the first item was added.
   vacant: List<SlotId> = [],
   next_to_sweep: Size = 0,
@@ -79,18 +70,11 @@ pub type Slots {
   // A wide slot that's awake has a WideSlot of its own, whose deadline isn't before the epoch.
   claim every index, slot in @entries {
     if index < @awake and slot.is_wide() {
-      @wide.get(slot.place) is some(wide) and wide.owner == index and @epoch <= wide.deadline
+      @wide.entries.get(slot.place) is some(wide)
+        and wide.owner == index
+        and @epoch <= wide.deadline
     }
   }
-
-  // The vacant WideSlots are chained from the last to the first, and each is in the chain once.
-  claim @vacant_wide.size == @vacant_wide_count
-  claim if @vacant_wide.last() is some(place) { place == @last_vacant_wide }
-  claim every i in 1..@vacant_wide.size {
-    @wide.get(@vacant_wide[i])?.previous == @vacant_wide[i - 1]
-  }
-  claim every place in @vacant_wide { place < @wide.size and @wide[place].owner is none }
-  claim @vacant_wide.all_distinct(place => place)
 
 // Only tests pass a limit, since a table of 2^32 slots takes 64 GiB.
 pub fn Slots.new(limit: SlotCount = max_slots, likely_size: Int = 0) -> Slots {
@@ -118,8 +102,8 @@ pub inline fn Slots.deadline(self, id: SlotId) -> Int {
   slot = @entries[Int(id)]
   if slot.is_wide() {
     // If all the items are wide, the two indexes are the same, so this needn't wait for the slot.
-    @wide.prefetch(Int(id))
-    return @wide[slot.place].deadline
+    @wide.entries.prefetch(Int(id))
+    return @wide.entries[slot.place].deadline
   }
 
   @epoch + (slot.packed >> size_bits)
@@ -131,7 +115,7 @@ pub inline fn Slots.block(self, id: SlotId) -> Block {
 
   slot = @entries[Int(id)]
   if slot.is_wide() {
-    return Block { address: -1 - slot.packed, size: @wide[slot.place].size }
+    return Block { address: -1 - slot.packed, size: @wide.entries[slot.place].size }
   }
 
   Block { address: slot.place, size: u32(slot.packed & (size_limit - 1)) }
@@ -152,7 +136,7 @@ pub inline fn Slots.set(edit self, id: SlotId, deadline: Tick, block: Block) {
   }
 }
 
-// If the slot was wide, its WideSlot becomes vacant.
+// If the slot was wide, its WideSlot becomes unused.
 inline fn Slots.set_narrow(edit self, id: SlotId, packed: Int, address: u32) {
   proved require not @is_vacant(id), packed >= 0
 
@@ -160,31 +144,18 @@ inline fn Slots.set_narrow(edit self, id: SlotId, packed: Int, address: u32) {
   before = copy slot
   slot.packed = packed
   slot.place = address
-  if before.is_wide() {
-    @wide[before.place].owner = proof_only(none)
-    @wide[before.place].previous = @last_vacant_wide
-    @last_vacant_wide = before.place
-    @vacant_wide_count += 1
-    @vacant_wide = proof_only(@vacant_wide + [before.place])
-  }
+  if before.is_wide() { @wide.remove(before.place) }
 }
 
 fn Slots.set_wide(edit self, id: SlotId, deadline: Tick, block: Block) {
   proved require not @is_vacant(id), @epoch <= deadline
 
   edit slot = @entries[Int(id)]
-  wide = WideSlot { deadline, size: block.size, owner: proof_only(some(Int(id))) }
+  wide = WideSlot.new(deadline, block.size, owner: Int(id))
   if slot.is_wide() {
-    @wide[slot.place] = wide
-  } else if @vacant_wide_count > 0 {
-    slot.place = @last_vacant_wide
-    @last_vacant_wide = @wide[slot.place].previous
-    @vacant_wide_count -= 1
-    @vacant_wide = proof_only(@vacant_wide[..@vacant_wide_count])
-    @wide[slot.place] = wide
+    @wide.update(slot.place, wide)
   } else {
-    slot.place = u32(@wide.size)
-    growth.push(edit @wide, wide, @likely_size)
+    slot.place = @wide.add(wide, @likely_size)
   }
 
   slot.packed = -1 - block.address
@@ -293,8 +264,6 @@ pub fn Slots.clear(edit self) {
 
   @vacant.clear()
   @wide.clear()
-  @vacant_wide_count = 0
-  @vacant_wide = proof_only([])
   @awake = 0
   @next_to_sweep = 0
   @adds_until_sweep = sweep_period
@@ -321,7 +290,7 @@ pub spec fn Slots.size_at(self, index: Int) -> Int {
 
   slot = @entries.get(index) else return 0
   if index >= @awake { return 0 }
-  if slot.is_wide() { @wide.get(slot.place)?.size else 0 } else { slot.packed % size_limit }
+  if slot.is_wide() { @wide.entries.get(slot.place)?.size else 0 } else { slot.packed % size_limit }
 }
 
 pub spec fn Slots.deadline_at(self, index: Int) -> Int {
@@ -329,7 +298,7 @@ pub spec fn Slots.deadline_at(self, index: Int) -> Int {
   if index >= @awake {
     @epoch
   } else if slot.is_wide() {
-    @wide.get(slot.place)?.deadline else 0
+    @wide.entries.get(slot.place)?.deadline else 0
   } else {
     @epoch + slot.packed / size_limit
   }

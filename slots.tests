@@ -71,7 +71,7 @@ test "a slot keeps what it was given, on both sides of each limit of the packed 
 test "the sweep finds wide slots too" {
   var slots = Slots.new()
   for turn in 0..1000 { _ = slots.issue((turn + 1) * span_limit, turn * span_limit) }
-  expect slots.entries.size <= 2 * sweep_period and slots.wide.size <= 2 * sweep_period
+  expect slots.entries.size <= 2 * sweep_period and slots.wide.entries.size <= 2 * sweep_period
 }
 
 data Item { handle: Handle, deadline: Tick, block: Block, is_wide: Bool }
@@ -107,7 +107,7 @@ test "there are never more WideSlots than there have been wide items at once" (s
     }
 
     most_wide = max(most_wide, items.count(item => item.is_wide))
-    expect slots.wide.size <= most_wide
+    expect slots.wide.entries.size <= most_wide
     for item in items {
       expect slots.deadline(item.handle.slot) == item.deadline
       expect slots.block(item.handle.slot) == item.block
