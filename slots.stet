@@ -5,6 +5,8 @@
 //
 // Clearing visits no slot either. It makes them all dormant, and new items wake them in order. A
 // dormant slot has no item, whatever it says, but it keeps its generation.
+part slots_packing
+
 import ./bands { Tick }
 import ./growth
 import ./wide_slots { WideSlot, WideSlots }
@@ -31,26 +33,6 @@ pub Handle is Equal
 
 // An item's bytes are `size` bytes from `address` in the pool's memory.
 pub data Block { address: Size, size: u32 }
-
-// Nearly every call waits for a slot to come from memory, so it's packed into 16 bytes. `packed` is
-// the time from the table's epoch to the deadline, times 2^16, plus the size. That time is 0 once
-// the slot has been listed as vacant.
-//
-// An item that doesn't fit is *wide*. That's one of 64 KiB or more, one that's beyond the first
-// 4 GiB of memory, or one that's due over four years after the epoch. Its `packed` is -1 minus its
-// address, so that its bytes and its WideSlot can be fetched at the same time.
-type Slot {
-  packed: Int where -1 - (1 << 56) <= it,
-  generation: u32,
-  place: u32,  // The item's address, or the index of its WideSlot.
-}
-
-fn Slot.is_wide(self) -> Bool { @packed < 0 }
-
-const size_bits = 16
-const size_limit = 1 << size_bits
-const span_limit = 1 << 47
-const address_limit = 1 << 32
 
 pub type Slots {
   entries: List<Slot> = [],
@@ -106,7 +88,7 @@ pub inline fn Slots.deadline(self, id: SlotId) -> Int {
     return @wide.entries[slot.place].deadline
   }
 
-  @epoch + (slot.packed >> size_bits)
+  @epoch + slot.narrow_span()
 }
 
 pub inline fn Slots.block(self, id: SlotId) -> Block {
@@ -115,10 +97,10 @@ pub inline fn Slots.block(self, id: SlotId) -> Block {
 
   slot = @entries[Int(id)]
   if slot.is_wide() {
-    return Block { address: -1 - slot.packed, size: @wide.entries[slot.place].size }
+    return Block { address: slot.wide_address(), size: @wide.entries[slot.place].size }
   }
 
-  Block { address: slot.place, size: u32(slot.packed & (size_limit - 1)) }
+  slot.narrow_block()
 }
 
 // Records an item's deadline, and where it is.
@@ -129,22 +111,13 @@ pub inline fn Slots.set(edit self, id: SlotId, deadline: Tick, block: Block) {
   claim @keeps_other_slots(old self, id)
 
   span = deadline - @epoch
-  if 0 < span < span_limit and block.size < size_limit and block.address < address_limit {
-    @set_narrow(id, span * size_limit + block.size, u32(block.address))
+  if fits_narrow(span, block) {
+    edit slot = @entries[Int(id)]
+    if slot.is_wide() { @wide.remove(slot.place) }
+    slot.make_narrow(span, block)
   } else {
     @set_wide(id, deadline, block)
   }
-}
-
-// If the slot was wide, its WideSlot becomes unused.
-inline fn Slots.set_narrow(edit self, id: SlotId, packed: Int, address: u32) {
-  proved require not @is_vacant(id), packed >= 0
-
-  edit slot = @entries[Int(id)]
-  before = copy slot
-  slot.packed = packed
-  slot.place = address
-  if before.is_wide() { @wide.remove(before.place) }
 }
 
 fn Slots.set_wide(edit self, id: SlotId, deadline: Tick, block: Block) {
@@ -154,11 +127,10 @@ fn Slots.set_wide(edit self, id: SlotId, deadline: Tick, block: Block) {
   wide = WideSlot.new(deadline, block.size, owner: Int(id))
   if slot.is_wide() {
     @wide.update(slot.place, wide)
+    slot.make_wide(block.address, slot.place)
   } else {
-    slot.place = @wide.add(wide, @likely_size)
+    slot.make_wide(block.address, @wide.add(wide, @likely_size))
   }
-
-  slot.packed = -1 - block.address
 }
 
 // Returns a handle for a new item, which finds nothing until the caller has called `set`. Returns
@@ -198,7 +170,7 @@ pub inline fn Slots.add(edit self, now: Tick) -> Handle? {
   if @entries.size >= @limit { return none }
   index = u32(@entries.size)
   if index == 0 { @epoch = now }
-  growth.push(edit @entries, Slot { packed: 0, generation: 0, place: 0 }, @likely_size)
+  growth.push(edit @entries, Slot.empty(), @likely_size)
   @awake = @entries.size
   Handle { slot: SlotId(index), generation: 0 }
 }
@@ -208,7 +180,7 @@ inline fn Slots.wake(edit self) -> SlotId? {
   if @awake == @entries.size { return none }
 
   id = SlotId(u32(@awake))
-  @entries[@awake].packed = 0
+  @entries[@awake].make_empty()
   @awake += 1
   id
 }
@@ -252,7 +224,9 @@ pub inline fn Slots.free(edit self, id: SlotId) {
   claim @changes_one_deadline(old self, id, @epoch)
   claim @keeps_other_slots(old self, id)
 
-  @set_narrow(id, packed: 0, address: 0)
+  edit slot = @entries[Int(id)]
+  if slot.is_wide() { @wide.remove(slot.place) }
+  slot.make_empty()
   growth.push(edit @vacant, id, @likely_size)
 }
 

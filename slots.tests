@@ -40,7 +40,7 @@ test "the sweep doesn't list a freed slot twice" {
 
 test "a slot is retired before its generation can wrap around" {
   var slots = Slots {
-    entries: [Slot { packed: 0, generation: last_generation - 1, place: 0 }],
+    entries: [Slot.empty(generation: last_generation - 1)],
     vacant: [SlotId(0)],
     awake: 1,
   }
@@ -150,7 +150,7 @@ test "after a clear, slots are swept and reused just as in a new table" {
 }
 
 test "a slot that's cleared in its last generation is retired, and its item stays gone" {
-  var slots = Slots { entries: [Slot { packed: 0, generation: last_generation - 1, place: 0 }] }
+  var slots = Slots { entries: [Slot.empty(generation: last_generation - 1)] }
   last = slots.issue(each(10, span_limit))
   expect last.generation == last_generation
   for _ in 0..2 {
