@@ -90,7 +90,7 @@ fn Arena.grow_band(edit self, end: Tick) -> SegmentId {
 
 // Puts a new item at the end of a segment.
 inline fn Arena.store(edit self, segment: SegmentId, slot: SlotId, bytes: [u8], deadline: Tick) {
-  proved require not @slots.is_vacant(slot), not @slots.has_item(slot, @now)
+  proved require @slots.is_taken(slot), not @slots.has_item(slot, @now)
   proved require @pool.due(segment) is some(due) and @now < deadline <= due
   proved require @pool.can_reserve(segment, footprint(bytes.size))
   claim @slots.changes_one_deadline(old @slots, slot, deadline) and @keeps_items(old self)

@@ -174,7 +174,7 @@ pub inline fn Pool.move_item(
   deadline: Tick,
   edit slots: Slots,
 ) {
-  proved require not slots.is_vacant(slot)
+  proved require slots.is_taken(slot)
   proved require @is_in_memory(slots.address_at(Int(slot)), slots.size_at(Int(slot)))
   proved require @due(target) is some(end) and slots.epoch <= deadline <= end
   proved require @used(target) + footprint_of(slot, slots) <= @segment_size

@@ -1,11 +1,12 @@
 // The table behind the handles. A handle names a slot, and the slot says where the item is now.
 //
-// A slot's own deadline decides whether its item can be read. So nothing has to visit a slot when
-// it expires. Each new item pays for sweeping a few slots, which finds the expired ones for reuse.
-//
-// Clearing visits no slot either. It makes them all dormant, and new items wake them in order. A
-// dormant slot has no item, whatever it says, but it keeps its generation.
-part slots_packing
+// A slot's own deadline decides whether its item can be read, so nothing has to visit a slot when
+// it expires. Each slot is in one of these states:
+// - *Taken.* It was given to an item, which may have expired since, or it has been retired.
+// - *Vacant.* Its item was freed, or found by the sweep, and it's listed for reuse.
+// - *Dormant.* The table has been cleared, which visits no slot. It has no item, whatever it says,
+//   but it keeps its generation. New items wake these in order.
+part slots_packing, slots_sweep, slots_terms
 
 import ./bands { Tick }
 import ./growth
@@ -22,11 +23,6 @@ pub type SlotCount = Int where 0 <= it <= max_slots
 // handles.
 const last_generation: u32 = 0xffff_ffff
 
-// After every `sweep_period` new items, the next `sweep_length` slots are swept. That's four slots
-// for each item, so the table is never much more than 4/3 the size of the most items alive at once.
-const sweep_period = 64
-const sweep_length = 256
-
 pub type Handle { internal readonly slot: SlotId, generation: u32 }
 
 pub Handle is Equal
@@ -36,14 +32,13 @@ pub data Block { address: Size, size: u32 }
 
 pub type Slots {
   entries: List<Slot> = [],
-  wide: WideSlots = WideSlots.new(),
-  pub readonly epoch: Tick = 0,  // When the first item was added.
   vacant: List<SlotId> = [],
-  next_to_sweep: Size = 0,
-  adds_until_sweep: Int = sweep_period,
+  awake: Size = 0,               // The slots from this index on are dormant.
+  pub readonly epoch: Tick = 0,  // When the first item was added.
+  wide: WideSlots = WideSlots.new(),
+  sweep: Sweep = Sweep {},
   limit: SlotCount = max_slots,
   likely_size: Int = 0,  // The room that each list reserves once it's long.
-  awake: Size = 0,       // The slots from this index on are dormant.
 } where awake <= entries.size
   // A slot on the vacant list holds no item, and is listed only once.
   claim every id in @vacant { Int(id) < @awake and @entries[Int(id)].packed == 0 }
@@ -105,7 +100,7 @@ pub inline fn Slots.block(self, id: SlotId) -> Block {
 
 // Records an item's deadline, and where it is.
 pub inline fn Slots.set(edit self, id: SlotId, deadline: Tick, block: Block) {
-  proved require not @is_vacant(id), @epoch <= deadline
+  proved require @is_taken(id), @epoch <= deadline
   claim @changes_one_deadline(old self, id, deadline)
   claim @address_at(Int(id)) == block.address and @size_at(Int(id)) == block.size
   claim @keeps_other_slots(old self, id)
@@ -121,7 +116,7 @@ pub inline fn Slots.set(edit self, id: SlotId, deadline: Tick, block: Block) {
 }
 
 fn Slots.set_wide(edit self, id: SlotId, deadline: Tick, block: Block) {
-  proved require not @is_vacant(id), @epoch <= deadline
+  proved require @is_taken(id), @epoch <= deadline
 
   edit slot = @entries[Int(id)]
   wide = WideSlot.new(deadline, block.size, owner: Int(id))
@@ -146,18 +141,17 @@ pub inline fn Slots.add(edit self, now: Tick) -> Handle? {
   claim if result is some(handle) {
     @deadline_of(handle) == @epoch
       and (old self).deadline_at(Int(handle.slot)) <= max(old @epoch, now)
-      and not @is_vacant(handle.slot)
+      and @is_taken(handle.slot)
   }
 
   claim if old @epoch <= now { @keeps_live_slots(old self, now) }
   claim every other: Handle { @is_no_later(other, old self) }
   claim @epoch == old @epoch or @epoch == now
 
-  @adds_until_sweep -= 1
-  if @adds_until_sweep == 0 { @sweep(now) }
+  @pay_for_sweep(now)
 
   while (@vacant.pop() else @wake()) is some(id) {
-    // A dormant slot already counts as vacant, so waking it changes no deadline.
+    // A dormant slot's deadline already counts as the epoch, so waking it changes none.
     invariant @frees_only_expired(old self, now)
     invariant if @epoch <= now { @keeps_live_slots(old self, now) }
 
@@ -185,39 +179,6 @@ inline fn Slots.wake(edit self) -> SlotId? {
   id
 }
 
-// Frees the expired slots in the next stretch of the table.
-fn Slots.sweep(edit self, now: Tick) {
-  claim @frees_only_expired(old self, now)
-  claim @keeps_live_slots(old self, now)
-
-  start = @next_to_sweep
-  end = min(start + sweep_length, @awake)
-
-  // Which slots have expired can't be predicted, so they're gathered without a branch.
-  var expired = [u32(0); sweep_length], count = 0
-  for index in start..end {
-    // It gathers only slots that have expired and aren't vacant, and none twice.
-    invariant every i in 0..count { @epoch < @deadline_at(expired[i]) <= now }
-    invariant every i in 0..count {
-      expired[i] < index and every j in 0..i { expired[j] < expired[i] }
-    }
-
-    deadline = @deadline(SlotId(u32(index)))
-    expired[count] = u32(index)
-    count += Int((@epoch < deadline) & (deadline <= now))
-  }
-
-  for done, index in expired[..count] {
-    // Those that are left aren't vacant yet, so none is listed twice.
-    invariant every i in done..count { @epoch < @deadline_at(expired[i]) <= now }
-
-    @free(SlotId(index))
-  }
-
-  @next_to_sweep = if end == @awake { 0 } else { end }
-  @adds_until_sweep = sweep_period
-}
-
 // Makes an item unreadable, and lets its slot be reused.
 pub inline fn Slots.free(edit self, id: SlotId) {
   proved require @epoch < @deadline_at(Int(id))
@@ -239,105 +200,5 @@ pub fn Slots.clear(edit self) {
   @vacant.clear()
   @wide.clear()
   @awake = 0
-  @next_to_sweep = 0
-  @adds_until_sweep = sweep_period
-}
-
-// The slot has an item that can be read at this time.
-pub spec fn Slots.has_item(self, id: SlotId, now: Tick) -> Bool { now < @deadline_at(Int(id)) }
-
-pub spec fn Slots.is_at_limit(self) -> Bool {
-  @awake == @entries.size and @entries.size >= @limit and @vacant.is_empty()
-}
-
-pub spec fn Slots.is_vacant(self, id: SlotId) -> Bool { @vacant.has(id) or @is_dormant(id) }
-
-pub spec fn Slots.address_at(self, index: Int) -> Int {
-  opaque
-
-  slot = @entries.get(index) else return 0
-  if slot.is_wide() { -1 - slot.packed } else { slot.place }
-}
-
-pub spec fn Slots.size_at(self, index: Int) -> Int {
-  opaque
-
-  slot = @entries.get(index) else return 0
-  if index >= @awake { return 0 }
-  if slot.is_wide() { @wide.entries.get(slot.place)?.size else 0 } else { slot.packed % size_limit }
-}
-
-pub spec fn Slots.deadline_at(self, index: Int) -> Int {
-  slot = @entries.get(index) else return 0
-  if index >= @awake {
-    @epoch
-  } else if slot.is_wide() {
-    @wide.entries.get(slot.place)?.deadline else 0
-  } else {
-    @epoch + slot.packed / size_limit
-  }
-}
-
-// The deadline that's recorded for a handle: the epoch once it's freed, and none once its slot is
-// reused.
-pub spec fn Slots.deadline_of(self, handle: Handle) -> Int? {
-  slot = try @entries.get(Int(handle.slot))
-  if slot.generation == handle.generation { @deadline_at(Int(handle.slot)) } else { none }
-}
-
-pub spec fn Slots.has_issued(self, handle: Handle) -> Bool {
-  Int(handle.slot) < @entries.size and handle.generation <= @entries[Int(handle.slot)].generation
-}
-
-// If a handle was issued before, it can't be issued again, and its deadline is no later than it
-// was.
-pub spec fn Slots.is_no_later(self, handle: Handle, before: Slots) -> Bool {
-  not before.has_issued(handle)
-    or (@has_issued(handle)
-      and (@deadline_of(handle) else 0) <= (before.deadline_of(handle) else 0))
-}
-
-// Since `before`, no slot has been added or reused.
-spec fn Slots.has_same_handles(self, before: Slots) -> Bool {
-  @epoch == before.epoch
-    and @entries.size == before.entries.size
-    and every i, slot in @entries { slot.generation == before.entries[i].generation }
-}
-
-spec fn Slots.frees_only_expired(self, before: Slots, now: Tick) -> Bool {
-  @has_same_handles(before) and every i in 0..@entries.size {
-    @deadline_at(i) == before.deadline_at(i) or @deadline_at(i) <= before.deadline_at(i) <= now
-  }
-}
-
-// Since `before`, nothing has happened to the slots that are live at `now`, and no other has become
-// live.
-pub spec fn Slots.keeps_live_slots(self, before: Slots, now: Tick) -> Bool {
-  every i: Int {
-    if now < before.deadline_at(i) { @is_same_at(i, before) } else { @deadline_at(i) <= now }
-  }
-}
-
-pub spec fn Slots.keeps_other_slots(self, before: Slots, id: SlotId) -> Bool {
-  every i: Int { i == Int(id) or @is_same_at(i, before) }
-}
-
-pub spec fn Slots.is_same_at(self, index: Int, before: Slots) -> Bool {
-  @deadline_at(index) == before.deadline_at(index)
-    and @address_at(index) == before.address_at(index)
-    and @size_at(index) == before.size_at(index)
-    and @entries.get(index)?.generation == before.entries.get(index)?.generation
-}
-
-// Since `before`, items may have moved, but nothing else has happened to them.
-pub spec fn Slots.keeps_deadlines(self, before: Slots) -> Bool {
-  @has_same_handles(before)
-    and every i in 0..@entries.size { @deadline_at(i) == before.deadline_at(i) }
-}
-
-// The same, except that one slot now has this deadline.
-pub spec fn Slots.changes_one_deadline(self, before: Slots, id: SlotId, deadline: Int) -> Bool {
-  @has_same_handles(before) and Int(id) < @entries.size and every i in 0..@entries.size {
-    @deadline_at(i) == if i == Int(id) { deadline } else { before.deadline_at(i) }
-  }
+  @sweep = Sweep {}
 }
