@@ -140,7 +140,7 @@ A band is never read from, or put in, a cell of the timer wheel that another ban
 - Each call that takes both times takes the deadline first, and a `replace` or an `append` that's given two times doesn't compile (rule 10, test/order_of_times.sh).
 - Copies get the plain arena's answers, and changing one changes no other (rule 12). Copies of large arenas with little in them take little memory (test/light_arenas.stet).
 - Only a large, distant or long-lived item takes the extra 16 bytes, even after 5 million others (test/wide_items.stet).
-- In a program that uses tasks, no call pauses as 12 million items of 100 bytes are allocated and freed (test/pauses.sh).
+- In a program that uses tasks, no call pauses as 12 million items of 100 bytes are allocated and freed (test/pauses.stet).
 - Expired slots are reused, so the table stays within about 4/3 of the most items that were alive at once.
 - An allocation that fails with `:out_of_handles` takes no space, and a clear gives back every slot at once. The tests lower the limit from 2^32 slots to two.
 - Expiry and clearing each take about as long for a segment of 10,000 items as for a segment of one, which is rule 5 (test/reclaim_cost.stet).

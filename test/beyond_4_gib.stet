@@ -1,6 +1,7 @@
 // Checks items that lie beyond an arena's first 4 GiB, as they're stored, compacted, merged,
 // extended and saved across that line in both directions. Few of the pages are ever touched.
 import expiring { Arena, Handle }
+import ./support/checks { check_item }
 
 const segment_size = 64 << 20
 const low_segments = 64  // These make up the first 4 GiB.
@@ -43,10 +44,7 @@ fn Trial.append(edit self, handle: Handle, bytes: [u8], band: Int) {
 fn Trial.check(self, step: Str, free_segments: Int) {
   Console.print(step)
   if @arena.free_bytes() != free_segments * segment_size { panic("the wrong amount is free") }
-  for item in @items {
-    bytes = @arena.get(item.handle, now) else panic("an item was lost")
-    if bytes != item.bytes { panic("an item read back wrongly") }
-  }
+  for item in @items { check_item(@arena, item.handle, item.bytes, now) }
 }
 
 fn main() {

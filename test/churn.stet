@@ -2,6 +2,7 @@
 // each one's bytes after it has had time to be moved, merged or expired.
 import expiring { Arena, Handle }
 import random
+import ./support/checks { check_item }
 
 const item_count = 2_000_000
 const tracked_count = 100_000
@@ -11,12 +12,11 @@ data Item { handle: Handle, number: Int, deadline: MonotonicTime }
 fn contents(number: Int) -> Text { "{number};".repeat(number % 24) }
 
 fn check(arena: Arena, item: Item, now: MonotonicTime) {
-  is_right = match arena.get(item.handle, now) {
-    some(bytes) => now < item.deadline and bytes == contents(item.number).bytes
-    none => now >= item.deadline
+  if now < item.deadline {
+    check_item(arena, item.handle, contents(item.number), now)
+  } else if arena.get(item.handle, now) is not none {
+    panic("an item outlived its deadline")
   }
-
-  if not is_right { panic("an item read back wrongly") }
 }
 
 fn main() {

@@ -1,6 +1,6 @@
 // Fills, reads and clears an arena a hundred thousand times, and checks that memory doesn't grow.
 import expiring { Arena }
-import /tests/measure { peak_memory }
+import ./support/checks { check_item, peak_memory }
 
 const item_count = 32
 
@@ -12,10 +12,7 @@ fn main() -> u8 {
   for round in 0..100_000 {
     if round == 1000 { early_peak = peak_memory() }
     handles = List.filled_by(item_count, i => arena.allocate(contents(round, i), now + 1000us, now))
-    for i, handle in handles {
-      bytes = arena.get(handle, now) else panic("an item was lost")
-      if bytes != contents(round, i) { panic("an item read back wrongly") }
-    }
+    for i, handle in handles { check_item(arena, handle, contents(round, i), now) }
 
     arena.clear()
     if handles.any(handle => arena.has(handle, now)) { panic("an item outlived the clear") }

@@ -1,7 +1,7 @@
 // Saves the same two items a million times in a full arena, and checks that memory doesn't grow.
 import expiring { Arena }
 import random
-import /tests/measure { peak_memory }
+import ./support/checks { check_item, peak_memory }
 
 fn main() -> u8 {
   now = MonotonicTime.distant_past()
@@ -13,10 +13,7 @@ fn main() -> u8 {
     size = rng.between(0, 32)
     saved[turn % 2] = rng.bytes(size)
     arena.replace(handles[turn % 2], saved[turn % 2], now)
-    for i, handle in handles {
-      bytes = arena.get(handle, now) else panic("an item was lost")
-      if bytes != saved[i] { panic("an item read back wrongly") }
-    }
+    for i, handle in handles { check_item(arena, handle, saved[i], now) }
   }
 
   // Keeping even one byte for each save would exceed the margin.

@@ -1,19 +1,14 @@
 // Checks that large arenas with little in them take little memory, even when they're copied.
-import expiring { Arena, Handle }
-import /tests/measure { peak_memory }
+import expiring { Arena }
+import ./support/checks { check_item, peak_memory }
 
 const now = MonotonicTime.distant_past()
-
-fn check(arena: Arena, handle: Handle, expected: [u8]) {
-  bytes = arena.get(handle, now) else panic("an item was lost")
-  if bytes != expected { panic("an item read back wrongly") }
-}
 
 fn make_shards() {
   var shards = List.filled(16, Arena.new(4096))
   handles = List.filled_by(16, i => shards[i].allocate([u8(i); 100], now + 10m, now))
   for i, shard in shards {
-    check(shard, handles[i], [u8(i); 100])
+    check_item(shard, handles[i], [u8(i); 100], now)
     if shard.free_bytes() != 268_369_920 { panic("the wrong amount is free") }
   }
 }
@@ -23,15 +18,15 @@ fn copy_one_item(segment_count: Int, segment_size: Int) {
   a = original.allocate("abc", now + 10m, now)
   var duplicate = copy original
   duplicate.replace(a, "xyz", now)
-  check(original, a, "abc")
+  check_item(original, a, "abc", now)
   original.clear()
-  check(duplicate, a, "xyz")
+  check_item(duplicate, a, "xyz", now)
 }
 
 fn spread_over_large_segments() {
   var arena = Arena.new(32, 64 << 20)
   handles = List.filled_by(32, band => arena.allocate("{band}", now + (1 << band) * 1s, now))
-  for band, handle in handles { check(arena, handle, "{band}") }
+  for band, handle in handles { check_item(arena, handle, "{band}", now) }
 }
 
 fn main() -> u8 {

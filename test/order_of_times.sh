@@ -3,22 +3,16 @@
 # checks that every call takes them in one order, and that a save has no room for them in the other.
 set -eu
 
-package=$PWD
-project=$(mktemp -d)
-trap 'rm -rf "$project"' EXIT
+. test/support/enter_new_project.sh
 status=0
 
 # No function that callers can reach, even from a claim, takes another time after `now`.
-cat expiring.stet expiring_terms.stet placement.stet saves.stet proofs/expiring.stet \
+(cd "$package" && cat expiring.stet expiring_terms.stet placement.stet saves.stet proofs/expiring.stet) \
   | tr -d '\n' | grep -o 'fn [A-Za-z_.]*([^)]*now: MonotonicTime[^)]*)' > "$project/signatures"
 if grep 'now: MonotonicTime.*MonotonicTime' "$project/signatures"; then
   echo "those take another time after now"
   status=1
 fi
-
-cd "$project"
-stet new . tool empty > /dev/null
-stet add "$package" local/expiring > /dev/null
 
 compiles() {
   cat > src/main.stet <<END

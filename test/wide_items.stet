@@ -1,6 +1,6 @@
 // Checks that a large or long-lived item costs little memory, even after 5 million others.
 import expiring { Arena }
-import /tests/measure { peak_memory }
+import ./support/checks { check_item, peak_memory }
 
 const now = MonotonicTime.distant_past()
 
@@ -11,15 +11,8 @@ fn peak_with(size: Int, deadline: MonotonicTime) -> Int {
   first = arena.allocate(contents, deadline, now)
   others = List.filled_by(5_000_000, i => arena.allocate([u8.wrap(i); 100], now + 10m, now))
   last = arena.allocate(contents, deadline, now)
-  for handle in [first, last] {
-    if arena.get(handle, now)?.list() != contents { panic("an item read back wrongly") }
-  }
-
-  for i, handle in others {
-    bytes = arena.get(handle, now) else panic("an item was lost")
-    if bytes != [u8.wrap(i); 100] { panic("an item read back wrongly") }
-  }
-
+  for handle in [first, last] { check_item(arena, handle, contents, now) }
+  for i, handle in others { check_item(arena, handle, [u8.wrap(i); 100], now) }
   peak_memory()
 }
 

@@ -1,6 +1,7 @@
 // Checks that no call pauses as an arena fills and empties, in a program that uses tasks. Such a
 // program's runtime copies a long list to make it longer, if something that came later is in its
 // way.
+import exec
 import expiring { Arena, Handle }
 import tasks
 
@@ -63,7 +64,17 @@ fn slow_batches(times: [Duration]) -> List<Int> {
   List.filled_by(times.size, batch => batch).filter(batch => times[batch] > limit)
 }
 
+// A script is run as a development build, which is slow enough to hide a pause. So this one builds
+// itself again, optimized, and has that build do the timing.
+fn run_optimized() -> u8 {
+  shown = exec.Start { output: :inherit, error: :inherit }
+  build = exec.run("stet build test/pauses.stet -o tmp/pauses", shown)
+  if build.code() == 0 and exec.run("tmp/pauses optimized", shown).code() == 0 { 0 } else { 1 }
+}
+
 fn main() -> u8 {
+  if Env.args().is_empty() { return run_optimized() }
+
   _ = tasks.map_index(2, i => i)
   if Load.all.count(load => not is_steady(load)) == 0 { 0 } else { 1 }
 }
