@@ -94,8 +94,8 @@ pub fn replace_and_read(
   handle: Handle,
   bytes: [u8],
   deadline: MonotonicTime?,
-  now: MonotonicTime,
   later: MonotonicTime,
+  now: MonotonicTime,
 ) -> List<u8>? {
   claim if succeeds {
     (deadline else (old arena).deadline(handle, now)) is some(until)

@@ -6,10 +6,11 @@ set -eu
 . test/support/enter_new_project.sh
 status=0
 
-# No function that callers can reach, even from a claim, takes another time after `now`.
-(cd "$package" && cat expiring.stet expiring_terms.stet placement.stet saves.stet proofs/expiring.stet) \
-  | tr -d '\n' | grep -o 'fn [A-Za-z_.]*([^)]*now: MonotonicTime[^)]*)' > "$project/signatures"
-if grep 'now: MonotonicTime.*MonotonicTime' "$project/signatures"; then
+# No function in any of the package's files takes another time after `now`. If this finds no
+# function with a `now` at all, grep fails and so does the script.
+find "$package" -path "$package/tmp" -prune -o -name '*.stet' -exec cat {} + \
+  | tr -d '\n' | grep -o 'fn [^({]*([^)]*now: MonotonicTime[^)]*)' > signatures
+if grep 'now: MonotonicTime.*MonotonicTime' signatures; then
   echo "those take another time after now"
   status=1
 fi
