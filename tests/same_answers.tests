@@ -1,7 +1,10 @@
-// Gives the arena and the plain one the same calls, and compares every answer.
+// A Pair gives the arena and the plain one the same calls, and compares every answer that a caller
+// gets. It can't look inside the arena, as expiring.tests's Trial does, but it's cheap enough for
+// large segments, times of every scale, a clock that steps back, and copies.
 import expiring { Arena, Handle, SaveError }
 import random
 import ./helpers { at }
+import ./loads { Load, Step, Weights, busy_load, end_of_time, picked }
 import ./plain { PlainArena }
 
 type Pair { arena: Arena, plain: PlainArena, now: Int, handles: List<Handle> = [] }
@@ -12,6 +15,32 @@ fn Pair.new(segment_count: Int, segment_size: Int, now: Int) -> Pair {
     plain: PlainArena.new(segment_count, segment_size),
     now,
   }
+}
+
+fn Pair.take_turns(edit self, edit rng: random.Rng, load: Load, count: Int) {
+  for _ in 0..count {
+    for step in load.turn(edit rng, @now) { @run(edit rng, step) }
+    @expect_same_item(@item(rng.below(load.recent)))
+    @expect_same_forecast()
+  }
+}
+
+fn Pair.run(edit self, edit rng: random.Rng, step: Step) {
+  match step {
+    :allocate(size, lifetime) => @allocate(size, lifetime)
+    :free(pick) => @free(@item(pick))
+    :extend(pick, lifetime) => @extend(@item(pick), lifetime)
+    :save(is_append, pick, size, lifetime) => {
+      bytes = rng.bytes(if is_append { size / 3 } else { size })
+      @save(is_append, @item(pick), bytes, lifetime.map(micros => @now + micros))
+    }
+    :wait(micros) => @now += micros
+    :clear => @clear()
+  }
+}
+
+fn Pair.item(self, pick: Int) -> Int {
+  picked(pick, @handles.size) else panic("each test starts with an item")
 }
 
 fn Pair.allocate(edit self, size: Int, lifetime: Int) {
@@ -39,11 +68,7 @@ fn Pair.extend(edit self, item: Int, lifetime: Int) {
   @arena.extend(@handles[item], at(@now + lifetime), at(@now))
 }
 
-// Replaces or appends to an item, with or without a new deadline.
-fn Pair.save(edit self, edit rng: random.Rng, item: Int, size: Int, lifetime: Int) {
-  is_append = rng.below(2) == 0
-  bytes = rng.bytes(if is_append { size / 3 } else { size })
-  deadline: Int? = if rng.below(3) == 0 { @now + lifetime } else { none }
+fn Pair.save(edit self, is_append: Bool, item: Int, bytes: [u8], deadline: Int?) {
   var expected: SaveError? = none, actual: SaveError? = none
   if is_append {
     @plain.append(item, bytes, deadline, @now) catch error { expected = error }
@@ -84,10 +109,6 @@ fn Pair.expect_same_forecast(self) {
     == @plain.forecast().map(release => (at(release.0), release.1))
 }
 
-fn Pair.pick(self, edit rng: random.Rng, recent: Int) -> Int {
-  @handles.size - 1 - rng.below(min(recent, @handles.size))
-}
-
 // Each run has its own sizes, lifetimes and pace.
 test "generated runs get the plain arena's answers" (seed: u32) {
   var rng = random.new(seed)
@@ -97,61 +118,30 @@ test "generated runs get the plain arena's answers" (seed: u32) {
   spread = [10, 100, 500][rng.below(3)]
   var pair = Pair.new([1, 4, 50][rng.below(3)], segment_size, rng.below(1 << rng.below(60)))
   pair.allocate(1, unit)
-  saves_per_step = rng.below(3)
-  for _ in 0..400 {
-    lifetime = (500 - rng.below(spread)) * unit
-    match rng.below(20) {
-      0..=9 => pair.allocate(rng.below(largest + 1), lifetime)
-      10..=15 => pair.free(pair.pick(edit rng, 60))
-      16..=18 => pair.extend(pair.pick(edit rng, 60), lifetime + rng.below(60) * unit)
-      else => pair.now += rng.below(spread) * unit
-    }
-
-    for _ in 0..saves_per_step {
-      item = pair.pick(edit rng, 60)
-      size = rng.below(largest + 1)
-      pair.save(edit rng, item, size, lifetime + 30 * unit)
-    }
-
-    pair.expect_same_item(pair.pick(edit rng, 60))
-    pair.expect_same_forecast()
-  }
-
+  busy = busy_load(spread, recent: 60, sizes: :between(0, largest))
+  pair.take_turns(edit rng, Load { ..busy, saves_per_turn: rng.below(3), unit }, 400)
   pair.expect_same_items()
 }
 
 // Lifetimes of every scale crowd the timer wheel. The clock also steps back, as it does for a
 // caller that read it before waiting for a lock, and may reach the end of time.
 test "mixed lifetimes and an unsteady clock get the plain arena's answers" (seed: u32) {
-  last = 1 << 60
   var rng = random.new(seed)
   segment_size = [1, 2, 9, 64][rng.below(4)]
   scales = [6, 12, 61][rng.below(3)]
-  start = [0, rng.below(last), last - (1 << (scales - 1))][rng.below(3)]
+  start = [0, rng.below(end_of_time), end_of_time - (1 << (scales - 1))][rng.below(3)]
   var pair = Pair.new([1, 3, 20, 300][rng.below(4)], segment_size, start)
   pair.allocate(1, 1)
-  saves_per_step = rng.below(3)
-  for _ in 0..300 {
-    span = rng.between(0, 1 << rng.below(scales))
-    lifetime = min(span, last - pair.now)
-    for _ in 0..saves_per_step {
-      item = pair.pick(edit rng, 30)
-      size = rng.below(segment_size + 2)
-      pair.save(edit rng, item, size, lifetime)
-    }
-
-    match rng.below(20) {
-      0..=9 => pair.allocate(rng.below(segment_size + 2), lifetime)
-      10..=12 => pair.free(pair.pick(edit rng, 30))
-      13..=16 => pair.extend(pair.pick(edit rng, 30), lifetime)
-      17 => pair.now = max(pair.now - span / 8, 0)
-      else => pair.now += lifetime >> rng.below(scales)
-    }
-
-    pair.expect_same_item(pair.pick(edit rng, 30))
-    pair.expect_same_forecast()
+  load = Load {
+    weights: Weights { allocate: 10, free: 3, extend: 4, wait: 2, step_back: 1 },
+    saves_per_turn: rng.below(3),
+    recent: 30,
+    sizes: :between(0, segment_size + 1),
+    lifetimes: :any_scale(scales),
+    waits: :part_of_lifetime(scales),
   }
 
+  pair.take_turns(edit rng, load, 300)
   pair.expect_same_items()
 }
 
@@ -163,22 +153,15 @@ test "runs between clears get the plain arena's answers" (seed: u32) {
   spread = [10, 100, 500][rng.below(3)]
   var pair = Pair.new([1, 4, 50][rng.below(3)], segment_size, rng.below(1 << rng.below(60)))
   pair.allocate(1, unit)
+  load = Load {
+    ..busy_load(spread, recent: 60, sizes: :between(0, 1 + segment_size / 3)),
+    weights: Weights { allocate: 10, free: 4, extend: 2, save: 3, wait: 1 },
+    unit,
+    extension_extra: :exactly(30),
+  }
+
   for _ in 0..5 {
-    for _ in 0..[0, 3, 40, 250][rng.below(4)] {
-      item = pair.pick(edit rng, 60)
-      size = rng.below(2 + segment_size / 3)
-      lifetime = (500 - rng.below(spread)) * unit
-      match rng.below(20) {
-        0..=9 => pair.allocate(size, lifetime)
-        10..=13 => pair.free(item)
-        14..=15 => pair.extend(item, lifetime + 30 * unit)
-        16..=18 => pair.save(edit rng, item, size, lifetime + 30 * unit)
-        else => pair.now += rng.below(spread) * unit
-      }
-
-      pair.expect_same_forecast()
-    }
-
+    pair.take_turns(edit rng, load, [0, 3, 40, 250][rng.below(4)])
     pair.expect_same_items()
     pair.clear()
     pair.expect_same_items()
@@ -196,23 +179,19 @@ test "copies get the plain arena's answers, and changing one changes no other" (
   unit = 1 << [0, 38, 45][rng.below(3)]
   var pairs = List.filled(3, Pair.new([1, 4, 50][rng.below(3)], segment_size, 0))
   for edit pair in pairs { pair.allocate(1, unit) }
+  load = Load {
+    weights: Weights { allocate: 20, free: 6, extend: 4, save: 6, wait: 3, clear: 1 },
+    recent: 30,
+    sizes: :between(0, 1 + segment_size / 8),
+    unit,
+    lifetimes: :between(400, 600),
+    waits: :below(300),
+  }
+
   for _ in 0..150 {
     if rng.below(15) == 0 { pairs[0] = copy pairs[1] }
     pairs.rotate_left(1)
-    edit pair = pairs[0]
-    item = pair.pick(edit rng, 30)
-    size = rng.below(2 + segment_size / 8)
-    lifetime = rng.between(400, 600) * unit
-    match rng.below(40) {
-      0..=19 => pair.allocate(size, lifetime)
-      20..=25 => pair.free(item)
-      26..=29 => pair.extend(item, lifetime)
-      30..=35 => pair.save(edit rng, item, size, lifetime)
-      36..=38 => pair.now += rng.below(300) * unit
-      else => pair.clear()
-    }
-
-    pair.expect_same_forecast()
+    pairs[0].take_turns(edit rng, load, 1)
   }
 
   for pair in pairs { pair.expect_same_items() }
@@ -238,9 +217,9 @@ test "a busy service gets the plain arena's answers" {
     }
 
     pair.allocate(size, seconds * second)
-    pair.expect_same_item(pair.pick(edit rng, 2000))
-    pair.free(pair.pick(edit rng, 2000))
-    if number % 2 == 1 { pair.extend(pair.pick(edit rng, 2000), 900 * second) }
+    pair.expect_same_item(pair.item(rng.below(2000)))
+    pair.free(pair.item(rng.below(2000)))
+    if number % 2 == 1 { pair.extend(pair.item(rng.below(2000)), 900 * second) }
     if number % 20 == 0 { pair.expect_same_forecast() }
   }
 
