@@ -1,17 +1,12 @@
-// Runs an arena beside a plain list of items, and checks the rules after every step. The tests of
-// single calls are in tests/.
+// A Trial runs a small arena beside a list of items, and looks inside it after every step. It
+// checks what no answer shows: that items don't overlap, when each one's segment is due, each
+// segment's exact count, and that only a band's open segment is sparse. It also reads every item,
+// and lets a copy run down to see the forecast come true. tests/same_answers.tests's Pair only
+// compares answers, so it can afford larger loads. The tests of single calls are in tests/ too.
 import random
 import ./tests/helpers { at }
+import ./tests/loads { Load, Step, Weights, busy_load, picked }
 import ./tests/plain { PlainArena }
-
-// A lifetime is in microseconds from now, and a pick counts back from the newest item.
-type Step =
-  | allocate(size: u8, lifetime: u16)
-  | free(pick: u8)
-  | extend(pick: u8, lifetime: u16)
-  | save(kind: SaveKind, pick: u8, size: u8, lifetime: u16?)
-  | wait(u16)
-  | clear
 
 // An item's space has to be back by `due`, which is an eighth of its lifetime after its deadline.
 type Item { handle: Handle, bytes: List<u8>, deadline: Int, due: Int, is_freed: Bool = false }
@@ -35,11 +30,14 @@ fn Trial.new(segment_count: SegmentCount, segment_size: SegmentSize, now: Int) -
 
 fn Trial.run(edit self, step: Step) {
   match step {
-    :allocate(size, lifetime) => @allocate(Int(size) % (@segment_size + 2), lifetime)
-    :free(pick) => if @picked(pick) is some(index) { @free(index) }
-    :extend(pick, lifetime) => if @picked(pick) is some(index) { @extend(index, lifetime) }
-    :save(kind, pick, size, lifetime) => if @picked(pick) is some(index) {
-      @save(kind, index, Int(size) % (@segment_size + 2), lifetime.map(micros => @now + micros))
+    :allocate(size, lifetime) => @allocate(size, lifetime)
+    :free(pick) => if picked(pick, @items.size) is some(index) { @free(index) }
+    :extend(pick, lifetime) => if picked(pick, @items.size) is some(index) {
+      @extend(index, lifetime)
+    }
+    :save(is_append, pick, size, lifetime) => if picked(pick, @items.size) is some(index) {
+      kind: SaveKind = if is_append { :append } else { :replace }
+      @save(kind, index, size, lifetime.map(micros => @now + micros))
     }
     :wait(micros) => {
       @now += micros
@@ -56,8 +54,8 @@ fn Trial.run(edit self, step: Step) {
   @expect_true_forecast()
 }
 
-fn Trial.picked(self, pick: u8) -> Int? {
-  if @items.is_empty() { none } else { @items.size - 1 - Int(pick) % @items.size }
+fn Trial.take_turn(edit self, edit rng: random.Rng, load: Load) {
+  for step in load.turn(edit rng, @now) { @run(step) }
 }
 
 fn Trial.allocate(edit self, size: Int, lifetime: Int) {
@@ -236,46 +234,63 @@ fn Trial.expect_true_forecast(self) {
   expect free_bytes == @segment_count * @segment_size
 }
 
-test "an arena agrees with a plain list" (start: u32, steps: List<Step>) {
-  var trial = Trial.new(4, 8, start)
-  skips_clears = each(false, true)  // They're frequent enough to keep the arena nearly empty.
-  for step in steps {
-    if not (skips_clears and step is :clear) { trial.run(step) }
+// A Step in small types, so that generated ones are never far out of range.
+type SmallStep =
+  | allocate(size: u8, lifetime: u16)
+  | free(pick: u8)
+  | extend(pick: u8, lifetime: u16)
+  | save(is_append: Bool, pick: u8, size: u8, lifetime: u16?)
+  | wait(u16)
+  | clear
+
+// Sizes go up to one more than a segment holds.
+fn SmallStep.widen(self, segment_size: Int) -> Step {
+  match self {
+    :allocate(size, lifetime) => :allocate(Int(size) % (segment_size + 2), lifetime)
+    :free(pick) => :free(pick)
+    :extend(pick, lifetime) => :extend(pick, lifetime)
+    :save(is_append, pick, size, lifetime) =>
+      :save(is_append, pick, Int(size) % (segment_size + 2), lifetime.map(micros => Int(micros)))
+    :wait(micros) => :wait(micros)
+    :clear => :clear
   }
 }
 
-// Generated steps seldom put many items in one band, so these have lifetimes that are close.
-fn busy_step(edit rng: random.Rng, spread: Int) -> Step {
-  size = u8(if rng.below(8) == 0 { rng.below(34) } else { rng.below(9) })
-  lifetime = u16(500 - rng.below(spread))
-  match rng.below(20) {
-    0..=9 => :allocate(size, lifetime)
-    10..=15 => :free(u8(rng.below(40)))
-    16..=18 => :extend(u8(rng.below(40)), lifetime + u16(rng.below(60)))
-    else => :wait(u16(rng.below(spread)))
+test "an arena agrees with a plain list" (start: u32, steps: List<SmallStep>) {
+  var trial = Trial.new(4, 8, start)
+  skips_clears = each(false, true)  // They're frequent enough to keep the arena nearly empty.
+  for step in steps {
+    if not (skips_clears and step is :clear) { trial.run(step.widen(trial.segment_size)) }
   }
 }
+
+// Generated steps seldom put many items in one band, so these are drawn. They're for segments
+// of 32.
+fn busy_calls(spread: Int) -> Load { busy_load(spread, recent: 40, sizes: :usually_up_to(8, 33)) }
 
 test "an arena agrees with a plain list through long, busy runs" {
   set_time_limit(120s)
   var rng = random.new(each(1..=3)), trial = Trial.new(each(1, 6, 40), 32, 0)
-  spread = each(10, 100, 500)
-  for _ in 0..1000 { trial.run(busy_step(edit rng, spread)) }
-}
-
-fn busy_save(edit rng: random.Rng) -> Step {
-  size = u8(if rng.below(8) == 0 { rng.below(34) } else { rng.below(9) })
-  lifetime: u16? = if rng.below(4) == 0 { u16(450 + rng.below(110)) } else { none }
-  :save(SaveKind.all[rng.below(2)], u8(rng.below(20)), size, lifetime)
+  calls = busy_calls(spread: each(10, 100, 500))
+  for _ in 0..1000 { trial.take_turn(edit rng, calls) }
 }
 
 test "an arena agrees with a plain list through long, busy runs with saves" {
   set_time_limit(120s)
   var rng = random.new(each(1..=2)), trial = Trial.new(each(1, 3, 6, 40), 32, 0)
-  spread = each(10, 100, 500)
+  calls = busy_calls(spread: each(10, 100, 500))
+  saves = Load {
+    ..calls,
+    weights: Weights { save: 1 },
+    recent: 20,
+    lifetimes: :between(450, 559),
+    save_extra: 0,
+    saves_per_deadline: 4,
+  }
+
   for _ in 0..500 {
-    trial.run(busy_step(edit rng, spread))
-    trial.run(busy_save(edit rng))
+    trial.take_turn(edit rng, calls)
+    trial.take_turn(edit rng, saves)
   }
 }
 
