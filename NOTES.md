@@ -23,7 +23,8 @@ None.
 - Items are packed with no room between them. An allocation reuses the holes that frees and saves leave only once their segment is less than half full, so it can fail with `:full` while there are holes.
 - An expired item counts toward its segment's fullness until its band ends, or until a merge or a compaction drops it. Until then it can keep the segment in use, and a full arena may refuse to extend or save its neighbor.
 - Extending to the current deadline succeeds and changes nothing. Extending within the item's band, or extending an item that's alone in its segment, succeeds even in a full arena.
-- A call may compact or merge segments, and so move up to a segment's worth of items.
+- A segment whose items have all been freed comes back at once. Bytes that a save gives up count as freed, and a saved item that leaves its band goes to the one that an extension would choose.
+- `available_at` always waits for at least one byte, which is what an empty item takes.
 - A handle is eight bytes, and doesn't name its arena. One from another arena may read, change or free an item that isn't its own.
 - An allocation may be refused with `:out_of_handles` while some items have expired, which takes about 3/4 of 2^32 items alive at once. Refused allocations still help to find the expired ones.
 - A handle's slot of 16 bytes is retired once it has held 2^32 items, as rule 2 demands. Nothing else makes memory grow as an arena is filled and emptied forever.
